@@ -1,0 +1,135 @@
+// Turns print into uncontracted Unified English Braille.
+import ./signs { Dots }
+
+// `print` is the character that this cell completes. Indicators and prefixes have none.
+pub data Cell { dots: Dots, print: u8? = none }
+
+// The print that these cells stand for.
+pub fn print_of(cells: [Cell]) -> List<u8> { cells.filter_map(cell => cell.print) }
+
+pub fn has_sign(character: u8) -> Bool { signs.root_of(character) is not none }
+
+// Returns none if any character has no sign, so that nothing is ever silently left out.
+pub fn transcribe(text: [u8]) -> List<Cell>? {
+  var writer = Writer {}
+  for at, character in text {
+    if not has_sign(character) { return none }
+    writer.write(character, text[at + 1..])
+  }
+
+  writer.cells
+}
+
+// How far the last capital indicator reaches.
+type Capitals = off | word | passage
+
+// A passage of capitals ends when only `after_passage` characters are left to write.
+type Writer {
+  cells: List<Cell> = [],
+  capitals: Capitals = :off,
+  after_passage: Int = 0,
+  is_in_number: Bool = false,
+  is_in_quote: Bool = false,
+  is_at_word_start: Bool = true,
+}
+
+// `rest` is the text after this character.
+fn Writer.write(edit self, character: u8, rest: [u8]) {
+  match character {
+    'a'..='z' => @write_small_letter(character)
+    'A'..='Z' => @write_capital(character, rest)
+    '0'..='9' => @write_in_number(character)
+    '.' if @is_at_word_start and rest.first() is some('0'..='9') => @write_in_number(character)
+    '.' | ',' if @is_in_number => @write_in_number(character)
+    '"' if @is_in_quote or @is_at_word_start => @write_quote()
+    else => @write_symbol(character)
+  }
+
+  if @capitals == :passage and rest.size <= @after_passage { @end_capitals() }
+}
+
+fn Writer.write_small_letter(edit self, letter: u8) {
+  if @capitals != :off { @end_capitals() }
+
+  // Straight after a number, "a" to "j" would be read as more digits.
+  if @is_in_number and letter <= 'j' { put(edit @cells, signs.grade_one) }
+  put_root(edit @cells, letter)
+  (@is_in_number, @is_at_word_start) = (false, false)
+}
+
+// One indicator makes a capital of a letter, two of a word, and three of a passage.
+fn Writer.write_capital(edit self, letter: u8, rest: [u8]) {
+  if @capitals == :off {
+    put(edit @cells, signs.capital)
+    if @is_at_word_start and passage_length(rest) is some(length) {
+      put(edit @cells, signs.capital)
+      put(edit @cells, signs.capital)
+      (@capitals, @after_passage) = (:passage, rest.size - length)
+    } else if rest.first() is some('A'..='Z') {
+      put(edit @cells, signs.capital)
+      @capitals = :word
+    }
+  }
+
+  put_root(edit @cells, letter)
+  (@is_in_number, @is_at_word_start) = (false, false)
+}
+
+fn Writer.end_capitals(edit self) {
+  put(edit @cells, signs.capital)
+  put(edit @cells, '⠄')
+  (@capitals, @is_in_number) = (:off, false)
+}
+
+fn Writer.write_in_number(edit self, character: u8) {
+  if not @is_in_number { put(edit @cells, signs.numeric) }
+  put_root(edit @cells, character)
+  if @capitals == :word { @capitals = :off }
+  (@is_in_number, @is_at_word_start) = (true, false)
+}
+
+fn Writer.write_quote(edit self) {
+  opens = not @is_in_quote
+  put(edit @cells, if opens { '⠦' } else { '⠴' }, print: '"')
+  if @capitals == :word { @capitals = :off }
+  (@is_in_number, @is_in_quote, @is_at_word_start) = (false, opens, opens)
+}
+
+fn Writer.write_symbol(edit self, symbol: u8) {
+  // At the start of a word, a bare question mark would be read as an opening quote.
+  if symbol == '?' and @is_at_word_start { put(edit @cells, signs.grade_one) }
+  if signs.prefix_of(symbol) is some(prefix) { put(edit @cells, prefix) }
+  put_root(edit @cells, symbol)
+  if @capitals == :word { @capitals = :off }
+  (@is_in_number, @is_at_word_start) = (false, symbol is ' ' | '-' | '(')
+}
+
+fn put_root(edit cells: List<Cell>, character: u8) {
+  root = signs.root_of(character) else panic("transcribe only writes characters that have signs")
+  put(edit cells, root, print: character)
+}
+
+fn put(edit cells: List<Cell>, dots: Dots, print: u8? = none) { cells.push(Cell { dots, print }) }
+
+// A passage is three or more words in capitals. Given the text after a word's first capital, this
+// returns how much of it belongs to the passage, if one starts there.
+fn passage_length(rest: [u8]) -> Size? {
+  var words = 0, length = 0, start = 0
+  for word in rest.split(' ') {
+    if word.any(letter => letter is 'a'..='z') { break }
+    if start == 0 or word.any(letter => letter is 'A'..='Z') {
+      (words, length) = (words + 1, start + word.size)
+    }
+
+    start += word.size + 1
+  }
+
+  if words < 3 { return none }
+  if closes_earlier_mark(rest[..length]) { length - 1 } else { length }
+}
+
+// A quote or a bracket that opened before a passage closes after it.
+fn closes_earlier_mark(passage: [u8]) -> Bool {
+  (passage.ends_with(")") and not passage.has('('))
+    or (passage.ends_with("\"") and passage.count(mark => mark == '"') % 2 == 1)
+}

@@ -1,0 +1,53 @@
+fn dots_of(text: Str) -> Text {
+  cells = transcribe(text) else return "refused"
+  cells.map(cell => if cell.dots == signs.blank { " " } else { "{cell.dots}" }).join("")
+}
+
+// The cells as a braille chart gives them, such as "6 125" for "H".
+fn numbers_of(text: Str) -> Text {
+  cells = transcribe(text) else return "refused"
+  cells
+    .map(cell => {
+      raised = [1, 2, 3, 4, 5, 6].filter(dot => (signs.bits(cell.dots) >> (dot - 1)) & 1 == 1)
+      raised.map(dot => "{dot}").join("")
+    })
+    .join(" ")
+}
+
+test "letters, digits and symbols have the dots that the chart gives" {
+  expect numbers_of("abcdefghij") == "1 12 14 145 15 124 1245 125 24 245"
+  expect numbers_of("klmnopqrst") == "13 123 134 1345 135 1234 12345 1235 234 2345"
+  expect numbers_of("uvwxyz") == "136 1236 2456 1346 13456 1356"
+  expect numbers_of("1234567890") == "3456 1 12 14 145 15 124 1245 125 24 245"
+  expect numbers_of(",;:.!?'-") == "2 23 25 256 235 236 3 36"
+  expect numbers_of("()+=*") == "5 126 5 345 5 235 5 2356 5 35"
+  expect numbers_of("@&$/#%") == "4 1 4 12346 4 234 456 34 456 1456 46 356"
+}
+
+test "capitals are marked by the letter, the word or the passage" {
+  expect dots_of("Hi Jo") == "⠠⠓⠊ ⠠⠚⠕"
+  expect dots_of("BUS STOP") == "⠠⠠⠃⠥⠎ ⠠⠠⠎⠞⠕⠏"
+  expect dots_of("CDs") == "⠠⠠⠉⠙⠠⠄⠎"
+  expect dots_of("DON'T") == "⠠⠠⠙⠕⠝⠄⠠⠞"
+  expect dots_of("I AM HOME! ok") == "⠠⠠⠠⠊ ⠁⠍ ⠓⠕⠍⠑⠖⠠⠄ ⠕⠅"
+  expect dots_of("(ON MY WAY)") == "⠐⠣⠠⠠⠠⠕⠝ ⠍⠽ ⠺⠁⠽⠠⠄⠐⠜"
+  expect dots_of("I AM Jo") == "⠠⠊ ⠠⠠⠁⠍ ⠠⠚⠕"
+}
+
+test "a number can't be mistaken for letters" {
+  expect dots_of("4b 4k 4B") == "⠼⠙⠰⠃ ⠼⠙⠅ ⠼⠙⠠⠃"
+  expect dots_of("1,000.5") == "⠼⠁⠂⠚⠚⠚⠲⠑"
+  expect dots_of("9:30-10") == "⠼⠊⠒⠼⠉⠚⠤⠼⠁⠚"
+  expect dots_of(".5 3.a") == "⠼⠲⠑ ⠼⠉⠲⠰⠁"
+}
+
+test "quotes can't be mistaken for question marks" {
+  expect dots_of(`"hi?" ?`) == "⠦⠓⠊⠦⠴ ⠰⠦"
+  expect dots_of(`5"`) == "⠼⠑⠠⠶"
+}
+
+test "text with a character that has no sign is refused whole" {
+  expect dots_of("café") == "refused"
+  expect dots_of("a\nb") == "refused"
+  expect dots_of("") == ""
+}
