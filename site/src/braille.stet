@@ -1,4 +1,5 @@
 // Turns print into uncontracted Unified English Braille.
+import ./proofreader
 import ./signs { Dots }
 
 // `print` is the character that this cell completes. Indicators and prefixes have none.
@@ -11,8 +12,13 @@ pub fn has_sign(character: u8) -> Bool { signs.root_of(character) is not none }
 
 // Returns none if any character has no sign, so that nothing is ever silently left out.
 pub fn transcribe(text: [u8]) -> List<Cell>? {
+  claim (result is not none) == text.all(has_sign)
+  claim if result is some(cells) { print_of(cells) == text and proofreader.approves(cells) }
+
   var writer = Writer {}
   for at, character in text {
+    invariant writer.is_understood() and print_of(writer.cells) == text[..at]
+
     if not has_sign(character) { return none }
     writer.write(character, text[at + 1..])
   }
@@ -33,8 +39,34 @@ type Writer {
   is_at_word_start: Bool = true,
 }
 
+// The proofreader has found no mistake so far, and will read the next cell as the writer expects.
+spec fn Writer.is_understood(self) -> Bool { @is_understood_after(' ') }
+
+spec fn Writer.is_understood_after(self, prefix: Char) -> Bool {
+  case: proofreader.Case = match @capitals {
+    :off => :lower
+    :word => :upper_word
+    :passage => :upper_passage
+  }
+
+  proofreader.context_after(@cells) == proofreader.Context {
+    prefix,
+    case,
+    is_in_number: @is_in_number,
+    is_at_word_start: @is_at_word_start,
+  }
+}
+
+// The writer is still understood, and has added just this character since `before`.
+spec fn Writer.has_added(self, character: u8, before: Writer) -> Bool {
+  @is_understood() and print_of(@cells) == print_of(before.cells) + [character]
+}
+
 // `rest` is the text after this character.
 fn Writer.write(edit self, character: u8, rest: [u8]) {
+  proved require @is_understood() and has_sign(character)
+  claim @has_added(character, old self)
+
   match character {
     'a'..='z' => @write_small_letter(character)
     'A'..='Z' => @write_capital(character, rest)
@@ -49,6 +81,9 @@ fn Writer.write(edit self, character: u8, rest: [u8]) {
 }
 
 fn Writer.write_small_letter(edit self, letter: u8) {
+  proved require @is_understood() and letter is 'a'..='z'
+  claim @has_added(letter, old self)
+
   if @capitals != :off { @end_capitals() }
 
   // Straight after a number, "a" to "j" would be read as more digits.
@@ -57,31 +92,49 @@ fn Writer.write_small_letter(edit self, letter: u8) {
   (@is_in_number, @is_at_word_start) = (false, false)
 }
 
-// One indicator makes a capital of a letter, two of a word, and three of a passage.
 fn Writer.write_capital(edit self, letter: u8, rest: [u8]) {
-  if @capitals == :off {
-    put(edit @cells, signs.capital)
-    if @is_at_word_start and passage_length(rest) is some(length) {
-      put(edit @cells, signs.capital)
-      put(edit @cells, signs.capital)
-      (@capitals, @after_passage) = (:passage, rest.size - length)
-    } else if rest.first() is some('A'..='Z') {
-      put(edit @cells, signs.capital)
-      @capitals = :word
-    }
-  }
+  proved require @is_understood() and letter is 'A'..='Z'
+  claim @has_added(letter, old self)
 
+  if @capitals == :off { @begin_capitals(rest) }
+
+  // Inside a passage, there's no capital indicator to end a number.
+  if @is_in_number and letter <= 'J' { put(edit @cells, signs.grade_one) }
   put_root(edit @cells, letter)
   (@is_in_number, @is_at_word_start) = (false, false)
 }
 
+// One indicator makes a capital of a letter, two of a word, and three of a passage.
+fn Writer.begin_capitals(edit self, rest: [u8]) {
+  proved require @is_understood() and @capitals == :off
+  claim @is_understood_after(signs.capital) and not @is_in_number
+  claim print_of(@cells) == print_of(old @cells)
+
+  if @is_at_word_start and passage_length(rest) is some(length) {
+    (@capitals, @after_passage) = (:passage, rest.size - length)
+  } else if rest.first() is some('A'..='Z') {
+    @capitals = :word
+  }
+
+  put(edit @cells, signs.capital)
+  if @capitals != :off { put(edit @cells, signs.capital) }
+  if @capitals == :passage { put(edit @cells, signs.capital) }
+  @is_in_number = false
+}
+
 fn Writer.end_capitals(edit self) {
+  proved require @is_understood()
+  claim @is_understood() and print_of(@cells) == print_of(old @cells)
+
   put(edit @cells, signs.capital)
   put(edit @cells, '⠄')
   (@capitals, @is_in_number) = (:off, false)
 }
 
 fn Writer.write_in_number(edit self, character: u8) {
+  proved require @is_understood() and character is '0'..='9' | '.' | ','
+  claim @has_added(character, old self)
+
   if not @is_in_number { put(edit @cells, signs.numeric) }
   put_root(edit @cells, character)
   if @capitals == :word { @capitals = :off }
@@ -89,6 +142,9 @@ fn Writer.write_in_number(edit self, character: u8) {
 }
 
 fn Writer.write_quote(edit self) {
+  proved require @is_understood() and (@is_in_quote or @is_at_word_start)
+  claim @has_added('"', old self)
+
   opens = not @is_in_quote
   put(edit @cells, if opens { '⠦' } else { '⠴' }, print: '"')
   if @capitals == :word { @capitals = :off }
@@ -96,6 +152,11 @@ fn Writer.write_quote(edit self) {
 }
 
 fn Writer.write_symbol(edit self, symbol: u8) {
+  proved require @is_understood() and has_sign(symbol)
+  proved require symbol is not 'a'..='z' | 'A'..='Z' | '0'..='9'
+  proved require not (@is_in_number and symbol is '.' | ',')
+  claim @has_added(symbol, old self)
+
   // At the start of a word, a bare question mark would be read as an opening quote.
   if symbol == '?' and @is_at_word_start { put(edit @cells, signs.grade_one) }
   if signs.prefix_of(symbol) is some(prefix) { put(edit @cells, prefix) }
@@ -109,7 +170,12 @@ fn put_root(edit cells: List<Cell>, character: u8) {
   put(edit cells, root, print: character)
 }
 
-fn put(edit cells: List<Cell>, dots: Dots, print: u8? = none) { cells.push(Cell { dots, print }) }
+fn put(edit cells: List<Cell>, dots: Dots, print: u8? = none) {
+  claim proofreader.context_after(cells)
+    == proofreader.context_after(old cells).after(Cell { dots, print })
+
+  cells.push(Cell { dots, print })
+}
 
 // A passage is three or more words in capitals. Given the text after a word's first capital, this
 // returns how much of it belongs to the passage, if one starts there.

@@ -36,6 +36,7 @@ test "capitals are marked by the letter, the word or the passage" {
 
 test "a number can't be mistaken for letters" {
   expect dots_of("4b 4k 4B") == "⠼⠙⠰⠃ ⠼⠙⠅ ⠼⠙⠠⠃"
+  expect dots_of("ON THE 4B") == "⠠⠠⠠⠕⠝ ⠞⠓⠑ ⠼⠙⠰⠃⠠⠄"
   expect dots_of("1,000.5") == "⠼⠁⠂⠚⠚⠚⠲⠑"
   expect dots_of("9:30-10") == "⠼⠊⠒⠼⠉⠚⠤⠼⠁⠚"
   expect dots_of(".5 3.a") == "⠼⠲⠑ ⠼⠉⠲⠰⠁"
