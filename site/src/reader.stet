@@ -1,0 +1,104 @@
+// Her finger on one line of braille. It's all in whole numbers, so that its rules can be proved.
+import ./braille { Cell, print_of }
+import ./proofreader
+
+// Places along the line are measured in thousandths of a cell.
+pub const cell_width = 1000
+
+// No jolt throws her finger farther than this from her place.
+const farthest_skid = 2 * cell_width
+
+// On its way back, her finger covers at least this much in each step.
+const slowest_return = 50
+
+// How far her finger glides in one step.
+pub type Pace = Int where 1 <= it <= cell_width
+
+// `crossed` counts the cells that she has read. She's lost from a jolt until her finger is back at
+// the start of the next one.
+pub type Reader {
+  pub readonly text: List<u8>,
+  pub readonly cells: List<Cell>,
+  pub readonly finger: Int = 0,
+  pub readonly crossed: Size = 0,
+  pub readonly printed: List<u8> = [],
+  pub readonly is_lost: Bool = false,
+}
+  // The dots always match the text.
+  claim print_of(@cells) == @text and proofreader.approves(@cells)
+  // The print is that of the cells that she has crossed, each once and in order.
+  claim @crossed <= @cells.size and @printed == print_of(@cells[..@crossed])
+  // Unless she's lost, her finger is past all of those cells, and hasn't passed any other.
+  claim @is_lost or 0 <= @finger - @crossed * cell_width < cell_width
+  claim -farthest_skid <= @finger - @crossed * cell_width <= farthest_skid
+
+// Returns none if the text can't be put into braille.
+pub fn Reader.of(text: [u8]) -> Reader? {
+  claim (result is not none) == text.all(braille.has_sign)
+  claim if result is some(reader) {
+    reader.text == text and reader.finger == 0 and reader.crossed == 0
+  }
+
+  Reader { text, cells: try braille.transcribe(text) }
+}
+
+// Where the first cell that she hasn't read begins.
+pub fn Reader.place(self) -> Int { @crossed * cell_width }
+
+pub fn Reader.is_finished(self) -> Bool { @crossed == @cells.size }
+
+// A jolt knocks her off the line. Whatever her finger skids over doesn't count as read.
+pub fn Reader.skid(edit self, distance: i32) {
+  claim @is_lost and @text == old @text
+  claim @crossed == old @crossed and @printed == old @printed
+
+  @finger = (@finger + distance).clamp(@place() - farthest_skid, @place() + farthest_skid)
+  @is_lost = true
+}
+
+// Moves her finger on, or back toward her place. Returns the cell that she has just crossed, if
+// any.
+pub fn Reader.step(edit self, pace: Pace) -> Cell? {
+  spec is_reading = not (old @is_lost) and not (old @is_finished())
+  spec reaches_end = old @finger + pace >= (old @crossed + 1) * cell_width
+
+  // A cell is read only as her finger glides past its far edge.
+  claim if is_reading { @finger == old @finger + pace and not @is_lost }
+  claim if is_reading and reaches_end {
+    @crossed == old @crossed + 1 and result == @cells[old @crossed]
+  } else {
+    @crossed == old @crossed and result is none
+  }
+
+  // After a jolt she starts again from the cell's near edge, so she always feels the whole of it.
+  claim if old @is_lost { @is_lost == (@finger != @crossed * cell_width) }
+  claim if @is_lost { @stray() <= old @stray() - slowest_return }
+  claim @text == old @text
+
+  if @is_lost {
+    @seek_place()
+    return none
+  }
+
+  cell = try @cells.get(@crossed)
+  @finger += pace
+  if @finger < (@crossed + 1) * cell_width { return none }
+  if cell.print is some(character) { @printed.push(character) }
+  @crossed += 1
+  cell
+}
+
+// She comes back quickly, and slows as she arrives.
+fn Reader.seek_place(edit self) {
+  stride = @stray() / 6 + slowest_return
+  finger = @finger + (@place() - @finger).clamp(-stride, stride)
+  (@finger, @is_lost) = (finger, finger != @place())
+}
+
+fn Reader.stray(self) -> Int { (@finger - @place()).abs() }
+
+// What has been printed is always how the text begins, and in the end it's the whole text.
+pub proof fn never_skips_or_doubles(reader: Reader) {
+  claim reader.printed.is_prefix_of(reader.text)
+  claim if reader.is_finished() { reader.printed == reader.text }
+}
