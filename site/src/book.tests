@@ -1,0 +1,41 @@
+fn message(text: Str) -> Reader { Reader.of(text) else panic("the test's text has signs") }
+
+// Steps until she has read this many characters, and returns them.
+fn read_out(edit book: Book, count: Int) -> Text {
+  var heard = List<u8>()
+  while heard.size < count {
+    if book.step(130)?.print is some(character) { heard.push(character) }
+  }
+
+  heard.utf8_lossy()
+}
+
+test "she reads the whole story in order, and then begins it again" {
+  var book = Book()
+  expected = story.lines.join("") + "Once"
+  expect read_out(edit book, expected.size) == expected
+}
+
+test "after a message, she goes on from where she was in the story" {
+  var book = Book()
+  expect read_out(edit book, 7) == "Once th"
+  book.hand_over(message("Hi!"))
+  expect read_out(edit book, 3) == "Hi!" and book.is_on_message()
+  expect read_out(edit book, 7) == "ere was" and not book.is_on_message()
+}
+
+test "a message that comes between two lines costs her neither of them" {
+  var book = Book()
+  _ = read_out(edit book, story.lines[0].size)
+  for _ in 0..each(0, 50, 100, 112, 113, 114, 130) { _ = book.step(130) }
+  book.hand_over(message("Hi!"))
+  expect read_out(edit book, 14) == "Hi!Its streets"
+}
+
+test "a new message takes the place of the last" {
+  var book = Book()
+  book.hand_over(message("first"))
+  expect read_out(edit book, 2) == "fi"
+  book.hand_over(message("second"))
+  expect read_out(edit book, 10) == "secondOnce"
+}
