@@ -1,0 +1,138 @@
+// The whole ride, without its picture: the road shakes the bus, the bus shakes her hand, and she
+// reads.
+import shading { Vec3, mix, random }
+import ./book { Book }
+import ./reader { Pace, Reader, cell_width }
+import ./route { Progress }
+import ./signs
+import ./sway { Pose, Sway, step_seconds }
+
+// The picture is a long exposure of this many steps.
+pub const exposure_steps = 48
+
+// A touch is remembered until its ripple has faded and its letter has settled.
+pub const touch_seconds = 1.5
+
+// A jolt that moves the book more than this many centimeters under her hand takes her off the line.
+const most_slip = 4.0
+
+// A line slides in from this many cells away.
+const slide_cells = 7
+
+pub type Percent = Int where 0 <= it <= 100
+pub type WordsPerMinute = Int where 12 <= it <= 120
+
+pub data Settings { roughness: Percent = 55, speed: WordsPerMinute = 30, anchor: Percent = 40 }
+
+// A cell that she crossed `age` seconds ago.
+pub data Touch { dots: u32, age: F32 = 0 }
+
+// Where everything was at one step. Since then the bus has gone `legs_since` along its route, and
+// the line has gone `cells_since` past her finger, not counting the steady glide of her reading.
+pub data Instant {
+  bus: Pose,
+  lap: Pose,
+  slip: Pose,
+  swings: Vec3,
+  leans: Vec3,
+  legs_since: F32 = 0,
+  cells_since: F32 = 0,
+}
+
+// `touches` and `exposure` both have the newest first.
+pub type Ride {
+  pub readonly book: Book,
+  pub readonly seconds: F64,
+  pub readonly touches: List<Touch> = [],
+  pub readonly exposure: List<Instant> = [],
+  sway: Sway,
+  looseness: F32 = 0,
+  potholes: Int = 0,
+  road_to_pothole: F32 = 0.9,
+}
+
+// The ride is already under way, so that the first picture has a whole exposure.
+pub fn Ride.new(settings: Settings) -> Ride {
+  var ride = Ride { book: Book(), seconds: 1.6, sway: Sway() }
+  for _ in 0..exposure_steps { ride.step(settings) }
+  ride
+}
+
+pub fn Ride.progress(self) -> Progress { route.progress_at(@seconds) }
+
+// The place on the line that's under her finger, in cells.
+pub fn Ride.under_finger(self) -> F32 {
+  F32(@book.reader().finger) / cell_width - @book.slide().powi(3) * slide_cells
+}
+
+pub fn Ride.hand_over(edit self, take message: Reader) { @book.hand_over(message) }
+
+pub fn Ride.hit_pothole(edit self, depth: F32) {
+  @potholes += 1
+  slant = mix(0.5, 1, random(@potholes))
+  @sway.hit_pothole(depth, if @potholes % 2 == 0 { slant } else { -slant })
+}
+
+pub fn Ride.step(edit self, settings: Settings) {
+  legs = @drive(F32(settings.roughness) / 100)
+
+  // Her grip changes smoothly. Even at its loosest, her hand partly follows the book.
+  @looseness = mix(@looseness, F32(100 - settings.anchor) * 0.0075, 0.15)
+  cells = @move_finger(pace_of(settings.speed))
+  @expose(legs, cells)
+}
+
+// A word is taken to be six cells, and there are 3,600 steps in a minute.
+fn pace_of(speed: WordsPerMinute) -> Pace { speed * 6 * cell_width / 3600 }
+
+// Returns how far the bus went, in legs.
+fn Ride.drive(edit self, roughness: F32) -> F32 {
+  before = @progress()
+  @seconds += step_seconds
+  now = @progress()
+  @sway.step(@seconds, roughness * now.speed, (now.speed - before.speed) / step_seconds)
+
+  // Even on the worst road, potholes are far enough apart for her to read a cell between them.
+  @road_to_pothole -= now.speed * roughness.sqrt() * step_seconds / 3
+  if @road_to_pothole <= 0 {
+    @hit_pothole(roughness.sqrt() * mix(0.75, 1, random(@potholes + 7000)))
+    @road_to_pothole = mix(1, 1.6, random(@potholes + 9000))
+  }
+
+  F32(now.legs - before.legs)
+}
+
+// Returns how many cells went past her finger other than by reading.
+fn Ride.move_finger(edit self, pace: Pace) -> F32 {
+  (before, slide) = (@under_finger(), @book.slide())
+  is_thrown = @sway.upset() * @looseness > most_slip
+  is_gliding = not is_thrown and not @book.reader().is_lost and slide == 0
+  if is_thrown {
+    slipped = (@exposure.first()?.slip.x else 0) - @sway.slip(@looseness).x
+    @book.skid(i32((slipped * 90).to_int_clamped(-cell_width, cell_width)))
+  } else if @book.step(pace) is some(cell) {
+    @touches.insert(0, Touch { dots: signs.bits(cell.dots) })
+  }
+
+  is_new_line = @book.slide() > slide
+  if is_gliding or is_new_line { 0 } else { @under_finger() - before }
+}
+
+fn Ride.expose(edit self, legs: F32, cells: F32) {
+  for edit touch in @touches { touch.age += step_seconds }
+  @touches.retain(touch => touch.age < touch_seconds)
+  for edit instant in @exposure {
+    instant.legs_since += legs
+    instant.cells_since += cells
+  }
+
+  @exposure.insert(0, Instant {
+    bus: @sway.bus(),
+    lap: @sway.lap(),
+    slip: @sway.slip(@looseness),
+    swings: @sway.swings(),
+    leans: @sway.leans(),
+  })
+
+  @exposure.truncate(exposure_steps)
+}

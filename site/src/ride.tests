@@ -1,0 +1,73 @@
+fn run_for(edit ride: Ride, steps: Int, settings: Settings) {
+  for _ in 0..steps { ride.step(settings) }
+}
+
+test "on a smooth road, she reads at the speed that's set" {
+  settings = Settings { roughness: 0, speed: each(12, 60, 120) }
+  var ride = Ride(settings)
+  before = ride.book.reader().finger
+  run_for(edit ride, 120, settings)
+  expect ride.book.reader().finger - before == settings.speed * 200
+  run_for(edit ride, 2000, settings)
+  expect ride.potholes == 0
+}
+
+test "an anchored hand keeps the line still on the worst road, while the bus storms" {
+  settings = Settings { roughness: 100, speed: 12, anchor: 100 }
+  var ride = Ride(settings), widest_sway: F32 = 0
+  for _ in 0..900 {
+    ride.step(settings)
+    expect not ride.book.reader().is_lost
+    expect ride.exposure.all(instant => instant.slip == Pose {} and instant.cells_since == 0)
+    widest_sway = max(widest_sway, ride.exposure[0].lap.y)
+  }
+
+  expect ride.potholes >= 3 and widest_sway > 20
+}
+
+test "a pothole throws a loose hand, which reads nothing until it's back, within two seconds" {
+  settings = Settings { roughness: 0, speed: 120, anchor: 0 }
+  var ride = Ride(settings)
+  crossed = ride.book.reader().crossed
+  ride.hit_pothole(1)
+  run_for(edit ride, 10, settings)
+  expect ride.book.reader().is_lost
+  expect ride.exposure[0].slip.y > 10 and ride.exposure[10].cells_since.abs() > 0.5
+
+  var steps = 10
+  while ride.book.reader().is_lost {
+    ride.step(settings)
+    steps += 1
+  }
+
+  expect steps < 120 and ride.under_finger() == F32(crossed)
+}
+
+test "the slowest, loosest hand on the worst road still reads a cell between any two potholes" {
+  settings = Settings { roughness: 100, speed: 12, anchor: 0 }
+  var ride = Ride(settings)
+  ride.hand_over(Reader.of("a".repeat(400)) else panic("a has a sign"))
+  while ride.potholes < 2 { ride.step(settings) }
+  for pothole in 2..60 {
+    crossed = ride.book.reader().crossed
+    while ride.potholes == pothole { ride.step(settings) }
+    expect ride.book.reader().crossed > crossed
+  }
+}
+
+test "however the sliders move, she feels each cell once and in order" (
+  first: Settings,
+  second: Settings,
+) {
+  var ride = Ride(first), felt = List<u32>()
+  ride.hand_over(Reader.of("Abba") else panic("letters have signs"))
+  while not (ride.book.is_on_message() and ride.book.reader().is_finished()) {
+    ride.step(if felt.size % 2 == 0 { first } else { second })
+    if ride.touches.first() is some(touch) and touch.age < 0.02 {
+      felt.push(touch.dots)
+      if felt.size == 3 { ride.hit_pothole(1) }
+    }
+  }
+
+  expect felt == [32, 1, 3, 3, 1]
+}
