@@ -1,0 +1,68 @@
+// The line of braille, enlarged, as it passes under her finger.
+import gpu
+import graphics { RenderPass }
+import shading { Rgb, Vec2, direction, rgb, saturate, smoothstep, vec2 }
+import ./ride { Instant, Ride }
+import ./signs
+import ./streaks { Spark, View }
+
+// These have the proportions of real braille.
+pub const cell_pitch = 8.6
+const dot_pitch = 3.4
+pub const dot_radius = 1.1
+
+const grains_per_dot = 256
+
+// How far the line moves in the picture when the book slips by a centimeter.
+const slip_scale = 0.75
+
+// The line fades out by this distance on each side of her finger.
+const reach = 62.0
+
+const unread_light = rgb(0.55, 0.8, 1.1)
+const read_light = rgb(1.25, 0.7, 0.22)
+
+data Dot { at: Vec2, light: Rgb }
+
+// Where a dot is, from the middle of its cell. `bit` is 0 for dot 1, and 5 for dot 6.
+pub fn dot_offset(bit: u32) -> Vec2 { vec2(F32(bit / 3) - 0.5, F32(bit % 3) - 1) * dot_pitch }
+
+pub fn is_raised(dots: u32, bit: u32) -> Bool { (dots >> (bit % 6)) & 1 == 1 }
+
+fn visible_dots(ride: Ride) -> List<Dot> {
+  reader = ride.book.reader()
+  var dots = List<Dot>()
+  for index, cell in reader.cells {
+    x = (F32(index) + 0.5 - ride.under_finger()) * cell_pitch
+    if x.abs() > reach { continue }
+    tint = if index < reader.crossed { read_light } else { unread_light }
+    light = tint * (smoothstep(reach, reach - 22, x.abs()) * (1 - ride.book.slide().powi(2)))
+    for bit in u32(0)..6 {
+      if is_raised(signs.bits(cell.dots), bit) {
+        dots.push(Dot { at: vec2(x, 0) + dot_offset(bit), light })
+      }
+    }
+  }
+
+  dots
+}
+
+// Where a point that's on the page now was seen at this instant.
+pub fn seen_at(point: Vec2, instant: Instant) -> Vec2 {
+  shifted = point + vec2(instant.cells_since * cell_pitch, -instant.slip.y * slip_scale)
+  shifted.rotate(direction(-instant.slip.turn * 2))
+}
+
+// A dot's grains lie like the seeds of a sunflower, on a dome that's lit from the upper left.
+fn Dot.spark(self, seed: Size, instant: Instant) -> Spark {
+  offset = direction(F32(seed) * 2.39996) * ((F32(seed) + 0.5) / grains_per_dot).sqrt()
+  shine = 0.4 + saturate(1 - (offset - vec2(-0.3, -0.35)).length()).powi(2) * 2.4
+  Spark { at: seen_at(@at + offset * dot_radius, instant), light: @light * shine, radius: 0.15 }
+}
+
+pub fn draw(edit pass: RenderPass, view: View, ride: Ride, exposure: gpu.Buffer<Instant>) {
+  dots = gpu.Buffer.of(visible_dots(ride))
+  streaks.draw(edit pass, view, dots.size * grains_per_dot, (grain, age) => {
+    dots.items()[grain / grains_per_dot].spark(grain % grains_per_dot, exposure.items()[age])
+  })
+}

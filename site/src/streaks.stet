@@ -1,0 +1,135 @@
+// Draws grains as a long exposure that's taken from her fingertip. Nothing is blurred on purpose:
+// each grain is drawn along the path that it has just taken, so one that kept still is a point.
+import graphics { RenderPass }
+import shading { Camera2d, Rgb, Vec2, Vec4, mix, random, saturate, smoothstep, vec2 }
+import ./ride { exposure_steps }
+
+// A grain as her fingertip saw it at one instant.
+pub data Spark { at: Vec2, light: Rgb, radius: F32 }
+
+// How many steps ago an instant was.
+pub type Age = Int where 0 <= it < exposure_steps
+
+// The part of the picture that shows, with her fingertip at (0, 0), and the size of a pixel in it.
+pub data View { camera: Camera2d, pixel: F32 }
+
+// Every grain has a short head, and one in this many also draws a long tail.
+const grains_per_tail = 7
+const tail_segments = 23
+
+// `across` goes from -1.0 to 1.0 over a stroke's width. `along` is in the same units, and the
+// stroke's round end begins where it passes `reach`.
+data Corner { light: Rgb, across: F32, along: F32 = 0, reach: F32 = 0 }
+
+// `spark_at` says where a grain was at some age, or gives none if it's out of sight.
+pub fn draw(
+  edit pass: RenderPass,
+  view: View,
+  count: Size,
+  spark_at: pure fn(Size, Age) -> Spark?,
+) {
+  pass.draw(
+    :triangle_strip,
+    4,
+    count,
+    :add,
+    (corner, grain) => trace_head(view, grain, corner, spark_at),
+    (_, corner, _) => corner.color(),
+  )
+  pass.draw(
+    :triangle_strip,
+    2 * tail_segments + 2,
+    count / grains_per_tail,
+    :add,
+    (corner, tail) => trace_tail(view, tail * grains_per_tail, corner, spark_at),
+    (_, corner, _) => corner.color(),
+  )
+}
+
+// Some heads lag behind the rest, so that whatever moves throws off a spray.
+fn trace_head(
+  view: View,
+  grain: Size,
+  corner: Size,
+  spark_at: pure fn(Size, Age) -> Spark?,
+) -> (Vec4, Corner)? {
+  lag = chance(grain, 0).powi(4) * 14
+  (from, to) = (try spark_at(grain, age_of(lag)), try spark_at(grain, age_of(lag + 2)))
+  head_corner(view, from, to.at, corner)
+}
+
+fn trace_tail(
+  view: View,
+  grain: Size,
+  corner: Size,
+  spark_at: pure fn(Size, Age) -> Spark?,
+) -> (Vec4, Corner)? {
+  age = F32(corner / 2) * 2
+  (now, here) = (try spark_at(grain, 0), try spark_at(grain, age_of(age)))
+  earlier = try spark_at(grain, age_of(age + 1))
+
+  // Each tail is turned and stretched a little about its head, so that together they fan out.
+  fan = vec2(mix(0.8, 1.25, chance(grain, 1)), (chance(grain, 2) - chance(grain, 3)) * 0.1)
+  fade = saturate(1 - age / (mix(0.35, 0.95, chance(grain, 4)) * exposure_steps))
+  glint = 0.35 + chance(grain, 5).powi(6) * 3
+  spark = Spark {
+    at: now.at + (here.at - now.at).rotate(fan),
+    light: here.light * (fade * fade * glint),
+    radius: here.radius * 0.7,
+  }
+
+  tail_corner(view, spark, (earlier.at - here.at).rotate(fan), corner)
+}
+
+// Draws grains that move with her finger, and so leave no streaks.
+pub fn draw_still(
+  edit pass: RenderPass,
+  view: View,
+  count: Size,
+  spark_of: pure fn(Size) -> Spark,
+) {
+  pass.draw(
+    :triangle_strip,
+    4,
+    count,
+    :add,
+    (corner, grain) => {
+      spark = spark_of(grain)
+      head_corner(view, spark, spark.at, corner)
+    },
+    (_, corner, _) => corner.color(),
+  )
+}
+
+// One of a grain's own random numbers, from 0.0 to 1.0.
+pub fn chance(grain: Size, which: u32) -> F32 { random(u32.wrap(grain) *% 16 +% which) }
+
+fn age_of(steps: F32) -> Age { steps.to_int_clamped(0, exposure_steps - 1) }
+
+// A head's light is spread over its length, so it's brightest when it's still.
+fn head_corner(view: View, spark: Spark, to: Vec2, corner: Size) -> (Vec4, Corner) {
+  radius = max(spark.radius, view.pixel)
+  reach = (to - spark.at).length() / (2 * radius)
+  forward = if reach > 0.01 { (to - spark.at) / (2 * reach) } else { vec2(radius, 0) }
+  (along, across) = (side_of(corner / 2) * (reach + 1), side_of(corner))
+  at = spark.at.mix(to, 0.5) + forward * along + forward.perpendicular() * across
+  light = spark.light * ((spark.radius / radius).powi(2) / (1 + reach * 1.6))
+  (view.camera.project(at), Corner { light, across, along, reach })
+}
+
+// `stride` is how far the grain went in one step, at this part of its tail.
+fn tail_corner(view: View, spark: Spark, stride: Vec2, corner: Size) -> (Vec4, Corner) {
+  radius = max(spark.radius, view.pixel)
+  across = side_of(corner)
+  at = spark.at + stride.normalize_or_zero().perpendicular() * (radius * across)
+  light = spark.light * (spark.radius / radius * 0.3 / (1 + stride.length() * 1.5))
+  (view.camera.project(at), Corner { light, across })
+}
+
+fn side_of(corner: Size) -> F32 {
+  if corner % 2 == 0 { -1 } else { 1 }
+}
+
+fn Corner.color(self) -> shading.Rgba {
+  @light.with_alpha(smoothstep(1, 0.1, vec2(max(@along.abs() - @reach, 0), @across).length()))
+}
