@@ -2,6 +2,7 @@
 import browser
 import gpu
 import graphics
+import ./controls { MessageForm, Sliders }
 import ./picture { Picture }
 import ./ride { Ride, Settings }
 import ./sway { step_seconds }
@@ -13,6 +14,8 @@ var screen: HTMLCanvasElement? = none
 var has_gpu: Bool? = none
 var settings = Settings {}
 var journey = Ride(Settings {})
+live progress = @journey.progress()
+live printed = @journey.book.reader().printed.utf8_lossy()
 
 task travel {
   var last_frame = await Window.next_frame(), unspent = step_seconds / 2.0
@@ -58,10 +61,25 @@ view Page() {
         role="img"
         aria-label="A night bus made of glowing grains arches over the fingertip of a woman who is reading braille. What moves with her finger is sharp, and the rest streaks."
         on.mount={@screen = element}
+        on.pointerdown={@journey.hit_pothole(1)}
       ></canvas>
-      if @has_gpu == false {
-        <p class="no-gpu">"The picture needs a browser that has WebGPU."</p>
-      }
+      // What she has read is on the page as text too, for anyone who can't see the picture.
+      <div class={if @has_gpu == false { "no-gpu" } else { "sr-only" }}>
+        if @has_gpu == false { <p>"The picture needs a browser that has WebGPU."</p> }
+        <p>"She has read: " <b id="printed">{@printed}</b></p>
+      </div>
+      <div class="captions">
+        <h1>"The Still Point Aboard"</h1>
+        <p id="stop">
+          if @progress.is_waiting { "Now at " } else { "Next stop " }
+          <b>{@progress.stop.title}</b>
+        </p>
+      </div>
+    </div>
+    <div class="controls">
+      <Sliders settings={edit @settings}/>
+      <button class="wide-only" on.click={@journey.hit_pothole(1)}>"Hit a pothole"</button>
+      <MessageForm on.send={@journey.hand_over(value)}/>
     </div>
   </main>
 }

@@ -48,3 +48,66 @@ test "the first picture has the story's first word in braille" {
 test "a browser without WebGPU is told so" {
   expect open_tab("/").is_visible("The picture needs a browser that has WebGPU.")
 }
+
+fn transcript(tab: BrowserTab) -> Text { tab.texts(css("#printed")).join("") }
+
+fn set_sliders(tab: BrowserTab, road: Int, speed: Int, anchor: Int) {
+  tab.type("Road roughness", "{road}")
+  tab.type("Reading speed", "{speed}")
+  tab.type("Hand anchor", "{anchor}")
+}
+
+fn hand_over(tab: BrowserTab, text: Str) {
+  tab.type("Your message", text)
+  tab.click("Hand it to her")
+}
+
+test "the sliders say where they're set, and set how fast she reads" {
+  tab = open_tab("/")
+  expect tab.texts(css("label b")) == ["potholed", "30 wpm", "resting"]
+  expect transcript(tab) == "O"
+  set_sliders(tab, 0, 100, 100)
+  expect tab.texts(css("label b")) == ["glass", "100 wpm", "anchored"]
+  wait(1s)
+  expect transcript(tab).trim() == "Once there"
+}
+
+test "she reads a message, and then goes back to her story" {
+  tab = open_tab("/")
+  set_sliders(tab, 0, 100, 100)
+  hand_over(tab, "Bus 42!")
+  expect tab.value("Your message") == ""
+  wait(2500ms)
+  expect transcript(tab) == "Bus 42!"
+  wait(2250ms)
+  expect transcript(tab).trim() == "Once"
+}
+
+test "a message that can't be put into braille is refused, and kept for mending" {
+  tab = open_tab("/")
+  hand_over(tab, "5 €")
+  expect tab.has_text(css(".alert"), "no sign for “€”") and tab.value("Your message") == "5 €"
+  tab.type("Your message", "5 euros")
+  expect tab.count(css(".alert")) == 0
+}
+
+test "a pothole holds up a loose hand, and not an anchored one" {
+  tab = open_tab("/")
+  anchor = each(0, 100)
+  set_sliders(tab, 0, 30, anchor)
+  wait(700ms)
+  expect transcript(tab) == "Onc"
+  tab.click(each("Hit a pothole", css("canvas")))
+  wait(700ms)
+  expect transcript(tab).trim() == (if anchor == 0 { "Onc" } else { "Once" })
+}
+
+test "the stops are announced" {
+  tab = open_tab("/")
+  tab.set_frame_rate(4)
+  expect tab.texts(css("#stop")) == ["Next stop Harp Bridge"]
+  wait(21s)
+  expect tab.texts(css("#stop")) == ["Now at Harp Bridge"]
+  wait(5s)
+  expect tab.texts(css("#stop")) == ["Next stop The Fairground"]
+}
