@@ -111,3 +111,58 @@ test "the stops are announced" {
   wait(5s)
   expect tab.texts(css("#stop")) == ["Next stop The Fairground"]
 }
+
+// The colors at even steps along a stretch of the picture.
+fn colors_along(tab: BrowserTab, from: (F64, F64), to: (F64, F64)) -> List<TestColor> {
+  List.filled_by(25, k => {
+    part = F64(k) / 24.0
+    color(tab, from.0 + (to.0 - from.0) * part, from.1 + (to.1 - from.1) * part)
+  })
+}
+
+fn brightest(colors: [TestColor]) -> TestColor { colors.max_by(brightness) else TestColor {} }
+
+// Has her read a message slowly on a smooth road, and stops just as `until` has been printed.
+fn read_until(tab: BrowserTab, text: Str, until: Str) {
+  set_sliders(tab, 0, 12, 100)
+  hand_over(tab, text)
+  for _ in 0..600 {
+    if transcript(tab) == until { return }
+    wait(17ms)
+  }
+
+  panic("she never got there")
+}
+
+fn skip(tab: BrowserTab, time: Duration) {
+  tab.set_gpu_drawing(false)
+  wait(time)
+}
+
+test "her skin has ridges, and a cell sends a ripple across them" {
+  set_time_limit(120s)
+  tab = open_with_gpu()
+  read_until(tab, "a", "a")
+
+  // The ripple starts from dot 1, at (-6, -3.4), and takes 0.6 seconds to reach this stretch.
+  draw(tab)
+  calm = colors_along(tab, (0.0, 3.0), (3.0, 7.0))
+  expect brightest(calm).r > brightest(calm).b + 40
+  expect calm.any(seen => brightness(seen) < brightness(brightest(calm)) - 40)
+  skip(tab, 550ms)
+  draw(tab)
+  expect brightest(colors_along(tab, (0.0, 3.0), (3.0, 7.0))).g > brightest(calm).g + 50
+}
+
+test "a message has its own dots, and a letter settles below once its cell is crossed" {
+  set_time_limit(120s)
+  tab = open_with_gpu()
+  read_until(tab, "H y", "H")
+  draw(tab)
+  expect [-1.5, -0.5, 0.5, 1.5].map(cell => dots_at(tab, cell * 8.6 - 0.4))
+    == ["6", "125", "", "13456"]
+  expect brightness(brightest(colors_along(tab, (-19.0, 15.5), (-12.0, 15.5)))) < 60
+  skip(tab, 750ms)
+  draw(tab)
+  expect brightness(brightest(colors_along(tab, (-19.0, 15.5), (-12.0, 15.5)))) > 170
+}

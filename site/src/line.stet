@@ -7,7 +7,7 @@ import ./signs
 import ./streaks { Spark, View }
 
 // These have the proportions of real braille.
-pub const cell_pitch = 8.6
+const cell_pitch = 8.6
 const dot_pitch = 3.4
 pub const dot_radius = 1.1
 
@@ -24,10 +24,30 @@ const read_light = rgb(1.25, 0.7, 0.22)
 
 data Dot { at: Vec2, light: Rgb }
 
-// Where a dot is, from the middle of its cell. `bit` is 0 for dot 1, and 5 for dot 6.
-pub fn dot_offset(bit: u32) -> Vec2 { vec2(F32(bit / 3) - 0.5, F32(bit % 3) - 1) * dot_pitch }
+// Where each raised dot is, from the middle of its cell.
+fn dot_offsets(dots: u32) -> List<Vec2> {
+  raised = [0, 1, 2, 3, 4, 5].filter(bit => (dots >> bit) & 1 == 1)
+  raised.map(bit => vec2(F32(bit / 3) - 0.5, F32(bit % 3) - 1) * dot_pitch)
+}
 
-pub fn is_raised(dots: u32, bit: u32) -> Bool { (dots >> (bit % 6)) & 1 == 1 }
+// Where a cell's raised dots are as her finger finishes crossing it. They're repeated to make six,
+// since a shader needs a fixed number. A blank cell gives its middle.
+pub fn just_crossed(dots: u32) -> [Vec2; 6] {
+  offsets = dot_offsets(dots)
+  var places = [vec2(-cell_pitch / 2, 0); 6]
+  if not offsets.is_empty() {
+    for k in 0..6 { places[k] += offsets[k % offsets.size] }
+  }
+
+  places
+}
+
+// Where the dots that are near her finger are seen now.
+pub fn dots_within(ride: Ride, distance: F32) -> List<Vec2> {
+  visible_dots(ride)
+    .map(dot => seen_at(dot.at, ride.exposure[0]))
+    .filter(at => at.length() < distance)
+}
 
 fn visible_dots(ride: Ride) -> List<Dot> {
   reader = ride.book.reader()
@@ -37,10 +57,8 @@ fn visible_dots(ride: Ride) -> List<Dot> {
     if x.abs() > reach { continue }
     tint = if index < reader.crossed { read_light } else { unread_light }
     light = tint * (smoothstep(reach, reach - 22, x.abs()) * (1 - ride.book.slide().powi(2)))
-    for bit in u32(0)..6 {
-      if is_raised(signs.bits(cell.dots), bit) {
-        dots.push(Dot { at: vec2(x, 0) + dot_offset(bit), light })
-      }
+    for offset in dot_offsets(signs.bits(cell.dots)) {
+      dots.push(Dot { at: vec2(x, 0) + offset, light })
     }
   }
 
@@ -57,7 +75,12 @@ pub fn seen_at(point: Vec2, instant: Instant) -> Vec2 {
 fn Dot.spark(self, seed: Size, instant: Instant) -> Spark {
   offset = direction(F32(seed) * 2.39996) * ((F32(seed) + 0.5) / grains_per_dot).sqrt()
   shine = 0.4 + saturate(1 - (offset - vec2(-0.3, -0.35)).length()).powi(2) * 2.4
-  Spark { at: seen_at(@at + offset * dot_radius, instant), light: @light * shine, radius: 0.15 }
+  sparkle = 0.5 + streaks.chance(seed, 6).powi(4) * 4
+  Spark {
+    at: seen_at(@at + offset * dot_radius, instant),
+    light: @light * (shine * sparkle),
+    radius: 0.14,
+  }
 }
 
 pub fn draw(edit pass: RenderPass, view: View, ride: Ride, exposure: gpu.Buffer<Instant>) {

@@ -3,9 +3,12 @@ import browser
 import gpu
 import graphics { Frame, RenderPass, Sampler, Texture }
 import shading { Camera2d, Rgb, Vec2, black, direction, exp, log2, rgb, transparent, vec2 }
+import ./fingertip
+import ./letters
 import ./line
 import ./ride { Ride }
-import ./streaks { View }
+import ./streaks { Spark, View }
+import ./typeface { Typeface }
 
 // At least this much shows, whatever the window's shape.
 const least_size = vec2(104, 112)
@@ -23,9 +26,11 @@ pub fn view_of(width: F32, height: F32) -> View {
 }
 
 // The grains that stay on the GPU from one frame to the next.
-pub type Picture {}
+pub type Picture { skin: gpu.Buffer<Spark>, face: Typeface }
 
-pub fn Picture.new() -> Picture { Picture {} }
+pub fn Picture.new() -> Picture {
+  Picture { skin: gpu.Buffer.of(fingertip.ridges()), face: Typeface() }
+}
 
 pub fn Picture.draw(self, canvas: HTMLCanvasElement, ride: Ride) {
   var frame = Frame(canvas)
@@ -55,7 +60,9 @@ pub fn Picture.draw(self, canvas: HTMLCanvasElement, ride: Ride) {
 
 fn Picture.draw_grains(self, edit pass: RenderPass, view: View, ride: Ride) {
   exposure = gpu.Buffer.of(ride.exposure)
+  fingertip.draw(edit pass, view, @skin, ride)
   line.draw(edit pass, view, ride, exposure)
+  letters.draw(edit pass, view, @face, ride)
 }
 
 // Averages a small copy of the picture over a spiral, whose samples crowd toward its middle.

@@ -1,0 +1,70 @@
+// The printed letters, whose grains pour from the dots of a cell and settle below the line.
+import gpu
+import graphics { RenderPass }
+import math { pi }
+import shading { Vec2, mix, rgb, saturate, sin, smoothstep, vec2 }
+import ./line
+import ./ride { Ride, touch_seconds }
+import ./signs
+import ./streaks { Age, Spark, View, chance }
+import ./sway { step_seconds }
+import ./typeface { Metrics, Typeface, grains_per_letter }
+
+const em = 6.4
+
+// The newest letter ends here, and pushes the others to the left.
+const line_end = vec2(-11, 16.5)
+
+const settled_light = rgb(1.1, 0.72, 0.36)
+const falling_light = rgb(1.3, 0.62, 0.14)
+
+// `sources` are the dots that its grains pour from.
+data Letter { character: u8, at: Vec2, sources: [Vec2; 6], age: F32, shine: F32 }
+
+// Lays out the letters of the cells that she has crossed, newest first, until they reach `left`.
+fn set_in_type(ride: Ride, metrics: [Metrics], left: F32) -> List<Letter> {
+  reader = ride.book.reader()
+  var letters = List<Letter>(), x = line_end.x - ride.book.slide().powi(2) * 8
+  for newness, cell in reader.cells[..reader.crossed].reversed() {
+    character = cell.print else continue
+    age = ride.touches.get(newness)?.age else touch_seconds
+    width = metrics[character].width * em
+    at = vec2(x - width, line_end.y)
+    if at.x < left { break }
+    x -= width * smoothstep(0, 0.35, age)
+
+    presence = smoothstep(left, left + 16, at.x) * (1 - ride.book.slide().abs())
+    shine = metrics[character].ink * 8 * presence
+    letters.push(Letter {
+      character,
+      at,
+      sources: line.just_crossed(signs.bits(cell.dots)),
+      age,
+      shine,
+    })
+  }
+
+  letters
+}
+
+// `home` is the grain's place in the letter's shape.
+fn Letter.spark(self, seed: Size, home: Vec2, steps_ago: Age) -> Spark {
+  // The streaks are kept short, so that a letter can be read as soon as it lands.
+  age = @age - F32(steps_ago) * step_seconds * 0.4
+  fallen = smoothstep(0, 0.5, age - chance(seed, 7) * 0.2)
+  source = @sources[seed % 6] + (vec2(chance(seed, 8), chance(seed, 9)) - 0.5) * line.dot_radius
+  swerve = vec2(mix(-1, 2.5, chance(seed, 10)), 1.5) * sin(fallen * pi)
+  Spark {
+    at: source.mix(@at + home * em, fallen) + swerve,
+    light: falling_light.mix(settled_light, fallen.powi(4)) * (@shine * saturate(fallen * 4)),
+    radius: 0.13,
+  }
+}
+
+pub fn draw(edit pass: RenderPass, view: View, face: Typeface, ride: Ride) {
+  letters = gpu.Buffer.of(set_in_type(ride, face.metrics, max(view.camera.top_left.x, -88)))
+  streaks.draw(edit pass, view, letters.size * grains_per_letter, (grain, age) => {
+    (letter, seed) = (letters.items()[grain / grains_per_letter], grain % grains_per_letter)
+    letter.spark(seed, face.grains.items()[Int(letter.character) * grains_per_letter + seed], age)
+  })
+}
