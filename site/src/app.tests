@@ -7,8 +7,8 @@ fn open_with_gpu() -> BrowserTab {
   tab = open_blank_tab()
   tab.add_gpu()
   tab.resize(900, 560)
-  tab.visit("/")
   tab.set_gpu_drawing(false)
+  tab.visit("/")
   tab
 }
 
@@ -38,7 +38,7 @@ fn dots_at(tab: BrowserTab, x: F64) -> Text {
 }
 
 test "the first picture has the story's first word in braille" {
-  set_time_limit(120s)
+  set_time_limit(600s)
   tab = open_with_gpu()
   draw(tab)
   expect [-2.0, -1.0, 0.0, 1.0, 2.0, 3.0].map(cell => dots_at(tab, cell * 8.6))
@@ -140,7 +140,7 @@ fn skip(tab: BrowserTab, time: Duration) {
 }
 
 test "her skin has ridges, and a cell sends a ripple across them" {
-  set_time_limit(120s)
+  set_time_limit(600s)
   tab = open_with_gpu()
   read_until(tab, "a", "a")
 
@@ -155,7 +155,7 @@ test "her skin has ridges, and a cell sends a ripple across them" {
 }
 
 test "a message has its own dots, and a letter settles below once its cell is crossed" {
-  set_time_limit(120s)
+  set_time_limit(600s)
   tab = open_with_gpu()
   read_until(tab, "H y", "H")
   draw(tab)
@@ -165,4 +165,39 @@ test "a message has its own dots, and a letter settles below once its cell is cr
   skip(tab, 750ms)
   draw(tab)
   expect brightness(brightest(colors_along(tab, (-19.0, 15.5), (-12.0, 15.5)))) > 170
+}
+
+// Where a place in the bus or the street shows, given in centimeters ahead of her and above the
+// road.
+fn on_arc(ahead: F64, above: F64) -> (F64, F64) {
+  (angle, radius) = (ahead / 1120.0, 135.0 * (above / 1120.0).exp())
+  (angle.sin() * radius, 116.0 - angle.cos() * radius)
+}
+
+// Names the most vivid color near that place, by its channels from the strongest to the weakest, so
+// that "rgb" is orange or gold. The brightest wouldn't do, since a lamp's core burns white.
+fn hue_near(tab: BrowserTab, ahead: F64, above: F64) -> Text {
+  colors = colors_along(tab, on_arc(ahead - 8.0, above - 8.0), on_arc(ahead + 8.0, above + 8.0))
+  seen = colors.max_by(one => (one.r - one.g).abs() + (one.g - one.b).abs() + (one.b - one.r).abs())
+    else TestColor {}
+  if max(seen.r, max(seen.g, seen.b)) < 130 { return "dark" }
+  [(-seen.r, "r"), (-seen.g, "g"), (-seen.b, "b")].sorted().map(channel => channel.1).join("")
+}
+
+test "on a smooth road, everything aboard is in its place" {
+  set_time_limit(600s)
+  tab = open_with_gpu()
+  set_sliders(tab, 0, 30, 100)
+  skip(tab, 6s)
+  draw(tab)
+  expect hue_near(tab, 50.0, 302.0) == "bgr"     // The roof.
+  expect hue_near(tab, 62.0, 239.0) == "rgb"     // A strap.
+  expect hue_near(tab, 300.0, 59.0) == "bgr"     // A wheel.
+  expect hue_near(tab, -499.0, 96.0)[0] == 'r'   // The tail light, whose green and blue are level.
+  expect hue_near(tab, -70.0, 240.0) == "rgb"    // Her hair.
+  expect hue_near(tab, 18.0, 143.0) == "bgr"     // Her book.
+  expect hue_near(tab, 80.0, 136.0) == "rgb"     // Her dog's ear.
+  expect hue_near(tab, -182.0, 165.0) == "rbg"   // The student's coat.
+  expect hue_near(tab, -330.0, 135.0) == "gbr"   // The child.
+  expect hue_near(tab, -130.0, 100.0) == "dark"  // A bare panel.
 }

@@ -3,12 +3,17 @@ import browser
 import gpu
 import graphics { Frame, RenderPass, Sampler, Texture }
 import shading { Camera2d, Rgb, Vec2, black, direction, exp, log2, rgb, transparent, vec2 }
+import ./bus
 import ./fingertip
 import ./letters
 import ./line
+import ./passengers
 import ./ride { Ride }
+import ./scenery
+import ./sketch { Grain, Sketch }
 import ./streaks { Spark, View }
 import ./typeface { Typeface }
+import ./woman
 
 // At least this much shows, whatever the window's shape.
 const least_size = vec2(104, 112)
@@ -26,10 +31,24 @@ pub fn view_of(width: F32, height: F32) -> View {
 }
 
 // The grains that stay on the GPU from one frame to the next.
-pub type Picture { skin: gpu.Buffer<Spark>, face: Typeface }
+pub type Picture { skin: gpu.Buffer<Spark>, face: Typeface, aboard: gpu.Buffer<Grain> }
 
 pub fn Picture.new() -> Picture {
-  Picture { skin: gpu.Buffer.of(fingertip.ridges()), face: Typeface() }
+  Picture {
+    skin: gpu.Buffer.of(fingertip.ridges()),
+    face: Typeface(),
+    aboard: gpu.Buffer.of(everything_aboard()),
+  }
+}
+
+// Nearer things are drawn later, and hide what's behind them.
+fn everything_aboard() -> List<Grain> {
+  var art = Sketch()
+  bus.add_body(edit art)
+  passengers.add_all(edit art)
+  woman.add(edit art)
+  bus.add_wheels(edit art)
+  art.grains
 }
 
 pub fn Picture.draw(self, canvas: HTMLCanvasElement, ride: Ride) {
@@ -60,6 +79,7 @@ pub fn Picture.draw(self, canvas: HTMLCanvasElement, ride: Ride) {
 
 fn Picture.draw_grains(self, edit pass: RenderPass, view: View, ride: Ride) {
   exposure = gpu.Buffer.of(ride.exposure)
+  scenery.draw(edit pass, view, @aboard, scenery.aboard(ride.progress().legs), exposure)
   fingertip.draw(edit pass, view, @skin, ride)
   line.draw(edit pass, view, ride, exposure)
   letters.draw(edit pass, view, @face, ride)

@@ -1,0 +1,13 @@
+// The colors of the grains. Gold is kept for her and her book, so that the eye finds her first.
+import shading { rgb }
+
+pub const gold = rgb(1.5, 0.85, 0.26)
+pub const cream = rgb(1.4, 1.15, 0.8)
+pub const amber = rgb(1.5, 0.45, 0.05)
+pub const coral = rgb(1.4, 0.24, 0.18)
+pub const pink = rgb(1.25, 0.18, 0.62)
+pub const violet = rgb(0.55, 0.25, 1.5)
+pub const blue = rgb(0.12, 0.32, 1.4)
+pub const ice = rgb(0.45, 0.85, 1.4)
+pub const teal = rgb(0.05, 0.7, 0.8)
+pub const green = rgb(0.14, 0.9, 0.4)
