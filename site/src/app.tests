@@ -201,3 +201,17 @@ test "on a smooth road, everything aboard is in its place" {
   expect hue_near(tab, -330.0, 135.0) == "gbr"   // The child.
   expect hue_near(tab, -130.0, 100.0) == "dark"  // A bare panel.
 }
+
+test "a streetlight is a long streak until the bus stops" {
+  set_time_limit(600s)
+  tab = open_with_gpu()
+  set_sliders(tab, 0, 30, 100)
+  skip(tab, 2850ms)
+  draw(tab)
+  expect [216.0, 290.0].all(ahead => hue_near(tab, ahead, 385.0) == "rgb")
+
+  // At a stop, the same lamp is in the same place.
+  skip(tab, 20s)
+  draw(tab)
+  expect hue_near(tab, 216.0, 385.0) == "rgb" and hue_near(tab, 290.0, 385.0) != "rgb"
+}

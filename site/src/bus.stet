@@ -49,18 +49,12 @@ fn add_lights(edit art: Sketch) {
   art.lamp(vec2(-499, 96), 6, coral)
   art.lamp(vec2(-499, 116), 4, amber)
   art.lamp(vec2(500, 84), 7, cream)
-  for reach in 1..=5 {
-    far = F32(reach) * 45
-    art.fill(
-      [
-        vec2(504, 84),
-        vec2(504 + far, 84 + far * 0.08),
-        vec2(504 + far, 84 - far * 0.34),
-        vec2(504, 84),
-      ],
-      cream * 0.3,
-      density: 0.2,
-    )
+
+  // Dust in the headlight's beam.
+  for _ in 0..1200 {
+    far = art.between(0, 1)
+    aim = art.between(-0.14, 0.02) + art.between(-0.14, 0.06)
+    art.dot(vec2(504, 84) + direction(aim) * (far * 260), cream * (0.35 * (1 - far).powi(2)))
   }
 }
 

@@ -17,7 +17,7 @@ const grains_per_dot = 256
 const slip_scale = 0.75
 
 // The line fades out by this distance on each side of her finger.
-const reach = 62.0
+const reach = 60.0
 
 const unread_light = rgb(0.55, 0.8, 1.1)
 const read_light = rgb(1.25, 0.7, 0.22)

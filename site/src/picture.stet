@@ -12,6 +12,7 @@ import ./ride { Ride }
 import ./scenery
 import ./sketch { Grain, Sketch }
 import ./streaks { Spark, View }
+import ./street { Street }
 import ./typeface { Typeface }
 import ./woman
 
@@ -31,13 +32,19 @@ pub fn view_of(width: F32, height: F32) -> View {
 }
 
 // The grains that stay on the GPU from one frame to the next.
-pub type Picture { skin: gpu.Buffer<Spark>, face: Typeface, aboard: gpu.Buffer<Grain> }
+pub type Picture {
+  skin: gpu.Buffer<Spark>,
+  face: Typeface,
+  aboard: gpu.Buffer<Grain>,
+  outside: Street,
+}
 
 pub fn Picture.new() -> Picture {
   Picture {
     skin: gpu.Buffer.of(fingertip.ridges()),
     face: Typeface(),
     aboard: gpu.Buffer.of(everything_aboard()),
+    outside: Street(),
   }
 }
 
@@ -79,6 +86,7 @@ pub fn Picture.draw(self, canvas: HTMLCanvasElement, ride: Ride) {
 
 fn Picture.draw_grains(self, edit pass: RenderPass, view: View, ride: Ride) {
   exposure = gpu.Buffer.of(ride.exposure)
+  @outside.draw(edit pass, view, ride.progress().legs, exposure)
   scenery.draw(edit pass, view, @aboard, scenery.aboard(ride.progress().legs), exposure)
   fingertip.draw(edit pass, view, @skin, ride)
   line.draw(edit pass, view, ride, exposure)

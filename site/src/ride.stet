@@ -46,6 +46,7 @@ pub type Ride {
   pub readonly touches: List<Touch> = [],
   pub readonly exposure: List<Instant> = [],
   sway: Sway,
+  roughness: F32 = 0,
   looseness: F32 = 0,
   potholes: Int = 0,
   road_to_pothole: F32 = 0.9,
@@ -74,10 +75,11 @@ pub fn Ride.hit_pothole(edit self, depth: F32) {
 }
 
 pub fn Ride.step(edit self, settings: Settings) {
-  legs = @drive(F32(settings.roughness) / 100)
+  // The sliders take hold smoothly. Even at its loosest, her hand partly follows the book.
+  @roughness = mix(@roughness, F32(settings.roughness) / 100, 0.1)
+  @looseness = mix(@looseness, F32(100 - settings.anchor) / 100 * 0.75, 0.15)
 
-  // Her grip changes smoothly. Even at its loosest, her hand partly follows the book.
-  @looseness = mix(@looseness, F32(100 - settings.anchor) * 0.0075, 0.15)
+  legs = @drive()
   cells = @move_finger(pace_of(settings.speed))
   @expose(legs, cells)
 }
@@ -86,16 +88,16 @@ pub fn Ride.step(edit self, settings: Settings) {
 fn pace_of(speed: WordsPerMinute) -> Pace { speed * 6 * cell_width / 3600 }
 
 // Returns how far the bus went, in legs.
-fn Ride.drive(edit self, roughness: F32) -> F32 {
+fn Ride.drive(edit self) -> F32 {
   before = @progress()
   @seconds += step_seconds
   now = @progress()
-  @sway.step(@seconds, roughness * now.speed, (now.speed - before.speed) / step_seconds)
+  @sway.step(@seconds, @roughness * now.speed, (now.speed - before.speed) / step_seconds)
 
   // Even on the worst road, potholes are far enough apart for her to read a cell between them.
-  @road_to_pothole -= now.speed * roughness.sqrt() * step_seconds / 3
+  @road_to_pothole -= now.speed * @roughness.sqrt() * step_seconds / 3
   if @road_to_pothole <= 0 {
-    @hit_pothole(roughness.sqrt() * mix(0.75, 1, random(@potholes + 7000)))
+    @hit_pothole(@roughness.sqrt() * mix(0.75, 1, random(@potholes + 7000)))
     @road_to_pothole = mix(1, 1.6, random(@potholes + 9000))
   }
 

@@ -1,5 +1,5 @@
-// Draws grains as a long exposure that's taken from her fingertip. Nothing is blurred on purpose:
-// each grain is drawn along the path that it has just taken, so one that kept still is a point.
+// Draws grains as a long exposure that's taken from her fingertip. Each grain is drawn along the
+// path that it has just taken, so one that kept still is a point.
 import graphics { RenderPass }
 import shading { Camera2d, Rgb, Vec2, Vec4, mix, random, saturate, smoothstep, vec2 }
 import ./ride { exposure_steps }
@@ -14,7 +14,7 @@ pub type Age = Int where 0 <= it < exposure_steps
 pub data View { camera: Camera2d, pixel: F32 }
 
 // Every grain has a short head, and one in this many also draws a long tail.
-const grains_per_tail = 7
+const grains_per_tail = 5
 const tail_segments = 23
 
 // `across` goes from -1.0 to 1.0 over a stroke's width. `along` is in the same units, and the
@@ -53,8 +53,8 @@ fn trace_head(
   corner: Size,
   spark_at: pure fn(Size, Age) -> Spark?,
 ) -> (Vec4, Corner)? {
-  lag = chance(grain, 0).powi(4) * 14
-  (from, to) = (try spark_at(grain, age_of(lag)), try spark_at(grain, age_of(lag + 2)))
+  lag = chance(grain, 0).powi(3) * 12
+  (from, to) = (try spark_at(grain, age_of(lag)), try spark_at(grain, age_of(lag + 3)))
   head_corner(view, from, to.at, corner)
 }
 
@@ -68,17 +68,23 @@ fn trace_tail(
   (now, here) = (try spark_at(grain, 0), try spark_at(grain, age_of(age)))
   earlier = try spark_at(grain, age_of(age + 1))
 
-  // Each tail is turned and stretched a little about its head, so that together they fan out.
-  fan = vec2(mix(0.8, 1.25, chance(grain, 1)), (chance(grain, 2) - chance(grain, 3)) * 0.1)
-  fade = saturate(1 - age / (mix(0.35, 0.95, chance(grain, 4)) * exposure_steps))
-  glint = 0.35 + chance(grain, 5).powi(6) * 3
+  fade = saturate(1 - age / (mix(0.5, 0.95, chance(grain, 4)) * exposure_steps))
+  glint = 0.5 + chance(grain, 5).powi(5) * 4
+  (offset, next_offset) = (fanned(grain, here.at - now.at), fanned(grain, earlier.at - now.at))
   spark = Spark {
-    at: now.at + (here.at - now.at).rotate(fan),
+    at: now.at + offset,
     light: here.light * (fade * fade * glint),
     radius: here.radius * 0.7,
   }
 
-  tail_corner(view, spark, (earlier.at - here.at).rotate(fan), corner)
+  tail_corner(view, spark, next_offset - offset, corner)
+}
+
+// Each tail is turned and stretched about its head, so that together they fan out. Short tails are
+// stretched the most, which lets even a gentle sway show.
+fn fanned(grain: Size, offset: Vec2) -> Vec2 {
+  stretch = 1 + chance(grain, 1).powi(2) * 3.2 / (1 + offset.length() / 9)
+  offset.rotate(vec2(1, (chance(grain, 2) - chance(grain, 3)) * 0.08)) * stretch
 }
 
 // Draws grains that move with her finger, and so leave no streaks.
@@ -113,7 +119,7 @@ fn head_corner(view: View, spark: Spark, to: Vec2, corner: Size) -> (Vec4, Corne
   forward = if reach > 0.01 { (to - spark.at) / (2 * reach) } else { vec2(radius, 0) }
   (along, across) = (side_of(corner / 2) * (reach + 1), side_of(corner))
   at = spark.at.mix(to, 0.5) + forward * along + forward.perpendicular() * across
-  light = spark.light * ((spark.radius / radius).powi(2) / (1 + reach * 1.6))
+  light = spark.light * ((spark.radius / radius).powi(2) / (1 + reach * 2.6))
   (view.camera.project(at), Corner { light, across, along, reach })
 }
 
@@ -122,7 +128,7 @@ fn tail_corner(view: View, spark: Spark, stride: Vec2, corner: Size) -> (Vec4, C
   radius = max(spark.radius, view.pixel)
   across = side_of(corner)
   at = spark.at + stride.normalize_or_zero().perpendicular() * (radius * across)
-  light = spark.light * (spark.radius / radius * 0.3 / (1 + stride.length() * 1.5))
+  light = spark.light * (spark.radius / radius * 0.45 / (1 + stride.length() * 1.2))
   (view.camera.project(at), Corner { light, across })
 }
 

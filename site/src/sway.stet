@@ -46,9 +46,9 @@ pub fn Sway.new() -> Sway { Sway {} }
 // `roughness` is 0.0 on a smooth road or at rest, and `push` is how fast the bus is gaining speed.
 pub fn Sway.step(edit self, seconds: F64, roughness: F32, push: F32) {
   @rumble = Pose {
-    x: wave(seconds, 0.83) * 6 + wave(seconds, 0.31) * 6,
-    y: wave(seconds, 1.07) * 6 + wave(seconds, 0.47) * 4,
-    turn: wave(seconds, 0.59) * 0.04 + wave(seconds, 0.23) * 0.025,
+    x: wave(seconds, 0.62) * 22 + wave(seconds, 0.27) * 12,
+    y: wave(seconds + 0.4, 0.62) * 15 + wave(seconds, 1.07) * 6,
+    turn: wave(seconds, 0.53) * 0.06 + wave(seconds, 0.23) * 0.025,
   } * roughness
 
   nudge = vec3(wave(seconds, 0.7), wave(seconds, 0.81), wave(seconds, 0.93)) * roughness
@@ -75,7 +75,7 @@ pub fn Sway.bus(self) -> Pose { @body.pose() }
 pub fn Sway.lap(self) -> Pose { @rumble + @jolt.pose() }
 
 // Her book, as seen from her hand. Even a loose hand follows most of the rumble.
-pub fn Sway.slip(self, looseness: F32) -> Pose { (@rumble * 0.25 + @jolt.pose()) * looseness }
+pub fn Sway.slip(self, looseness: F32) -> Pose { (@rumble * 0.1 + @jolt.pose()) * looseness }
 
 // How far the last pothole is still throwing her lap, wherever it is in its swing.
 pub fn Sway.upset(self) -> F32 {

@@ -14,9 +14,8 @@ const size = 1.3
 const fingertip = vec2(41, 66)
 
 pub fn add(edit art: Sketch) {
-  place(edit art, :cabin)
-  bus.add_seat(edit art)
   place(edit art, :lap)
+  bus.add_seat(edit art)
   add_head(edit art)
   add_body(edit art)
   add_book(edit art)
