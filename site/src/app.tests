@@ -215,3 +215,19 @@ test "a streetlight is a long streak until the bus stops" {
   draw(tab)
   expect hue_near(tab, 216.0, 385.0) == "rgb" and hue_near(tab, 290.0, 385.0) != "rgb"
 }
+
+test "each stop that's announced has its own sights" {
+  set_time_limit(600s)
+  tab = open_with_gpu()
+  skip(tab, 23s)
+  draw(tab)
+  expect tab.texts(css("#stop")) == ["Now at Harp Bridge"]
+  expect hue_near(tab, 30.0, 390.0) == "rgb"    // The moon.
+  expect hue_near(tab, -455.0, 400.0) == "brg"  // The violet cables at a pylon.
+  expect hue_near(tab, -270.0, 395.0) != "gbr"
+  skip(tab, 26s)
+  draw(tab)
+  expect tab.texts(css("#stop")) == ["Now at The Fairground"]
+  expect hue_near(tab, -270.0, 395.0) == "gbr"  // A firework.
+  expect hue_near(tab, -612.0, 40.0) == "rgb"   // A tent.
+}

@@ -86,7 +86,7 @@ pub fn Picture.draw(self, canvas: HTMLCanvasElement, ride: Ride) {
 
 fn Picture.draw_grains(self, edit pass: RenderPass, view: View, ride: Ride) {
   exposure = gpu.Buffer.of(ride.exposure)
-  @outside.draw(edit pass, view, ride.progress().legs, exposure)
+  @outside.draw(edit pass, view, ride, exposure)
   scenery.draw(edit pass, view, @aboard, scenery.aboard(ride.progress().legs), exposure)
   fingertip.draw(edit pass, view, @skin, ride)
   line.draw(edit pass, view, ride, exposure)

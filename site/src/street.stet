@@ -4,10 +4,12 @@ import graphics { RenderPass }
 import shading { vec2 }
 import ./colors { amber, blue, cream, ice, violet }
 import ./outlines { corners, curve }
-import ./ride { Instant }
+import ./ride { Instant, Ride }
+import ./route { Stop }
 import ./scenery { Layer, sight }
 import ./sketch { Grain, Sketch }
 import ./streaks { View }
+import ./town
 
 // The street is made of stretches that are as long as she can see, so two are enough at any time.
 const stretch_length = 2 * sight
@@ -15,9 +17,17 @@ const stretch_length = 2 * sight
 // The roadside is nearer than the town, and so goes by this many times as fast.
 const roadside_stretches_per_leg = 5
 
-pub type Street { roadside: gpu.Buffer<Grain> }
+// The fair's big wheel takes this long to go around.
+const big_wheel_seconds = 50.0
 
-pub fn Street.new() -> Street { Street { roadside: gpu.Buffer.of(roadside()) } }
+pub type Street { roadside: gpu.Buffer<Grain>, town: List<gpu.Buffer<Grain>> }
+
+pub fn Street.new() -> Street {
+  Street {
+    roadside: gpu.Buffer.of(roadside()),
+    town: Stop.all.map(stop => gpu.Buffer.of(town.around(stop))),
+  }
+}
 
 pub fn roadside() -> List<Grain> {
   var art = Sketch()
@@ -49,9 +59,20 @@ pub fn Street.draw(
   self,
   edit pass: RenderPass,
   view: View,
-  legs: F64,
+  ride: Ride,
   exposure: gpu.Buffer<Instant>,
 ) {
+  legs = ride.progress().legs
+  for (number, offset) in stretches_in_sight(legs) {
+    layer = Layer {
+      offset,
+      pace: stretch_length,
+      wheel_turns: F32(ride.seconds / big_wheel_seconds),
+    }
+
+    scenery.draw(edit pass, view, @town[Int(route.stop_at(number))], layer, exposure)
+  }
+
   for (_, offset) in stretches_in_sight(legs * roadside_stretches_per_leg) {
     layer = Layer { offset, pace: stretch_length * roadside_stretches_per_leg }
     scenery.draw(edit pass, view, @roadside, layer, exposure)
