@@ -48,7 +48,7 @@ fn set_in_type(ride: Ride, metrics: [Metrics], left: F32) -> List<Letter> {
 }
 
 // `home` is the grain's place in the letter's shape.
-fn Letter.spark(self, seed: Size, home: Vec2, steps_ago: Age) -> Spark {
+fn Letter.spark(self, seed: u32, home: Vec2, steps_ago: Age) -> Spark {
   // The streaks are kept short, so that a letter can be read as soon as it lands.
   age = @age - F32(steps_ago) * step_seconds * 0.4
   fallen = smoothstep(0, 0.5, age - chance(seed, 7) * 0.2)

@@ -72,7 +72,7 @@ pub fn seen_at(point: Vec2, instant: Instant) -> Vec2 {
 }
 
 // A dot's grains lie like the seeds of a sunflower, on a dome that's lit from the upper left.
-fn Dot.spark(self, seed: Size, instant: Instant) -> Spark {
+fn Dot.spark(self, seed: u32, instant: Instant) -> Spark {
   offset = direction(F32(seed) * 2.39996) * ((F32(seed) + 0.5) / grains_per_dot).sqrt()
   shine = 0.4 + saturate(1 - (offset - vec2(-0.3, -0.35)).length()).powi(2) * 2.4
   sparkle = 0.5 + streaks.chance(seed, 6).powi(4) * 4

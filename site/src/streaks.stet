@@ -15,33 +15,54 @@ pub data View { camera: Camera2d, pixel: F32 }
 
 // Every grain has a short head, and one in this many also draws a long tail.
 const grains_per_tail = 5
-const tail_segments = 23
+const head_corners = 4
+
+// A tail has a pair of corners for every second step.
+const tail_corners = exposure_steps
 
 // `across` goes from -1.0 to 1.0 over a stroke's width. `along` is in the same units, and the
 // stroke's round end begins where it passes `reach`.
 data Corner { light: Rgb, across: F32, along: F32 = 0, reach: F32 = 0 }
 
 // `spark_at` says where a grain was at some age, or gives none if it's out of sight.
-pub fn draw(
-  edit pass: RenderPass,
-  view: View,
-  count: Size,
-  spark_at: pure fn(Size, Age) -> Spark?,
-) {
-  pass.draw(
-    :triangle_strip,
-    4,
+pub fn draw(edit pass: RenderPass, view: View, count: Size, spark_at: pure fn(u32, Age) -> Spark?) {
+  draw_strips(
+    edit pass,
     count,
-    :add,
-    (corner, grain) => trace_head(view, grain, corner, spark_at),
-    (_, corner, _) => corner.color(),
+    head_corners,
+    (grain, corner) => trace_head(view, grain, corner, spark_at),
   )
+  draw_strips(edit pass, count / grains_per_tail, tail_corners, (tail, corner) => {
+    trace_tail(view, tail *% grains_per_tail, corner, spark_at)
+  })
+}
+
+// Draws grains that move with her finger, and so leave no streaks.
+pub fn draw_still(edit pass: RenderPass, view: View, count: Size, spark_of: pure fn(u32) -> Spark) {
+  draw_strips(edit pass, count, head_corners, (grain, corner) => {
+    spark = spark_of(grain)
+    head_corner(view, spark, spark.at, corner)
+  })
+}
+
+// Many tiny instances are slow, so the strips are joined into one. Each repeats its first and last
+// corners, which makes the triangles between them empty.
+inline fn draw_strips(
+  edit pass: RenderPass,
+  count: Size,
+  corners: u8,
+  corner_at: pure fn(u32, u32) -> (Vec4, Corner)?,
+) {
+  length = u32(corners) + 2
   pass.draw(
     :triangle_strip,
-    2 * tail_segments + 2,
-    count / grains_per_tail,
+    count * length,
+    1,
     :add,
-    (corner, tail) => trace_tail(view, tail * grains_per_tail, corner, spark_at),
+    (vertex, _) => corner_at(
+      u32.wrap(vertex) / length,
+      (u32.wrap(vertex) % length).clamp(1, corners) - 1,
+    ),
     (_, corner, _) => corner.color(),
   )
 }
@@ -49,9 +70,9 @@ pub fn draw(
 // Some heads lag behind the rest, so that whatever moves throws off a spray.
 fn trace_head(
   view: View,
-  grain: Size,
-  corner: Size,
-  spark_at: pure fn(Size, Age) -> Spark?,
+  grain: u32,
+  corner: u32,
+  spark_at: pure fn(u32, Age) -> Spark?,
 ) -> (Vec4, Corner)? {
   lag = chance(grain, 0).powi(3) * 12
   (from, to) = (try spark_at(grain, age_of(lag)), try spark_at(grain, age_of(lag + 3)))
@@ -60,9 +81,9 @@ fn trace_head(
 
 fn trace_tail(
   view: View,
-  grain: Size,
-  corner: Size,
-  spark_at: pure fn(Size, Age) -> Spark?,
+  grain: u32,
+  corner: u32,
+  spark_at: pure fn(u32, Age) -> Spark?,
 ) -> (Vec4, Corner)? {
   age = F32(corner / 2) * 2
   (now, here) = (try spark_at(grain, 0), try spark_at(grain, age_of(age)))
@@ -82,38 +103,18 @@ fn trace_tail(
 
 // Each tail is turned and stretched about its head, so that together they fan out. Short tails are
 // stretched the most, which lets even a gentle sway show.
-fn fanned(grain: Size, offset: Vec2) -> Vec2 {
+fn fanned(grain: u32, offset: Vec2) -> Vec2 {
   stretch = 1 + chance(grain, 1).powi(2) * 3.2 / (1 + offset.length() / 9)
   offset.rotate(vec2(1, (chance(grain, 2) - chance(grain, 3)) * 0.08)) * stretch
 }
 
-// Draws grains that move with her finger, and so leave no streaks.
-pub fn draw_still(
-  edit pass: RenderPass,
-  view: View,
-  count: Size,
-  spark_of: pure fn(Size) -> Spark,
-) {
-  pass.draw(
-    :triangle_strip,
-    4,
-    count,
-    :add,
-    (corner, grain) => {
-      spark = spark_of(grain)
-      head_corner(view, spark, spark.at, corner)
-    },
-    (_, corner, _) => corner.color(),
-  )
-}
-
 // One of a grain's own random numbers, from 0.0 to 1.0.
-pub fn chance(grain: Size, which: u32) -> F32 { random(u32.wrap(grain) *% 16 +% which) }
+pub fn chance(grain: u32, which: u32) -> F32 { random(u32.wrap(grain) *% 16 +% which) }
 
 fn age_of(steps: F32) -> Age { steps.to_int_clamped(0, exposure_steps - 1) }
 
 // A head's light is spread over its length, so it's brightest when it's still.
-fn head_corner(view: View, spark: Spark, to: Vec2, corner: Size) -> (Vec4, Corner) {
+fn head_corner(view: View, spark: Spark, to: Vec2, corner: u32) -> (Vec4, Corner) {
   radius = max(spark.radius, view.pixel)
   reach = (to - spark.at).length() / (2 * radius)
   forward = if reach > 0.01 { (to - spark.at) / (2 * reach) } else { vec2(radius, 0) }
@@ -124,7 +125,7 @@ fn head_corner(view: View, spark: Spark, to: Vec2, corner: Size) -> (Vec4, Corne
 }
 
 // `stride` is how far the grain went in one step, at this part of its tail.
-fn tail_corner(view: View, spark: Spark, stride: Vec2, corner: Size) -> (Vec4, Corner) {
+fn tail_corner(view: View, spark: Spark, stride: Vec2, corner: u32) -> (Vec4, Corner) {
   radius = max(spark.radius, view.pixel)
   across = side_of(corner)
   at = spark.at + stride.normalize_or_zero().perpendicular() * (radius * across)
@@ -132,7 +133,7 @@ fn tail_corner(view: View, spark: Spark, stride: Vec2, corner: Size) -> (Vec4, C
   (view.camera.project(at), Corner { light, across })
 }
 
-fn side_of(corner: Size) -> F32 {
+fn side_of(corner: u32) -> F32 {
   if corner % 2 == 0 { -1 } else { 1 }
 }
 
