@@ -193,7 +193,7 @@ test "on a smooth road, everything aboard is in its place" {
   expect hue_near(tab, 50.0, 302.0) == "bgr"     // The roof.
   expect hue_near(tab, 62.0, 239.0) == "rgb"     // A strap.
   expect hue_near(tab, 300.0, 59.0) == "bgr"     // A wheel.
-  expect hue_near(tab, -499.0, 96.0)[0] == 'r'   // The tail light, whose green and blue are level.
+  expect hue_near(tab, -499.0, 96.0) == "rgb"    // The tail light.
   expect hue_near(tab, -70.0, 240.0) == "rgb"    // Her hair.
   expect hue_near(tab, 18.0, 143.0) == "bgr"     // Her book.
   expect hue_near(tab, 80.0, 136.0) == "rgb"     // Her dog's ear.
@@ -224,10 +224,10 @@ test "each stop that's announced has its own sights" {
   expect tab.texts(css("#stop")) == ["Now at Harp Bridge"]
   expect hue_near(tab, 30.0, 390.0) == "rgb"    // The moon.
   expect hue_near(tab, -455.0, 400.0) == "brg"  // The violet cables at a pylon.
-  expect hue_near(tab, -270.0, 395.0) != "gbr"
-  skip(tab, 26s)
+  expect hue_near(tab, -270.0, 388.0) != "gbr"
+  skip(tab, 25s)
   draw(tab)
   expect tab.texts(css("#stop")) == ["Now at The Fairground"]
-  expect hue_near(tab, -270.0, 395.0) == "gbr"  // A firework.
+  expect hue_near(tab, -270.0, 388.0) == "gbr"  // A firework that has just burst.
   expect hue_near(tab, -612.0, 40.0) == "rgb"   // A tent.
 }

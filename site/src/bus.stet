@@ -1,7 +1,7 @@
 // The bus, seen from the side and heading right.
 import math { tau }
 import shading { Vec2, direction, smoothstep, vec2 }
-import ./colors { amber, blue, coral, cream, ice, teal }
+import ./colors { amber, blue, cream, ice, red, teal }
 import ./outlines { blob, box, circle, corners, curve, limb, polygon }
 import ./sketch { Sketch }
 
@@ -46,7 +46,7 @@ fn add_windows(edit art: Sketch) {
 
 fn add_lights(edit art: Sketch) {
   for k in -4..=4 { art.lamp(vec2(F32(k) * 102, 288), 3.5, ice) }
-  art.lamp(vec2(-499, 96), 6, coral)
+  art.lamp(vec2(-499, 96), 6, red)
   art.lamp(vec2(-499, 116), 4, amber)
   art.lamp(vec2(500, 84), 7, cream)
 

@@ -62,7 +62,7 @@ fn Letter.spark(self, seed: u32, home: Vec2, steps_ago: Age) -> Spark {
 }
 
 pub fn draw(edit pass: RenderPass, view: View, face: Typeface, ride: Ride) {
-  letters = gpu.Buffer.of(set_in_type(ride, face.metrics, max(view.camera.top_left.x, -88)))
+  letters = gpu.Buffer.of(set_in_type(ride, face.metrics, max(view.camera.top_left.x, -82)))
   streaks.draw(edit pass, view, letters.size * grains_per_letter, (grain, age) => {
     (letter, seed) = (letters.items()[grain / grains_per_letter], grain % grains_per_letter)
     letter.spark(seed, face.grains.items()[Int(letter.character) * grains_per_letter + seed], age)

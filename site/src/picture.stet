@@ -2,7 +2,7 @@
 import browser
 import gpu
 import graphics { Frame, RenderPass, Sampler, Texture }
-import shading { Camera2d, Rgb, Vec2, black, direction, exp, log2, rgb, transparent, vec2 }
+import shading { Camera2d, Rgb, Vec2, black, exp, log2, noise, rgb, transparent, vec2 }
 import ./bus
 import ./fingertip
 import ./letters
@@ -19,15 +19,16 @@ import ./woman
 // At least this much shows, whatever the window's shape.
 const least_size = vec2(104, 112)
 
-// Her fingertip is this far across the window, and this far down.
+// Her fingertip is this far across that, and this far down. A tall window mostly adds sky.
 const still_point = vec2(0.5, 0.76)
 
-const glow_samples = 24
+// The glow is blurred across and then down, from samples that are this far apart.
+const glow_step = 0.6
 
 pub fn view_of(width: F32, height: F32) -> View {
   pixel = max(least_size.x / width, least_size.y / height)
   size = vec2(width, height) * pixel
-  top_left = -least_size * still_point - (size - least_size) / 2
+  top_left = -least_size * still_point - (size - least_size) * vec2(0.5, 0.65)
   View { camera: Camera2d { top_left, size }, pixel }
 }
 
@@ -68,41 +69,44 @@ pub fn Picture.draw(self, canvas: HTMLCanvasElement, ride: Ride) {
     sampler: Sampler { repeats: false, most_mipmaps: 6 },
     (edit pass) => @draw_grains(edit pass, view, ride),
   )
-  glow = frame.render_to_texture(
-    frame.width / 4 + 1,
-    frame.height / 4 + 1,
-    transparent,
-    (edit pass) => pass.fill(pixel => glow_at(grains, pixel.uv, view)),
-  )
+  (width, height) = (frame.width / 4 + 1, frame.height / 4 + 1)
+  smeared = frame.render_to_texture(width, height, transparent, (edit pass) => {
+    level = max(log2(glow_step / view.pixel), 0)
+    pass.fill(pixel => blur(grains, level, pixel.uv, vec2(glow_step, 0) / view.camera.size))
+  })
+
+  glow = frame.render_to_texture(width, height, transparent, (edit pass) => {
+    pass.fill(pixel => blur(smeared, 0, pixel.uv, vec2(0, glow_step) / view.camera.size))
+  })
 
   frame.render_to_screen(black, (edit pass) => {
     pass.camera = view.camera
     pass.fill(pixel => {
       light = grains.sample(pixel.uv).rgb() + glow.sample(pixel.uv).rgb() * 0.3
-      develop(light + night_at(pixel.position_2d()))
+
+      // A little film grain keeps the dark sky from showing bands.
+      speckle = 0.85 + noise(vec2(pixel.x, pixel.y)) * 0.3
+      develop(light + night_at(pixel.position_2d()) * speckle)
     })
   })
 }
 
 fn Picture.draw_grains(self, edit pass: RenderPass, view: View, ride: Ride) {
   exposure = gpu.Buffer.of(ride.exposure)
-  @outside.draw(edit pass, view, ride, exposure)
-  scenery.draw(edit pass, view, @aboard, scenery.aboard(ride.progress().legs), exposure)
+  @outside.draw(edit pass, view, ride.progress().legs, exposure)
+  scenery.draw(edit pass, view, @aboard, scenery.aboard, exposure)
   fingertip.draw(edit pass, view, @skin, ride)
   line.draw(edit pass, view, ride, exposure)
   letters.draw(edit pass, view, @face, ride)
 }
 
-// Averages a small copy of the picture over a spiral, whose samples crowd toward its middle.
-fn glow_at(grains: Texture, uv: Vec2, view: View) -> Rgb {
+fn blur(texture: Texture, level: F32, uv: Vec2, step: Vec2) -> Rgb {
   var sum = black
-  for k in 0..glow_samples {
-    distance = (F32(k) + 0.5) / glow_samples * 4.5
-    offset = direction(F32(k) * 2.39996) * distance / view.camera.size
-    sum += grains.sample(uv + offset, mip_level: log2((0.6 + distance * 0.5) / view.pixel)).rgb()
+  for k in -12..=12 {
+    sum += texture.sample(uv + step * F32(k), mip_level: level).rgb() * exp(F32(k * k) / -26)
   }
 
-  sum / glow_samples
+  sum / 9
 }
 
 fn night_at(at: Vec2) -> Rgb {

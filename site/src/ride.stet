@@ -19,6 +19,10 @@ const most_slip = 4.0
 // A line slides in from this many cells away.
 const slide_cells = 7
 
+// An Instant's clock starts over after this many seconds, so that an F32 can hold it on a long
+// ride.
+pub const clock_period = 100.0
+
 pub type Percent = Int where 0 <= it <= 100
 pub type WordsPerMinute = Int where 12 <= it <= 120
 
@@ -27,14 +31,17 @@ pub data Settings { roughness: Percent = 55, speed: WordsPerMinute = 30, anchor:
 // A cell that she crossed `age` seconds ago.
 pub data Touch { dots: u32, age: F32 = 0 }
 
-// Where everything was at one step. Since then the bus has gone `legs_since` along its route, and
-// the line has gone `cells_since` past her finger, not counting the steady glide of her reading.
+// Where everything was at one step. `clock` is in seconds, and `along_leg` goes from 0.0 to 1.0
+// between stops. Since then the bus has gone `legs_since` along its route, and the line has gone
+// `cells_since` past her finger, not counting the steady glide of her reading.
 pub data Instant {
   bus: Pose,
   lap: Pose,
   slip: Pose,
   swings: Vec3,
   leans: Vec3,
+  clock: F32,
+  along_leg: F32,
   legs_since: F32 = 0,
   cells_since: F32 = 0,
 }
@@ -92,7 +99,10 @@ fn Ride.drive(edit self) -> F32 {
   before = @progress()
   @seconds += step_seconds
   now = @progress()
-  @sway.step(@seconds, @roughness * now.speed, (now.speed - before.speed) / step_seconds)
+
+  // The firmer her hand, the more it rides with the book, and so the more the bus seems to move.
+  shaking = @roughness * now.speed * (1.3 - @looseness)
+  @sway.step(@seconds, shaking, (now.speed - before.speed) / step_seconds)
 
   // Even on the worst road, potholes are far enough apart for her to read a cell between them.
   @road_to_pothole -= now.speed * @roughness.sqrt() * step_seconds / 3
@@ -134,7 +144,11 @@ fn Ride.expose(edit self, legs: F32, cells: F32) {
     slip: @sway.slip(@looseness),
     swings: @sway.swings(),
     leans: @sway.leans(),
+    clock: fraction_of(@seconds / clock_period) * clock_period,
+    along_leg: fraction_of(@progress().legs),
   })
 
   @exposure.truncate(exposure_steps)
 }
+
+fn fraction_of(number: F64) -> F32 { F32(number - number.floor()) }

@@ -2,9 +2,9 @@
 import gpu
 import graphics { RenderPass }
 import math { tau }
-import shading { Vec2, Vec3, direction, exp, fract, smoothstep, vec2 }
+import shading { Vec2, Vec3, direction, exp, fract, sin, smoothstep, vec2 }
 import ./bus
-import ./ride { Instant }
+import ./ride { Instant, clock_period }
 import ./sketch { Grain, Mount }
 import ./streaks { Spark, View }
 import ./sway { Pose, turned }
@@ -22,16 +22,19 @@ pub const sight = 900.0
 
 const wheel_turns_per_leg = 18
 
-// Some grains that pass by together. They're now `offset` ahead of her, and go back by
-// `pace` in each leg of the route. The turns are how far the wheels have gone around.
-pub data Layer { offset: F32 = 0, pace: F32 = 0, wheel_turns: F32 = 0 }
+// Each of these repeats a whole number of times before the clock starts over, so none jumps then.
+const big_wheel_seconds = clock_period / 2
+const firework_seconds = clock_period / 25
+const wag_seconds = clock_period / 120
 
-pub fn aboard(legs: F64) -> Layer {
-  Layer { wheel_turns: F32(legs - legs.floor()) * wheel_turns_per_leg }
-}
+// Some grains that pass by together. They're now `offset` ahead of her, and go back by `pace` in
+// each leg of the route.
+pub data Layer { offset: F32, pace: F32 }
+
+pub const aboard = Layer { offset: 0, pace: 0 }
 
 // This keeps small shapes true, so that people lean with the arc and aren't squashed by it.
-pub fn through_lens(at: Vec2) -> Vec2 {
+fn through_lens(at: Vec2) -> Vec2 {
   outward = direction(at.x / centimeters_per_radian - tau / 4)
   arc_center + outward * (arc_radius * exp(at.y / centimeters_per_radian))
 }
@@ -41,41 +44,55 @@ fn pose_of(mount: Mount, instant: Instant) -> Pose {
   match mount {
     :hand => Pose {}
     :lap => instant.slip
-    :cabin | :strap | :stander | :wheel => instant.slip - instant.lap
-    :street | :big_wheel => instant.slip - instant.lap - instant.bus
+    :cabin | :strap | :stander | :wheel | :dog_tail => instant.slip - instant.lap
+    :street | :big_wheel | :firework => instant.slip - instant.lap - instant.bus
   }
 }
 
-fn angle_of(grain: Grain, layer: Layer, instant: Instant) -> F32 {
+fn angle_of(grain: Grain, instant: Instant) -> F32 {
   match grain.mount {
     :strap => one_of(instant.swings, grain.pivot)
     :stander => one_of(instant.leans, grain.pivot) * (grain.at.y - grain.pivot.y) / 150
-    :wheel => (instant.legs_since * wheel_turns_per_leg - layer.wheel_turns) * tau
-    :big_wheel => layer.wheel_turns * tau
+    :wheel => -instant.along_leg * wheel_turns_per_leg * tau
+    :dog_tail => sin(instant.clock / wag_seconds * tau) * 0.3
+    :big_wheel => instant.clock / big_wheel_seconds * tau
     else => 0
   }
 }
 
+// Things that hang side by side get different angles.
 fn one_of(angles: Vec3, pivot: Vec2) -> F32 {
   choice = fract(pivot.x * 0.0095) * 3
   if choice < 1 { angles.x } else if choice < 2 { angles.y } else { angles.z }
 }
 
-fn spark_of(grain: Grain, layer: Layer, instant: Instant) -> Spark? {
-  if (grain.at.x + layer.offset).abs() > sight + layer.pace * 0.04 { return none }
-  at = turned(grain.at, grain.pivot, angle_of(grain, layer, instant))
-    + vec2(layer.offset + instant.legs_since * layer.pace, 0)
-  clearness = if layer.pace == 0 {
-    1
-  } else {
-    bus.clearness_at(at) * smoothstep(sight, sight - 200, at.x.abs())
+// A firework opens quickly, and then droops and fades. It's dark for longer than an exposure, so
+// no streak joins one burst to the next.
+fn bursting(grain: Grain, clock: F32) -> Grain {
+  age = fract(clock / firework_seconds + grain.pivot.x * 0.0052)
+  Grain {
+    ..grain,
+    at: grain.at.mix(grain.pivot, (1 - age).powi(5)) - vec2(0, age * age * 24),
+    light: grain.light * (2.5 * smoothstep(0, 0.04, age) * smoothstep(0.78, 0.3, age)),
   }
+}
 
+fn spark_of(sketched: Grain, layer: Layer, instant: Instant) -> Spark? {
+  // A fast grain's tail is still in sight for a while after its head has gone.
+  if (sketched.at.x + layer.offset).abs() > sight + layer.pace * 0.04 { return none }
+
+  grain = if sketched.mount == :firework { bursting(sketched, instant.clock) } else { sketched }
+  passed = vec2(layer.offset + instant.legs_since * layer.pace, 0)
+  at = turned(grain.at, grain.pivot, angle_of(grain, instant)) + passed
   Spark {
     at: through_lens(pose_of(grain.mount, instant).move(at, fingertip)),
-    light: grain.light * clearness,
+    light: if layer == aboard { grain.light } else { grain.light * clearness_outside(at) },
     radius: grain.radius,
   }
+}
+
+fn clearness_outside(at: Vec2) -> F32 {
+  bus.clearness_at(at) * smoothstep(sight, sight - 200, at.x.abs())
 }
 
 pub fn draw(

@@ -3,9 +3,19 @@ import math { tau }
 import shading { Rgb, Vec2, direction, mix, random, vec2 }
 import ./outlines { bounds, encloses }
 
-// What a grain is fixed to, which decides how it moves. A strap, a stander, a wheel and the fair's
-// big wheel each turn about the grain's pivot.
-pub type Mount = hand | lap | cabin | strap | stander | wheel | street | big_wheel
+// What a grain is fixed to, which decides how it moves. Those that turn or burst do so about the
+// grain's pivot.
+pub type Mount =
+  | hand
+  | lap
+  | cabin
+  | strap
+  | stander
+  | wheel
+  | dog_tail
+  | street
+  | big_wheel
+  | firework
 
 pub data Grain { at: Vec2, pivot: Vec2, light: Rgb, radius: F32, mount: Mount }
 

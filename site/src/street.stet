@@ -4,7 +4,7 @@ import graphics { RenderPass }
 import shading { vec2 }
 import ./colors { amber, blue, cream, ice, violet }
 import ./outlines { corners, curve }
-import ./ride { Instant, Ride }
+import ./ride { Instant }
 import ./route { Stop }
 import ./scenery { Layer, sight }
 import ./sketch { Grain, Sketch }
@@ -16,9 +16,6 @@ const stretch_length = 2 * sight
 
 // The roadside is nearer than the town, and so goes by this many times as fast.
 const roadside_stretches_per_leg = 5
-
-// The fair's big wheel takes this long to go around.
-const big_wheel_seconds = 50.0
 
 pub type Street { roadside: gpu.Buffer<Grain>, town: List<gpu.Buffer<Grain>> }
 
@@ -59,17 +56,11 @@ pub fn Street.draw(
   self,
   edit pass: RenderPass,
   view: View,
-  ride: Ride,
+  legs: F64,
   exposure: gpu.Buffer<Instant>,
 ) {
-  legs = ride.progress().legs
   for (number, offset) in stretches_in_sight(legs) {
-    layer = Layer {
-      offset,
-      pace: stretch_length,
-      wheel_turns: F32(ride.seconds / big_wheel_seconds),
-    }
-
+    layer = Layer { offset, pace: stretch_length }
     scenery.draw(edit pass, view, @town[Int(route.stop_at(number))], layer, exposure)
   }
 

@@ -17,17 +17,26 @@ pub fn turned(point: Vec2, pivot: Vec2, angle: F32) -> Vec2 {
 }
 
 // Three springs side by side. They ring at different rates, so together they trace loops.
-type Springs { hertz: Vec3, damping: F32, offset: Vec3 = Vec3.zero(), velocity: Vec3 = Vec3.zero() }
+// `owed` is the part of a kick that's still to come. Spreading it out keeps kinks out of the
+// streaks.
+type Springs {
+  hertz: Vec3,
+  damping: F32,
+  offset: Vec3 = Vec3.zero(),
+  velocity: Vec3 = Vec3.zero(),
+  owed: Vec3 = Vec3.zero(),
+}
 
 fn Springs.step(edit self, rest: Vec3) {
   pull = (rest - @offset) * @hertz * @hertz * (tau * tau)
-  @velocity += (pull - @velocity * (2 * @damping)) * step_seconds
+  @velocity += (pull - @velocity * (2 * @damping)) * step_seconds + @owed * 0.25
+  @owed *= 0.75
   @offset += @velocity * step_seconds
 }
 
 // A kick mostly replaces the motion that's there, so that a run of them can't build up.
 fn Springs.kick(edit self, reach: Vec3) {
-  @velocity = @velocity * 0.3 + (reach - @offset * 0.5) * @hertz * tau
+  @owed = (reach - @offset * 0.5) * @hertz * tau - @velocity * 0.7
 }
 
 fn Springs.pose(self) -> Pose { Pose { x: @offset.x, y: @offset.y, turn: @offset.z } }

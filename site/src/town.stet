@@ -94,7 +94,8 @@ fn add_fair(edit art: Sketch) {
   art.stroke(corners("-540 80, -540 330"), ice * 0.4)
   add_firework(edit art, vec2(-400, 410), 84, pink)
   add_firework(edit art, vec2(-270, 370), 48, green)
-  add_firework(edit art, vec2(20, 390), 62, amber)
+  add_firework(edit art, vec2(-80, 410), 44, ice)
+  add_firework(edit art, vec2(50, 395), 66, amber)
 }
 
 fn add_big_wheel(edit art: Sketch, x: F32, y: F32) {
@@ -112,11 +113,12 @@ fn add_big_wheel(edit art: Sketch, x: F32, y: F32) {
 }
 
 fn add_firework(edit art: Sketch, center: Vec2, radius: F32, light: Rgb) {
+  art.place(:firework, center.x, center.y)
   for k in 0..36 {
     ray = direction(F32(k) * 2.4) * (radius * art.between(0.5, 1))
     for _ in 0..26 {
       far = art.between(0.05, 1).sqrt()
-      art.dot(center + ray * far - vec2(0, far.powi(3) * 12), light * far.powi(3))
+      art.dot(ray * far - vec2(0, far.powi(3) * 12), light * far.powi(3))
     }
   }
 }

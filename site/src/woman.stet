@@ -1,5 +1,5 @@
 // The woman who is reading, with her book on her lap and her guide dog at her feet.
-import shading { Vec2, direction, vec2 }
+import shading { sin, vec2 }
 import ./bus { floor_height }
 import ./colors { amber, coral, cream, gold, ice }
 import ./outlines { blob, circle, corners, curve, limb, polygon }
@@ -22,6 +22,17 @@ pub fn add(edit art: Sketch) {
   place(edit art, :hand)
   add_hand(edit art)
   add_dog(edit art, 92)
+  add_beam(edit art)
+}
+
+// A faint beam widens from her fingertip down to its enlargement, to show that they're the same.
+fn add_beam(edit art: Sketch) {
+  art.place(:hand, scenery.fingertip.x, scenery.fingertip.y)
+  art.stroke(circle(0, 0, 13), coral * 0.8, density: 1.5)
+  for _ in 0..1800 {
+    (far, side) = (art.between(0.07, 1), sin(art.between(-2, 2)))
+    art.dot(vec2(side * 98 - 6, -182 - side * side * 50) * far, coral * (0.22 - far * 0.14))
+  }
 }
 
 fn place(edit art: Sketch, mount: Mount) {
@@ -67,8 +78,9 @@ fn add_hand(edit art: Sketch) {
 
 fn add_dog(edit art: Sketch, x: F32) {
   fur = cream * 0.45
+  art.place(:dog_tail, x + 26, floor_height + 10, size: -1.05)
+  art.solid(limb("0 0, -20 2, -25 22", 4, 1.5), fur)
   art.place(:cabin, x, floor_height, size: -1.05)
-  art.solid(limb("-22 6, -42 2, -50 20", 4, 1.5), fur)
   art.solid(blob("-30 0, -28 26, -6 50, 4 68, 22 62, 25 40, 14 16, 12 0"), fur)
   art.solid(limb("17 38, 19 6, 19 3, 28 3", 5.5, 3), fur)
   art.solid(blob("2 64, 5 81, 20 84, 27 76, 41 74, 41 65, 26 61, 16 58"), fur)
