@@ -79,7 +79,7 @@ test "she reads a message, and then goes back to her story" {
   expect tab.value("Your message") == ""
   wait(2500ms)
   expect transcript(tab) == "Bus 42!"
-  wait(2250ms)
+  wait(2350ms)
   expect transcript(tab).trim() == "Once"
 }
 

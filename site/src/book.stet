@@ -43,14 +43,7 @@ pub fn Book.slide(self) -> F32 {
 }
 
 // She turns to a new message at once, even from the middle of another.
-pub fn Book.hand_over(edit self, take message: Reader) {
-  @next_message = message
-  @stage = match @stage {
-    :arriving(steps) => :leaving(slide_steps - steps)
-    :reading | :resting(_) => :leaving(0)
-    :leaving(steps) => :leaving(steps)
-  }
-}
+pub fn Book.hand_over(edit self, take message: Reader) { @next_message = message }
 
 pub fn Book.skid(edit self, distance: i32) {
   if edit @in_message is some(message) { message.skid(distance) } else { @in_story.skid(distance) }
@@ -60,6 +53,7 @@ pub fn Book.skid(edit self, distance: i32) {
 pub fn Book.step(edit self, pace: Pace) -> Cell? {
   match @stage {
     :arriving(steps) => @stage = if steps < slide_steps { :arriving(steps + 1) } else { :reading }
+    :reading | :resting(_) if @next_message is not none => @stage = :leaving(0)
     :reading if @reader().is_finished() => @stage = :resting(0)
     :reading => return @read_on(pace)
     :resting(steps) => @stage = if steps < rest_steps { :resting(steps + 1) } else { :leaving(0) }

@@ -39,3 +39,14 @@ test "a new message takes the place of the last" {
   book.hand_over(message("second"))
   expect read_out(edit book, 10) == "secondOnce"
 }
+
+test "a line that's sliding in doesn't jump when a message comes" {
+  var book = Book()
+  book.hand_over(message("first"))
+  while not (0 < book.slide() < 0.5) { _ = book.step(130) }
+  before = book.slide()
+  book.hand_over(message("second"))
+  _ = book.step(130)
+  expect 0 < before - book.slide() < 0.04
+  expect read_out(edit book, 6) == "second"
+}
