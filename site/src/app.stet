@@ -12,10 +12,16 @@ const longest_gap = 0.26
 
 var screen: HTMLCanvasElement? = none
 var has_gpu: Bool? = none
-var settings = Settings {}
-var journey = Ride(Settings {})
+var settings = first_settings()
+var journey = Ride(first_settings())
 live progress = @journey.progress()
 live printed = @journey.book.reader().printed.utf8_lossy()
+
+// Someone who has asked for less motion begins on a smooth road.
+fn first_settings() -> Settings {
+  wants_calm = window.match_media("(prefers-reduced-motion: reduce)").matches
+  if wants_calm { Settings { roughness: 0, anchor: 100 } } else { Settings {} }
+}
 
 task travel {
   var last_frame = await Window.next_frame(), unspent = step_seconds / 2.0

@@ -231,3 +231,10 @@ test "each stop that's announced has its own sights" {
   expect hue_near(tab, -270.0, 388.0) == "gbr"  // A firework that has just burst.
   expect hue_near(tab, -612.0, 40.0) == "rgb"   // A tent.
 }
+
+test "someone who has asked for less motion begins on a smooth road" {
+  tab = open_blank_tab()
+  tab.set_reduced_motion(true)
+  tab.visit("/")
+  expect tab.texts(css("label b")) == ["glass", "30 wpm", "anchored"]
+}
