@@ -238,3 +238,58 @@ test "someone who has asked for less motion begins on a smooth road" {
   tab.visit("/")
   expect tab.texts(css("label b")) == ["glass", "30 wpm", "anchored"]
 }
+
+// A row of cells with five dots each, a third of a second after a pothole.
+fn draw_after_pothole(anchor: Int) -> BrowserTab {
+  tab = open_with_gpu()
+  read_until(tab, "qqqqqqqq", "q")
+  tab.type("Hand anchor", "{anchor}")
+  tab.click("Hit a pothole")
+  wait(300ms)
+  draw(tab)
+  tab
+}
+
+// Between the top row of dots and the road, where only a comet's tail would be.
+fn is_lit_above_line(tab: BrowserTab) -> Bool {
+  colors_along(tab, (16.0, -6.0), (28.0, -6.0)).count(seen => seen.g > 110) > 12
+}
+
+// A ceiling light burns white when it's sharp and in its place.
+fn is_ceiling_light_sharp(tab: BrowserTab) -> Bool {
+  (x, y) = on_arc(408.0, 288.0)
+  brightness(color(tab, x, y)) > 220
+}
+
+test "a pothole scatters the dots under a loose hand into comets" {
+  set_time_limit(600s)
+  tab = draw_after_pothole(0)
+  expect is_lit_above_line(tab) and dots_at(tab, 18.0) != "12345"
+}
+
+test "under an anchored hand, the dots and the woman stay sharp while the bus is thrown" {
+  set_time_limit(600s)
+  tab = draw_after_pothole(100)
+  expect not is_lit_above_line(tab) and dots_at(tab, 18.0) == "12345"
+  expect hue_near(tab, -70.0, 240.0) == "rgb" and hue_near(tab, 18.0, 143.0) == "bgr"
+  expect not is_ceiling_light_sharp(tab)
+}
+
+test "she reads on while the GPU is away, and the picture comes back" {
+  set_time_limit(600s)
+  tab = open_with_gpu()
+  set_sliders(tab, 0, 30, 100)
+  tab.lose_gpu(missing_for: 1s)
+  wait(5s)
+  draw(tab)
+  expect transcript(tab).starts_with("Once there was")
+  expect is_ceiling_light_sharp(tab)
+}
+
+test "the controls fit on a phone" {
+  tab = open_tab("/")
+  tab.resize(360, 640)
+  expect not tab.overflows_horizontally(css("html"))
+  button = tab.bounding_box("Hand it to her")
+  expect button.y + button.height <= 640.0
+}
