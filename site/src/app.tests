@@ -43,6 +43,10 @@ test "the first picture has the story's first word in braille" {
   draw(tab)
   expect [-2.0, -1.0, 0.0, 1.0, 2.0, 3.0].map(cell => dots_at(tab, cell * 8.6))
     == ["6", "135", "1345", "14", "15", ""]
+
+  // The cell that she has crossed is gold, and the one that she's on is still blue.
+  (crossed, current) = (color(tab, -10.0, 3.8), color(tab, -1.4, 3.8))
+  expect crossed.r > crossed.b + 20 and current.b > current.r
 }
 
 test "a browser without WebGPU is told so" {
@@ -164,7 +168,11 @@ test "a message has its own dots, and a letter settles below once its cell is cr
   expect brightness(brightest(colors_along(tab, (-19.0, 15.5), (-12.0, 15.5)))) < 60
   skip(tab, 750ms)
   draw(tab)
-  expect brightness(brightest(colors_along(tab, (-19.0, 15.5), (-12.0, 15.5)))) > 170
+
+  // Below its bar, an H has two stems.
+  inked = colors_along(tab, (-16.5, 15.3), (-10.5, 15.3)).map(seen => brightness(seen) > 150)
+  expect List.filled_by(inked.size - 1, k => not inked[k] and inked[k + 1]).count(starts => starts)
+    == 2
 }
 
 // Where a place in the bus or the street shows, given in centimeters ahead of her and above the
