@@ -42,7 +42,7 @@ pub fn Book.slide(self) -> F32 {
   }
 }
 
-// She turns to a new message at once, even from the middle of another.
+// She turns to a new message as soon as she can, even from the middle of another.
 pub fn Book.hand_over(edit self, take message: Reader) { @next_message = message }
 
 pub fn Book.skid(edit self, distance: i32) {

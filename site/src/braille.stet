@@ -17,6 +17,7 @@ pub fn transcribe(text: [u8]) -> List<Cell>? {
 
   var writer = Writer {}
   for at, character in text {
+    // The cells so far read back as the text so far.
     invariant writer.is_understood() and print_of(writer.cells) == text[..at]
 
     if not has_sign(character) { return none }

@@ -2,12 +2,12 @@
 import gpu
 import graphics { RenderPass }
 import math { tau }
-import shading { Rgb, Vec2, cos, direction, exp, mix, noise, random, rgb, smoothstep, vec2 }
+import shading { Vec2, cos, direction, exp, mix, noise, random, rgb, smoothstep, vec2 }
 import ./line
 import ./ride { Ride, touch_seconds }
 import ./streaks { Spark, View }
 
-pub const grain_count = 16_000
+const grain_count = 16_000
 
 const half_width = 12.5
 const tip_length = 14.5

@@ -66,7 +66,7 @@ fn visible_dots(ride: Ride) -> List<Dot> {
 }
 
 // Where a point that's on the page now was seen at this instant.
-pub fn seen_at(point: Vec2, instant: Instant) -> Vec2 {
+fn seen_at(point: Vec2, instant: Instant) -> Vec2 {
   shifted = point + vec2(instant.cells_since * cell_pitch, -instant.slip.y * slip_scale)
   shifted.rotate(direction(-instant.slip.turn * 2))
 }

@@ -3,7 +3,7 @@ import unicode
 import ./braille
 import ./reader { Reader }
 
-pub const most_characters = 200
+const most_characters = 200
 
 pub type Refusal = empty | too_long | no_sign(Text)
 

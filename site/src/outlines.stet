@@ -27,16 +27,9 @@ pub fn blob(points: Str) -> List<Vec2> {
 
 pub fn polygon(points: Str) -> List<Vec2> { closed(corners(points)) }
 
-pub fn oval(x: F32, y: F32, half_width: F32, half_height: F32) -> List<Vec2> {
-  closed(
-    List.filled_by(
-      48,
-      k => vec2(x, y) + direction(F32(k) / 48 * tau) * vec2(half_width, half_height),
-    )
-  )
+pub fn circle(x: F32, y: F32, radius: F32) -> List<Vec2> {
+  closed(List.filled_by(48, k => vec2(x, y) + direction(F32(k) / 48 * tau) * radius))
 }
-
-pub fn circle(x: F32, y: F32, radius: F32) -> List<Vec2> { oval(x, y, radius, radius) }
 
 pub fn box(left: F32, bottom: F32, right: F32, top: F32, rounding: F32 = 0) -> List<Vec2> {
   (low, high) = (vec2(left, bottom) + rounding, vec2(right, top) - rounding)

@@ -1,8 +1,8 @@
 // The other people on the bus. Each is drawn facing right, with the floor at y = 0.
 import shading { Rgb, Vec2, vec2 }
 import ./bus { floor_height, rail_height }
-import ./colors { amber, blue, coral, cream, green, ice, pink, teal, violet }
-import ./outlines { blob, box, circle, corners, curve, limb, oval }
+import ./colors { blue, coral, cream, green, ice, pink, teal, violet }
+import ./outlines { blob, box, circle, corners, curve, limb }
 import ./sketch { Sketch }
 
 pub fn add_all(edit art: Sketch) {

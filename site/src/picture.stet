@@ -25,7 +25,7 @@ const still_point = vec2(0.5, 0.76)
 // The glow is blurred across and then down, from samples that are this far apart.
 const glow_step = 0.6
 
-pub fn view_of(width: F32, height: F32) -> View {
+fn view_of(width: F32, height: F32) -> View {
   pixel = max(least_size.x / width, least_size.y / height)
   size = vec2(width, height) * pixel
   top_left = -least_size * still_point - (size - least_size) * vec2(0.5, 0.65)
@@ -69,15 +69,7 @@ pub fn Picture.draw(self, canvas: HTMLCanvasElement, ride: Ride) {
     sampler: Sampler { repeats: false, most_mipmaps: 6 },
     (edit pass) => @draw_grains(edit pass, view, ride),
   )
-  (width, height) = (frame.width / 4 + 1, frame.height / 4 + 1)
-  smeared = frame.render_to_texture(width, height, transparent, (edit pass) => {
-    level = max(log2(glow_step / view.pixel), 0)
-    pass.fill(pixel => blur(grains, level, pixel.uv, vec2(glow_step, 0) / view.camera.size))
-  })
-
-  glow = frame.render_to_texture(width, height, transparent, (edit pass) => {
-    pass.fill(pixel => blur(smeared, 0, pixel.uv, vec2(0, glow_step) / view.camera.size))
-  })
+  glow = glow_of(edit frame, grains, view)
 
   frame.render_to_screen(black, (edit pass) => {
     pass.camera = view.camera
@@ -100,6 +92,19 @@ fn Picture.draw_grains(self, edit pass: RenderPass, view: View, ride: Ride) {
   letters.draw(edit pass, view, @face, ride)
 }
 
+fn glow_of(edit frame: Frame, grains: Texture, view: View) -> Texture {
+  (width, height) = (frame.width / 4 + 1, frame.height / 4 + 1)
+  smeared = frame.render_to_texture(width, height, transparent, (edit pass) => {
+    level = max(log2(glow_step / view.pixel), 0)
+    pass.fill(pixel => blur(grains, level, pixel.uv, vec2(glow_step, 0) / view.camera.size))
+  })
+
+  frame.render_to_texture(width, height, transparent, (edit pass) => {
+    pass.fill(pixel => blur(smeared, 0, pixel.uv, vec2(0, glow_step) / view.camera.size))
+  })
+}
+
+// The weights follow a bell curve, and add up to 9.
 fn blur(texture: Texture, level: F32, uv: Vec2, step: Vec2) -> Rgb {
   var sum = black
   for k in -12..=12 {

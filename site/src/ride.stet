@@ -16,6 +16,9 @@ pub const touch_seconds = 1.5
 // A jolt that moves the book more than this many centimeters under her hand takes her off the line.
 const most_slip = 4.0
 
+// How far along the line her finger skids when the book slips by a centimeter.
+const skid_per_centimeter = 90
+
 // A line slides in from this many cells away.
 const slide_cells = 7
 
@@ -121,7 +124,7 @@ fn Ride.move_finger(edit self, pace: Pace) -> F32 {
   is_gliding = not is_thrown and not @book.reader().is_lost and slide == 0
   if is_thrown {
     slipped = (@exposure.first()?.slip.x else 0) - @sway.slip(@looseness).x
-    @book.skid(i32((slipped * 90).to_int_clamped(-cell_width, cell_width)))
+    @book.skid(i32((slipped * skid_per_centimeter).to_int_clamped(-cell_width, cell_width)))
   } else if @book.step(pace) is some(cell) {
     @touches.insert(0, Touch { dots: signs.bits(cell.dots) })
   }

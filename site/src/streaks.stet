@@ -1,7 +1,7 @@
 // Draws grains as a long exposure that's taken from her fingertip. Each grain is drawn along the
 // path that it has just taken, so one that kept still is a point.
 import graphics { RenderPass }
-import shading { Camera2d, Rgb, Vec2, Vec4, mix, random, saturate, smoothstep, vec2 }
+import shading { Camera2d, Rgb, Rgba, Vec2, Vec4, mix, random, saturate, smoothstep, vec2 }
 import ./ride { exposure_steps }
 
 // A grain as her fingertip saw it at one instant.
@@ -137,6 +137,6 @@ fn side_of(corner: u32) -> F32 {
   if corner % 2 == 0 { -1 } else { 1 }
 }
 
-fn Corner.color(self) -> shading.Rgba {
+fn Corner.color(self) -> Rgba {
   @light.with_alpha(smoothstep(1, 0.1, vec2(max(@along.abs() - @reach, 0), @across).length()))
 }

@@ -3,7 +3,7 @@ import gpu
 import graphics { RenderPass }
 import shading { vec2 }
 import ./colors { amber, blue, cream, ice, violet }
-import ./outlines { corners, curve }
+import ./outlines { curve }
 import ./ride { Instant }
 import ./route { Stop }
 import ./scenery { Layer, sight }
