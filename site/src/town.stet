@@ -40,13 +40,15 @@ fn add_library_square(edit art: Sketch) {
   art.place(:street, -30, 300)
   art.solid(blob("-84 40, -84 40, -74 104, 0 120, 74 104, 84 40, 84 40"), teal * 0.6, density: 0.5)
   art.solid(polygon("-9 115, -9 130, 0 142, 9 130, 9 115"), cream * 0.4)
+  art.stroke(box(-156, -300, 156, -60), cream * 0.2)
+  art.stroke(box(-32, -300, 32, -160, rounding: 20), amber * 0.6)
   art.solid(box(-150, 30, 150, 40), cream * 0.3)
   for k in -5..=5 {
     art.solid(box(F32(k) * 27 - 4, -60, F32(k) * 27 + 4, 30), cream * 0.2, density: 0.2)
   }
 
   art.place(:street, 330, 300)
-  art.solid(polygon("-36 -150, -36 104, 0 164, 36 104, 36 -150"), coral * 0.35, density: 0.15)
+  art.solid(polygon("-36 -300, -36 104, 0 164, 36 104, 36 -300"), coral * 0.35, density: 0.15)
   art.solid(circle(0, 70, 25), cream * 0.7, density: 0.5)
   art.stroke(corners("-13 72, 0 70, 8 88"), cream, density: 2)
 }
