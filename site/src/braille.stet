@@ -18,7 +18,9 @@ pub fn transcribe(text: [u8]) -> List<Cell>? {
   var writer = Writer {}
   for at, character in text {
     // The cells so far read back as the text so far.
-    invariant writer.is_understood() and print_of(writer.cells) == text[..at]
+    invariant writer.is_ready_for(text.get(at)) and print_of(writer.cells) == text[..at]
+    invariant writer.closes_within(text)
+    invariant if writer.capitals == :passage { writer.after_passage < text.size - at }
 
     if not has_sign(character) { return none }
     writer.write(character, text[at + 1..])
@@ -34,39 +36,61 @@ type Capitals = off | word | passage
 type Writer {
   cells: List<Cell> = [],
   capitals: Capitals = :off,
-  after_passage: Int = 0,
+  after_passage: Size = 0,
   is_in_number: Bool = false,
   is_in_quote: Bool = false,
   is_at_word_start: Bool = true,
 }
 
 // The proofreader has found no mistake so far, and will read the next cell as the writer expects.
-spec fn Writer.is_understood(self) -> Bool { @is_understood_after(' ') }
+// `next` is the next character to write, which keeps any promise that the cells have made.
+spec fn Writer.is_understood(self, next: u8?) -> Bool { @is_understood_after(' ', next) }
 
-spec fn Writer.is_understood_after(self, prefix: Char) -> Bool {
+spec fn Writer.is_understood_after(self, prefix: Char, next: u8?) -> Bool {
   case: proofreader.Case = match @capitals {
     :off => :lower
     :word => :upper_word
     :passage => :upper_passage
   }
 
-  proofreader.context_after(@cells) == proofreader.Context {
-    prefix,
-    case,
-    is_in_number: @is_in_number,
-    is_at_word_start: @is_at_word_start,
+  proofreader.keeps(@promise(), next)
+    and proofreader.context_after(@cells) == proofreader.Context {
+      prefix,
+      case,
+      promise: @promise(),
+      is_in_number: @is_in_number,
+      is_at_word_start: @is_at_word_start,
+    }
+}
+
+spec fn Writer.promise(self) -> proofreader.Promise { proofreader.context_after(@cells).promise }
+
+// Between two characters, a promise is only left open if it can be kept with no more indicators.
+spec fn Writer.is_ready_for(self, next: u8?) -> Bool {
+  @is_understood(next) and match @promise() {
+    :nothing => true
+    :capital => @capitals == :word and not @is_in_number
+    :digit => @is_in_number
+    else => false
   }
 }
 
-// The writer is still understood, and has added just this character since `before`.
-spec fn Writer.has_added(self, character: u8, before: Writer) -> Bool {
-  @is_understood() and print_of(@cells) == print_of(before.cells) + [character]
+// The writer has added just this character since `before`, and can go on with `next`.
+spec fn Writer.has_added(self, character: u8, before: Writer, next: u8?) -> Bool {
+  @is_ready_for(next) and print_of(@cells) == print_of(before.cells) + [character]
+}
+
+// A passage that's open will close within `rest`, and not between a point and its digit.
+spec fn Writer.closes_within(self, rest: [u8]) -> Bool {
+  @capitals != :passage
+    or (@after_passage <= rest.size and rest.get(rest.size - @after_passage) is not some('0'..='9'))
 }
 
 // `rest` is the text after this character.
 fn Writer.write(edit self, character: u8, rest: [u8]) {
-  proved require @is_understood() and has_sign(character)
-  claim @has_added(character, old self)
+  proved require @is_ready_for(character) and @closes_within(rest) and has_sign(character)
+  claim @has_added(character, old self, rest.first()) and @closes_within(rest)
+  claim if @capitals == :passage { @after_passage < rest.size }
 
   match character {
     'a'..='z' => @write_small_letter(character)
@@ -82,8 +106,8 @@ fn Writer.write(edit self, character: u8, rest: [u8]) {
 }
 
 fn Writer.write_small_letter(edit self, letter: u8) {
-  proved require @is_understood() and letter is 'a'..='z'
-  claim @has_added(letter, old self)
+  proved require @is_ready_for(letter) and letter is 'a'..='z'
+  claim @has_added(letter, old self, none)
 
   if @capitals != :off { @end_capitals() }
 
@@ -94,8 +118,8 @@ fn Writer.write_small_letter(edit self, letter: u8) {
 }
 
 fn Writer.write_capital(edit self, letter: u8, rest: [u8]) {
-  proved require @is_understood() and letter is 'A'..='Z'
-  claim @has_added(letter, old self)
+  proved require @is_ready_for(letter) and @closes_within(rest) and letter is 'A'..='Z'
+  claim @has_added(letter, old self, rest.first()) and @closes_within(rest)
 
   if @capitals == :off { @begin_capitals(rest) }
 
@@ -107,8 +131,14 @@ fn Writer.write_capital(edit self, letter: u8, rest: [u8]) {
 
 // One indicator makes a capital of a letter, two of a word, and three of a passage.
 fn Writer.begin_capitals(edit self, rest: [u8]) {
-  proved require @is_understood() and @capitals == :off
-  claim @is_understood_after(signs.capital) and not @is_in_number
+  proved require @is_ready_for('A') and @capitals == :off
+  claim @is_understood_after(signs.capital, 'A') and not @is_in_number and @closes_within(rest)
+  claim match @capitals {
+    :off => @promise() == :nothing
+    :word => @promise() == :two_capitals and rest.first() is some('A'..='Z')
+    :passage => @promise() == :capital
+  }
+
   claim print_of(@cells) == print_of(old @cells)
 
   if @is_at_word_start and passage_length(rest) is some(length) {
@@ -124,8 +154,9 @@ fn Writer.begin_capitals(edit self, rest: [u8]) {
 }
 
 fn Writer.end_capitals(edit self) {
-  proved require @is_understood()
-  claim @is_understood() and print_of(@cells) == print_of(old @cells)
+  proved require @is_understood(none) and @capitals != :off
+  claim @is_understood(if old @capitals == :word { 'a' } else { none })
+  claim print_of(@cells) == print_of(old @cells)
 
   put(edit @cells, signs.capital)
   put(edit @cells, '⠄')
@@ -133,8 +164,13 @@ fn Writer.end_capitals(edit self) {
 }
 
 fn Writer.write_in_number(edit self, character: u8) {
-  proved require @is_understood() and character is '0'..='9' | '.' | ','
-  claim @has_added(character, old self)
+  proved require @is_ready_for(character)
+  proved require character is '0'..='9' | '.' or (character == ',' and @is_in_number)
+  claim @has_added(
+    character,
+    old self,
+    if character == '.' and not (old @is_in_number) { '0' } else { none },
+  )
 
   if not @is_in_number { put(edit @cells, signs.numeric) }
   put_root(edit @cells, character)
@@ -143,8 +179,8 @@ fn Writer.write_in_number(edit self, character: u8) {
 }
 
 fn Writer.write_quote(edit self) {
-  proved require @is_understood() and (@is_in_quote or @is_at_word_start)
-  claim @has_added('"', old self)
+  proved require @is_ready_for('"') and (@is_in_quote or @is_at_word_start)
+  claim @has_added('"', old self, none)
 
   opens = not @is_in_quote
   put(edit @cells, if opens { '⠦' } else { '⠴' }, print: '"')
@@ -153,10 +189,10 @@ fn Writer.write_quote(edit self) {
 }
 
 fn Writer.write_symbol(edit self, symbol: u8) {
-  proved require @is_understood() and has_sign(symbol)
+  proved require @is_ready_for(symbol) and has_sign(symbol)
   proved require symbol is not 'a'..='z' | 'A'..='Z' | '0'..='9'
   proved require not (@is_in_number and symbol is '.' | ',')
-  claim @has_added(symbol, old self)
+  claim @has_added(symbol, old self, none)
 
   // At the start of a word, a bare question mark would be read as an opening quote.
   if symbol == '?' and @is_at_word_start { put(edit @cells, signs.grade_one) }
@@ -181,8 +217,14 @@ fn put(edit cells: List<Cell>, dots: Dots, print: u8? = none) {
 // A passage is three or more words in capitals. Given the text after a word's first capital, this
 // returns how much of it belongs to the passage, if one starts there.
 fn passage_length(rest: [u8]) -> Size? {
+  claim if result is some(size) { size == rest.size or rest.get(size) is some(' ' | ')' | '"') }
+
   var words = 0, length = 0, start = 0
   for word in rest.split(' ') {
+    invariant words == 0 or length == rest.size or rest.get(length) == ' '
+    invariant start >= 0
+    invariant _rest.remaining() == if start > rest.size { [] } else { rest[start..].parts(' ') }
+
     if word.any(letter => letter is 'a'..='z') { break }
     if start == 0 or word.any(letter => letter is 'A'..='Z') {
       (words, length) = (words + 1, start + word.size)

@@ -4,56 +4,115 @@ import ./braille { Cell }
 
 pub type Case = lower | upper_word | upper_passage
 
+// What the cells so far have promised about the next character.
+pub type Promise =
+  | nothing
+  | capital
+  | two_capitals
+  | small_letter
+  | number
+  | digit
+  | a_to_j
+  | question_mark
+
+// `next` is none at the end of the line.
+pub table keeps(promise: Promise, next: u8?) -> Bool {
+  :nothing                  | _                                  => true
+  :capital or :two_capitals | some('A'..='Z')                    => true
+  :small_letter             | some('a'..='z')                    => true
+  :number or :digit         | some('0'..='9')                    => true
+  :number                   | some('.')                          => true
+  :a_to_j                   | some('a'..='j') or some('A'..='J') => true
+  :question_mark            | some('?')                          => true
+  _                         | _                                  => false
+}
+
 // What the proofreader has to remember. `prefix` is the last cell if that was an indicator or a
 // prefix, and otherwise a space.
 pub data Context {
   prefix: Char = ' ',
   case: Case = :lower,
+  promise: Promise = :nothing,
   is_in_number: Bool = false,
   is_at_word_start: Bool = true,
   has_found_mistake: Bool = false,
 }
 
-// Whether each cell, read in its place, means just the print that it's labeled with.
-pub spec fn approves(cells: [Cell]) -> Bool { not context_after(cells).has_found_mistake }
+// Whether each cell, read in its place, means just the print that it's labeled with, and each
+// indicator has a job to do there.
+pub spec fn approves(cells: [Cell]) -> Bool { context_after(cells).can_end() }
 
 pub spec fn context_after(cells: [Cell]) -> Context {
   last = cells.last() else return Context {}
   context_after(cells[..cells.size - 1]).after(last)
 }
 
-pub spec fn Context.after(self, cell: Cell) -> Context {
+fn Context.can_end(self) -> Bool {
+  not @has_found_mistake and @prefix == ' ' and keeps(@promise, none) and @case != :upper_passage
+}
+
+pub fn Context.after(self, cell: Cell) -> Context {
   meaning = @meaning_of(cell.dots)
-  has_found_mistake = @has_found_mistake or meaning != cell.print
-  character = meaning else return Context { ..self, has_found_mistake }.after_indicator(cell.dots)
+  if meaning != cell.print { return @with_mistake() }
+  character = meaning else return @after_indicator(cell.dots)
+  if not keeps(@promise, character) { return @with_mistake() }
   Context {
     case: if @case == :upper_word and character is not 'A'..='Z' { :lower } else { @case },
+    promise: @promise_after(character),
     is_in_number: @is_in_number and character is '0'..='9' | '.' | ',',
     is_at_word_start: character is ' ' | '-' | '(' or (character == '"' and cell.dots == '⠦'),
-    has_found_mistake,
+    has_found_mistake: @has_found_mistake,
   }
 }
 
-spec fn Context.after_indicator(self, dots: Char) -> Context {
+// A number needs a digit after its point, and a word of capitals needs a second letter.
+fn Context.promise_after(self, character: u8) -> Promise {
+  if @promise == :number and character == '.' { return :digit }
+  if @promise == :two_capitals { return :capital }
+  :nothing
+}
+
+fn Context.after_indicator(self, dots: Char) -> Context {
+  prefixed = Context { ..self, prefix: dots, is_in_number: false }
+  terminated = Context { ..self, prefix: ' ', case: :lower }
   match (@prefix, dots) {
-    (' ', '⠼') => Context { ..self, is_in_number: true }
-    (' ', '⠠' | '⠰' | '⠐' | '⠈' | '⠸' | '⠨') => Context {
+    (' ', '⠼') if not @is_in_number => Context { ..self, is_in_number: true }.promising(:number)
+    (' ', '⠰') if @is_in_number => prefixed.promising(:a_to_j)
+    (' ', '⠰') if @is_at_word_start => prefixed.promising(:question_mark)
+    (' ', '⠠' | '⠐' | '⠈' | '⠸' | '⠨') => prefixed
+    ('⠠', '⠠') if @case == :lower => Context { ..self, case: :upper_word }.promising(:two_capitals)
+    ('⠠', '⠠') if @promise == :two_capitals => Context {
       ..self,
-      prefix: dots,
-      is_in_number: false,
+      case: :upper_passage,
+      promise: :capital,
     }
-    ('⠠', '⠠') if @case == :lower => Context { ..self, case: :upper_word }
-    ('⠠', '⠠') if @case == :upper_word => Context { ..self, case: :upper_passage }
-    ('⠠', '⠄') => Context { ..self, prefix: ' ', case: :lower }
-    else => Context { ..self, has_found_mistake: true }
+    ('⠠', '⠄') if @case == :upper_word => terminated.promising(:small_letter)
+    ('⠠', '⠄') if @case == :upper_passage and not @is_before_first_capital() => terminated
+    else => @with_mistake()
   }
 }
 
-spec fn Context.meaning_of(self, dots: Char) -> u8? {
+// The indicator for a word or a passage has been read, and none of its letters.
+fn Context.is_before_first_capital(self) -> Bool {
+  (@case, @promise) is (:upper_word, :two_capitals) | (:upper_passage, :capital)
+}
+
+// One promise has to be kept before another is made.
+fn Context.promising(self, promise: Promise) -> Context {
+  if @promise == :nothing { Context { ..self, promise } } else { @with_mistake() }
+}
+
+fn Context.with_mistake(self) -> Context { Context { ..self, has_found_mistake: true } }
+
+fn Context.meaning_of(self, dots: Char) -> u8? {
   if @is_in_number and digit(dots) is some(found) { return found }
   if @prefix == ' ' and @is_at_word_start and dots == '⠦' { return '"' }
-  if @prefix is ' ' | '⠰' | '⠠' and letter(dots) is some((small, large)) {
-    return if @prefix == '⠠' or @case != :lower { large } else { small }
+  if letter(dots) is some((small, large)) {
+    if @prefix is ' ' | '⠰' {
+      return if @case == :lower { small } else { large }
+    }
+
+    if @prefix == '⠠' and (@case == :lower or @is_before_first_capital()) { return large }
   }
 
   symbol(@prefix, dots)

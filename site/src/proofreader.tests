@@ -1,0 +1,54 @@
+import ./signs { Dots }
+
+// What the proofreader makes of these dots, or none if it wouldn't approve them as any text.
+fn proofread(line: Str) -> Text? {
+  var context = Context {}, text = List<u8>()
+  for shown in line.chars {
+    dots = if shown == ' ' { signs.blank } else { Dots(shown) }
+    print = context.meaning_of(dots)
+    context = context.after(Cell { dots, print })
+    if print is some(character) { text.push(character) }
+  }
+
+  if context.can_end() { text.utf8_lossy() } else { none }
+}
+
+test "a cell that's labeled with other print is a mistake, whatever follows it" {
+  mislabeled =
+    each(Cell { dots: '⠁', print: 'A' }, Cell { dots: '⠁' }, Cell { dots: '⠠', print: 'a' })
+  expect not Context {}.after(mislabeled).after(Cell { dots: '⠃', print: 'b' }).can_end()
+}
+
+test "no indicator or prefix is left dangling" {
+  expect proofread("⠁ ⠃") == "a b"
+  indicator = each("⠠", "⠠⠠", "⠠⠠⠠", "⠼", "⠰", "⠼⠁⠰", "⠐", "⠈", "⠸", "⠨")
+  expect proofread("⠁ {indicator}") is none
+  expect proofread("⠁ {indicator} ⠃") is none
+}
+
+test "a passage of capitals has to be closed" {
+  expect proofread("⠠⠠⠠⠁ ⠃ ⠉⠠⠄ ⠙") == "A B C d"
+  expect proofread("⠠⠠⠠⠁ ⠃ ⠉") is none
+}
+
+test "a capital indicator comes before capitals that need it" {
+  expect proofread("⠠⠁⠃ ⠠⠠⠁⠃") == "Ab AB"
+  expect proofread(each("⠠⠠⠁", "⠠⠠⠶", "⠠⠠⠁⠠⠃", "⠠⠠⠁⠃⠠⠠⠉⠠⠄", "⠠⠠⠠⠠⠁ ⠃ ⠉⠠⠄", "⠠⠠⠠⠁ ⠠⠃ ⠉⠠⠄")) is none
+}
+
+test "a numeric indicator begins a number" {
+  expect proofread("⠼⠁⠃ ⠼⠲⠑") == "12 .5"
+  expect proofread(each("⠼⠅", "⠼⠲", "⠼⠲⠅", "⠼⠲⠲⠁", "⠼⠼⠁", "⠼⠁⠼⠃", "⠼⠠⠁", "⠼⠠⠠⠁⠃", "⠼⠰⠁")) is none
+}
+
+test "a terminator ends capitals that would have gone on" {
+  expect proofread("⠠⠠⠉⠙⠠⠄⠎") == "CDs"
+  expect proofread(
+    each("⠠⠄", "⠁⠠⠄⠃", "⠠⠁⠠⠄⠃", "⠠⠠⠄⠁", "⠠⠠⠠⠄⠠⠁", "⠠⠠⠉⠙⠠⠄ ⠎", "⠠⠠⠉⠙ ⠠⠄⠎", "⠠⠠⠠⠁ ⠃ ⠉⠠⠄⠠⠄")
+  ) is none
+}
+
+test "a grade 1 indicator comes before a cell that would be misread" {
+  expect proofread("⠼⠙⠰⠃ ⠰⠦") == "4b ?"
+  expect proofread(each("⠰⠃", "⠁⠰⠃", "⠼⠙⠰⠅", "⠁⠰⠦")) is none
+}
