@@ -37,8 +37,8 @@ type Writer {
   cells: List<Cell> = [],
   capitals: Capitals = :off,
   after_passage: Size = 0,
+  open_quotes: Size = 0,
   is_in_number: Bool = false,
-  is_in_quote: Bool = false,
   is_at_word_start: Bool = true,
 }
 
@@ -58,6 +58,7 @@ spec fn Writer.is_understood_after(self, prefix: Char, next: u8?) -> Bool {
       prefix,
       case,
       promise: @promise(),
+      open_quotes: @open_quotes,
       is_in_number: @is_in_number,
       is_at_word_start: @is_at_word_start,
     }
@@ -67,8 +68,10 @@ spec fn Writer.promise(self) -> proofreader.Promise { proofreader.context_after(
 
 // Between two characters, a promise is only left open if it can be kept with no more indicators.
 spec fn Writer.is_ready_for(self, next: u8?) -> Bool {
-  @is_understood(next) and match @promise() {
+  if not @is_understood(next) or (@is_in_number and @is_at_word_start) { return false }
+  match @promise() {
     :nothing => true
+    :word_end => not @is_at_word_start
     :capital => @capitals == :word and not @is_in_number
     :digit => @is_in_number
     else => false
@@ -98,7 +101,7 @@ fn Writer.write(edit self, character: u8, rest: [u8]) {
     '0'..='9' => @write_in_number(character)
     '.' if @is_at_word_start and rest.first() is some('0'..='9') => @write_in_number(character)
     '.' | ',' if @is_in_number => @write_in_number(character)
-    '"' if @is_in_quote or @is_at_word_start => @write_quote()
+    '"' if @open_quotes > 0 or @is_at_word_start => @write_quote(rest.first())
     else => @write_symbol(character)
   }
 
@@ -155,6 +158,7 @@ fn Writer.begin_capitals(edit self, rest: [u8]) {
 
 fn Writer.end_capitals(edit self) {
   proved require @is_understood(none) and @capitals != :off
+  proved require @capitals == :passage or @promise() == :nothing
   claim @is_understood(if old @capitals == :word { 'a' } else { none })
   claim print_of(@cells) == print_of(old @cells)
 
@@ -165,7 +169,9 @@ fn Writer.end_capitals(edit self) {
 
 fn Writer.write_in_number(edit self, character: u8) {
   proved require @is_ready_for(character)
-  proved require character is '0'..='9' | '.' or (character == ',' and @is_in_number)
+  proved require character is '0'..='9'
+    or (character is '.' | ',' and @is_in_number)
+    or (character == '.' and @is_at_word_start)
   claim @has_added(
     character,
     old self,
@@ -178,20 +184,24 @@ fn Writer.write_in_number(edit self, character: u8) {
   (@is_in_number, @is_at_word_start) = (true, false)
 }
 
-fn Writer.write_quote(edit self) {
-  proved require @is_ready_for('"') and (@is_in_quote or @is_at_word_start)
-  claim @has_added('"', old self, none)
+fn Writer.write_quote(edit self, next: u8?) {
+  proved require @is_ready_for('"') and (@open_quotes > 0 or @is_at_word_start)
+  claim @has_added('"', old self, next)
 
-  opens = not @is_in_quote
+  // Inside a quote, a mark that follows a space or a dash opens another only if a word comes next.
+  is_before_word = next is not none | some(' ' | ',' | ';' | ':' | '.' | '!' | '?' | ')' | '"')
+  opens = @open_quotes == 0 or (@is_at_word_start and is_before_word)
   put(edit @cells, if opens { '⠦' } else { '⠴' }, print: '"')
+  if opens { @open_quotes += 1 } else { @open_quotes -= 1 }
   if @capitals == :word { @capitals = :off }
-  (@is_in_number, @is_in_quote, @is_at_word_start) = (false, opens, opens)
+  (@is_in_number, @is_at_word_start) = (false, opens)
 }
 
 fn Writer.write_symbol(edit self, symbol: u8) {
   proved require @is_ready_for(symbol) and has_sign(symbol)
   proved require symbol is not 'a'..='z' | 'A'..='Z' | '0'..='9'
   proved require not (@is_in_number and symbol is '.' | ',')
+  proved require symbol != '"' or not (@open_quotes > 0 or @is_at_word_start)
   claim @has_added(symbol, old self, none)
 
   // At the start of a word, a bare question mark would be read as an opening quote.

@@ -47,6 +47,14 @@ test "quotes can't be mistaken for question marks" {
   expect dots_of(`5"`) == "⠼⠑⠠⠶"
 }
 
+test "a quote opens before a word and closes after one, even inside another" {
+  expect dots_of(`"a "b" c"`) == "⠦⠁ ⠦⠃⠴ ⠉⠴"
+  expect dots_of(`"a "b`) == "⠦⠁ ⠦⠃"
+  expect dots_of(`""a"" 5"`) == "⠦⠦⠁⠴⠴ ⠼⠑⠠⠶"
+  expect dots_of(`"no--", a`) == "⠦⠝⠕⠤⠤⠴⠂ ⠁"
+  expect dots_of(`" a " b ""`) == "⠦ ⠁ ⠴ ⠃ ⠦⠴"
+}
+
 test "text with a character that has no sign is refused whole" {
   expect dots_of("café") == "refused"
   expect dots_of("a\nb") == "refused"

@@ -14,17 +14,21 @@ pub type Promise =
   | digit
   | a_to_j
   | question_mark
+  | word_end
 
 // `next` is none at the end of the line.
-pub table keeps(promise: Promise, next: u8?) -> Bool {
-  :nothing                  | _                                  => true
-  :capital or :two_capitals | some('A'..='Z')                    => true
-  :small_letter             | some('a'..='z')                    => true
-  :number or :digit         | some('0'..='9')                    => true
-  :number                   | some('.')                          => true
-  :a_to_j                   | some('a'..='j') or some('A'..='J') => true
-  :question_mark            | some('?')                          => true
-  _                         | _                                  => false
+pub fn keeps(promise: Promise, next: u8?) -> Bool {
+  character = next else return promise is :nothing | :word_end
+  match promise {
+    :nothing => true
+    :capital | :two_capitals => character is 'A'..='Z'
+    :small_letter => character is 'a'..='z'
+    :number => character is '0'..='9' | '.'
+    :digit => character is '0'..='9'
+    :a_to_j => character is 'a'..='j' | 'A'..='J'
+    :question_mark => character == '?'
+    :word_end => character is ' ' | ',' | ';' | ':' | '.' | '!' | '?' | ')' | '"'
+  }
 }
 
 // What the proofreader has to remember. `prefix` is the last cell if that was an indicator or a
@@ -33,6 +37,7 @@ pub data Context {
   prefix: Char = ' ',
   case: Case = :lower,
   promise: Promise = :nothing,
+  open_quotes: Int = 0,
   is_in_number: Bool = false,
   is_at_word_start: Bool = true,
   has_found_mistake: Bool = false,
@@ -56,12 +61,30 @@ pub fn Context.after(self, cell: Cell) -> Context {
   if meaning != cell.print { return @with_mistake() }
   character = meaning else return @after_indicator(cell.dots)
   if not keeps(@promise, character) { return @with_mistake() }
-  Context {
+  next = Context {
     case: if @case == :upper_word and character is not 'A'..='Z' { :lower } else { @case },
     promise: @promise_after(character),
+    open_quotes: @open_quotes,
     is_in_number: @is_in_number and character is '0'..='9' | '.' | ',',
-    is_at_word_start: character is ' ' | '-' | '(' or (character == '"' and cell.dots == '⠦'),
+    is_at_word_start: character is ' ' | '-' | '(',
     has_found_mistake: @has_found_mistake,
+  }
+
+  if character == '"' { next.after_quote(cell.dots, @is_at_word_start) } else { next }
+}
+
+// A closing quote closes one that's open, and never begins a word. The quote that has no direction
+// is only for where neither of the others could stand.
+fn Context.after_quote(self, dots: Char, was_at_word_start: Bool) -> Context {
+  match dots {
+    '⠦' => Context { ..self, open_quotes: @open_quotes.saturating_add(1), is_at_word_start: true }
+    '⠴' if @open_quotes > 0 => Context {
+      ..self,
+      open_quotes: @open_quotes - 1,
+      promise: if was_at_word_start { :word_end } else { :nothing },
+    }
+    '⠶' if @open_quotes == 0 and not was_at_word_start => self
+    else => @with_mistake()
   }
 }
 

@@ -52,3 +52,13 @@ test "a grade 1 indicator comes before a cell that would be misread" {
   expect proofread("⠼⠙⠰⠃ ⠰⠦") == "4b ?"
   expect proofread(each("⠰⠃", "⠁⠰⠃", "⠼⠙⠰⠅", "⠁⠰⠦")) is none
 }
+
+test "a closing quote closes one that's open, and never begins a word" {
+  expect proofread("⠦⠁ ⠦⠃⠴ ⠉⠤⠴ ⠙") == `"a "b" c-" d`
+  expect proofread(each("⠴⠁⠴", "⠁⠴", "⠦⠁⠴⠴", "⠦⠁ ⠴⠃", "⠦⠁ ⠴⠠⠃", "⠦⠁ ⠴⠼⠃", "⠦⠴⠁")) is none
+}
+
+test "a quote has no direction only where it neither opens nor closes" {
+  expect proofread("⠼⠑⠠⠶") == `5"`
+  expect proofread(each("⠠⠶⠁", "⠦⠁⠠⠶")) is none
+}
