@@ -189,12 +189,15 @@ fn Writer.write_quote(edit self, next: u8?) {
   claim @has_added('"', old self, next)
 
   // Inside a quote, a mark that follows a space or a dash opens another only if a word comes next.
-  is_before_word = next is not none | some(' ' | ',' | ';' | ':' | '.' | '!' | '?' | ')' | '"')
-  opens = @open_quotes == 0 or (@is_at_word_start and is_before_word)
+  opens = @open_quotes == 0 or (@is_at_word_start and can_begin_word(next))
   put(edit @cells, if opens { '⠦' } else { '⠴' }, print: '"')
   if opens { @open_quotes += 1 } else { @open_quotes -= 1 }
   if @capitals == :word { @capitals = :off }
   (@is_in_number, @is_at_word_start) = (false, opens)
+}
+
+fn can_begin_word(next: u8?) -> Bool {
+  next is not none | some(' ' | ',' | ';' | ':' | '.' | '!' | '?' | ')' | '"')
 }
 
 fn Writer.write_symbol(edit self, symbol: u8) {
@@ -244,11 +247,29 @@ fn passage_length(rest: [u8]) -> Size? {
   }
 
   if words < 3 { return none }
-  if closes_earlier_mark(rest[..length]) { length - 1 } else { length }
+  find_outer_closing(rest[..length]) else length
 }
 
-// A quote or a bracket that opened before a passage closes after it.
-fn closes_earlier_mark(passage: [u8]) -> Bool {
-  (passage.ends_with(")") and not passage.has('('))
-    or (passage.ends_with("\"") and passage.count(mark => mark == '"') % 2 == 1)
+// A quote or a bracket that opened before a passage closes after it. This finds the first such mark
+// that comes after all of the capitals.
+fn find_outer_closing(passage: [u8]) -> Size? {
+  claim if result is some(at) { passage.get(at) is some(')' | '"') }
+
+  var brackets = 0, quotes = 0, found: Size? = none
+  for at, mark in passage {
+    invariant if found is some(earlier) { passage.get(earlier) is some(')' | '"') }
+
+    is_after_gap = passage[..at].last() is some(' ' | '-' | '(')
+    match mark {
+      'A'..='Z' => found = none
+      '(' => brackets += 1
+      ')' if brackets > 0 => brackets -= 1
+      '"' if is_after_gap and can_begin_word(passage.get(at + 1)) => quotes += 1
+      '"' if quotes > 0 => quotes -= 1
+      ')' | '"' if found is none => found = at
+      else => {}
+    }
+  }
+
+  found
 }

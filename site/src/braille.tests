@@ -34,6 +34,19 @@ test "capitals are marked by the letter, the word or the passage" {
   expect dots_of("I AM Jo") == "⠠⠊ ⠠⠠⠁⠍ ⠠⠚⠕"
 }
 
+test "a passage needs three words that have capitals, and ends with the last of them" {
+  expect dots_of("BUS 42 NOW") == "⠠⠠⠃⠥⠎ ⠼⠙⠃ ⠠⠠⠝⠕⠺"
+  expect dots_of("A B 1 C 2") == "⠠⠠⠠⠁ ⠃ ⠼⠁ ⠉⠠⠄ ⠼⠃"
+}
+
+test "a passage ends inside the marks that opened before it, and outside those that it holds" {
+  expect dots_of("(A B C).") == "⠐⠣⠠⠠⠠⠁ ⠃ ⠉⠠⠄⠐⠜⠲"
+  expect dots_of(`("A B C!")`) == "⠐⠣⠦⠠⠠⠠⠁ ⠃ ⠉⠖⠠⠄⠴⠐⠜"
+  expect dots_of("(A B (C))") == "⠐⠣⠠⠠⠠⠁ ⠃ ⠐⠣⠉⠐⠜⠠⠄⠐⠜"
+  expect dots_of(`"A B "C""`) == "⠦⠠⠠⠠⠁ ⠃ ⠦⠉⠴⠠⠄⠴"
+  expect dots_of(`"A" B "C"`) == "⠦⠠⠠⠠⠁⠴ ⠃ ⠦⠉⠴⠠⠄"
+}
+
 test "a number can't be mistaken for letters" {
   expect dots_of("4b 4k 4B") == "⠼⠙⠰⠃ ⠼⠙⠅ ⠼⠙⠠⠃"
   expect dots_of("ON THE 4B") == "⠠⠠⠠⠕⠝ ⠞⠓⠑ ⠼⠙⠰⠃⠠⠄"
