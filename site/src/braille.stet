@@ -8,7 +8,12 @@ pub data Cell { dots: Dots, print: u8? = none }
 // The print that these cells stand for.
 pub fn print_of(cells: [Cell]) -> List<u8> { cells.filter_map(cell => cell.print) }
 
-pub fn has_sign(character: u8) -> Bool { signs.root_of(character) is not none }
+pub fn has_sign(character: u8) -> Bool {
+  claim result
+    == (character is 'a'..='z' | 'A'..='Z' | '0'..='9' or ` .,;:!?'"-()+=*@&$/#%`.has(character))
+
+  signs.root_of(character) is not none
+}
 
 // Returns none if any character has no sign, so that nothing is ever silently left out.
 pub fn transcribe(text: [u8]) -> List<Cell>? {

@@ -17,31 +17,103 @@ pub fn Refusal.explanation(self) -> Text {
 }
 
 pub fn emboss(typed: Str) -> Reader {
-  var text = ""
-  for character in unicode.words(typed).join(" ").chars { text.add(plain(character)) }
-  if text.is_empty() { fail Refusal.empty }
-  for character in unicode.graphemes(text) {
-    if not character.bytes.all(braille.has_sign) { fail Refusal.no_sign(character) }
-  }
+  spec line = as_printed(typed)
+  spec has_signs = line.all(braille.has_sign)
 
+  // The line is what was typed, and it's refused only for the reason that's given.
+  claim if succeeds { result.text == line }
+  claim succeeds == (has_signs and 1 <= line.size <= 200)
+  claim (fails Refusal.empty) == (line.size == 0)
+  claim (fails Refusal.too_long) == (has_signs and line.size > 200)
+
+  text = made_plain(typed).words().list().join(" ")
+  if text.is_empty() { fail Refusal.empty }
+  if not text.bytes.all(braille.has_sign) { fail Refusal.no_sign(first_without_sign(text)) }
   if text.size > most_characters { fail Refusal.too_long }
   Reader.of(text) else panic("every character has a sign")
 }
 
-// Phones swap these marks in as people type.
+// The words that were typed, in plain marks, with one space between each and the next.
+spec fn as_printed(typed: Str) -> [u8] {
+  utf8_chars(typed).flat_map(spelling).word_list().join(" ")
+}
+
+spec fn spelling(code: Int) -> [u8] {
+  character = Char.of(u32.of(code) else 0) else ' '
+  match character {
+    '‘' | '’' => "'"
+    '“' | '”' => `"`
+    '–' => "-"
+    '—' => "--"
+    '…' => "..."
+    else => if character.is_space() or character == '\u{feff}' { " " } else { "{character}" }
+  }
+}
+
+fn made_plain(typed: Str) -> Text {
+  claim result == utf8_chars(typed).flat_map(spelling)
+
+  var text = ""
+  for character in typed.chars { text.add(plain(character)) }
+  text
+}
+
+// Phones swap these marks in as people type, and pasted text can have odd spaces.
 fn plain(character: Char) -> Text {
+  if character.is_space() { return " " }
   match character {
     '\u{2018}' | '\u{2019}' => "'"
     '\u{201c}' | '\u{201d}' => "\""
     '\u{2013}' => "-"
     '\u{2014}' => "--"
     '\u{2026}' => "..."
+    '\u{feff}' => " "
     else => "{character}"
   }
 }
 
-expect emboss("  It’s\t“late”… ").text == `It's "late"...`
-expect emboss(" \n ") fails Refusal.empty
-expect emboss("café") fails Refusal.no_sign("é")
-expect emboss("a".repeat(200)).text.size == 200
-expect emboss("a".repeat(201)) fails Refusal.too_long
+// It's given whole, with any accents, as the person who typed it sees it.
+fn first_without_sign(text: Str) -> Text {
+  unicode.graphemes(text).first_where(character => not character.bytes.all(braille.has_sign))
+    else panic("some character has no sign")
+}
+
+// Making a message plain costs it none of its letters or digits, and adds none.
+pub proof fn keeps_letters_and_digits(typed: Str) {
+  claim letters_in(as_printed(typed)) == letters_in(typed)
+
+  spelling_keeps_letters(typed)
+  spacing_keeps_letters(utf8_chars(typed).flat_map(spelling))
+  joining_keeps_letters(utf8_chars(typed).flat_map(spelling).word_list())
+}
+
+spec fn letters_in(text: [u8]) -> [u8] {
+  text.filter(byte => byte is 'a'..='z' | 'A'..='Z' | '0'..='9')
+}
+
+proof fn spelling_keeps_letters(text: [u8]) {
+  require is_utf8(text)
+  decreases text.size
+  claim letters_in(utf8_chars(text).flat_map(spelling)) == letters_in(text)
+
+  if text.size > 0 {
+    width = utf8_width(text[0])
+    prove letters_in(spelling(utf8_point(text, 0))) == letters_in(text[..width])
+    spelling_keeps_letters(text[width..])
+  }
+}
+
+proof fn spacing_keeps_letters(text: [u8]) {
+  decreases text.size
+  claim text.word_list().flat_map(letters_in) == letters_in(text)
+
+  start = text.word_start(0)
+  prove letters_in(text[..start]) == []
+  if start < text.size { spacing_keeps_letters(text[text.word_end(start + 1)..]) }
+}
+
+proof fn joining_keeps_letters(words: [[u8]]) {
+  claim letters_in(words.join(" ")) == words.flat_map(letters_in)
+
+  if words.size > 1 { joining_keeps_letters(words[..words.size - 1]) }
+}

@@ -36,7 +36,7 @@ pub type Reader {
 pub fn Reader.of(text: [u8]) -> Reader? {
   claim (result is not none) == text.all(braille.has_sign)
   claim if result is some(reader) {
-    reader.text == text and reader.finger == 0 and reader.crossed == 0
+    reader.text == text and reader.finger == 0 and reader.crossed == 0 and not reader.is_lost
   }
 
   Reader { text, cells: try braille.transcribe(text) }

@@ -1,0 +1,22 @@
+test "marks and spaces are made plain" {
+  expect emboss("  It’s\t“late”… ").text == `It's "late"...`
+  expect emboss("‘a’–b—c").text == "'a'-b--c"
+  expect emboss("\u{feff}a\u{a0}b \u{2003}\r\nc\u{3000}").text == "a b c"
+}
+
+test "a message with no words is refused" {
+  expect emboss(each("", " \n ", "\u{a0}")) fails Refusal.empty
+}
+
+test "a refusal names the first character that has no sign, whole" {
+  expect emboss("café") fails Refusal.no_sign("é")
+  expect emboss("cafe\u{301} €") fails Refusal.no_sign("e\u{301}")
+  expect emboss("go 🇮🇪") fails Refusal.no_sign("🇮🇪")
+}
+
+test "a message can have 200 characters, once it has been made plain" {
+  expect emboss("a".repeat(200)).text.size == 200
+  expect emboss("a".repeat(201)) fails Refusal.too_long
+  expect emboss(" " + "a".repeat(200) + " ").text.size == 200
+  expect emboss("a".repeat(198) + "…") fails Refusal.too_long
+}
