@@ -51,11 +51,14 @@ pub fn Book.skid(edit self, distance: i32) {
 
 // Returns the cell that she has just crossed, if any.
 pub fn Book.step(edit self, pace: Pace) -> Cell? {
+  if @is_reading() { return @move_finger(pace) }
+
+  // There's nothing to read just now, but after a jolt she still goes back to her place.
+  if @reader().is_lost { _ = @move_finger(pace) }
   match @stage {
     :arriving(steps) => @stage = if steps < slide_steps { :arriving(steps + 1) } else { :reading }
     :reading | :resting(_) if @next_message is not none => @stage = :leaving(0)
-    :reading if @reader().is_finished() => @stage = :resting(0)
-    :reading => return @read_on(pace)
+    :reading => @stage = :resting(0)
     :resting(steps) => @stage = if steps < rest_steps { :resting(steps + 1) } else { :leaving(0) }
     :leaving(steps) if steps < slide_steps => @stage = :leaving(steps + 1)
     :leaving(_) => @change_line()
@@ -64,7 +67,11 @@ pub fn Book.step(edit self, pace: Pace) -> Cell? {
   none
 }
 
-fn Book.read_on(edit self, pace: Pace) -> Cell? {
+fn Book.is_reading(self) -> Bool {
+  @stage == :reading and @next_message is none and not @reader().is_finished()
+}
+
+fn Book.move_finger(edit self, pace: Pace) -> Cell? {
   if edit @in_message is some(message) { message.step(pace) } else { @in_story.step(pace) }
 }
 

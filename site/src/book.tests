@@ -50,3 +50,35 @@ test "a line that's sliding in doesn't jump when a message comes" {
   expect 0 < before - book.slide() < 0.04
   expect read_out(edit book, 6) == "second"
 }
+
+// One message replaces the story, and is read, rested on and put away, all within 230 steps.
+fn partway_through_message(steps: Int) -> (Book, List<u8>) {
+  var book = Book(), heard = List<u8>()
+  _ = read_out(edit book, 2)
+  book.hand_over(message("Hi"))
+  for _ in 0..steps {
+    if book.step(130)?.print is some(character) { heard.push(character) }
+  }
+
+  (book, heard)
+}
+
+test "a jolt costs her no letter, whether a line is sliding in, being read, resting or leaving" {
+  distance: i32 = each(-9000, 0, 700, 9000)
+  for steps in 0..240 {
+    var (book, heard) = partway_through_message(steps)
+    book.skid(distance)
+    expect heard.utf8_lossy() + read_out(edit book, 10 - heard.size) == "Hice there"
+  }
+}
+
+test "at each of those stages, she's back at her place within 15 steps of a jolt" {
+  distance: i32 = each(-9000, 0, 700, 9000)
+  for steps in 0..240 {
+    var (book, _) = partway_through_message(steps)
+    book.skid(distance)
+    was_on_message = book.is_on_message()
+    for _ in 0..15 { _ = book.step(130) }
+    if book.is_on_message() == was_on_message { expect not book.reader().is_lost }
+  }
+}

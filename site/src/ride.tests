@@ -43,6 +43,23 @@ test "a pothole throws a loose hand, which reads nothing until it's back, within
   expect steps < 120 and ride.under_finger() == F32(crossed)
 }
 
+test "a loose hand is back within two seconds even if the pothole comes between lines" {
+  settings = Settings { roughness: 0, speed: 120, anchor: 0 }
+  var ride = Ride(settings)
+  ride.hand_over(Reader.of("Hi") else panic("letters have signs"))
+  run_for(edit ride, each(0..24) * 10, settings)
+  ride.hit_pothole(1)
+  run_for(edit ride, 10, settings)
+  expect ride.book.reader().is_lost
+  var steps = 10
+  while ride.book.reader().is_lost {
+    ride.step(settings)
+    steps += 1
+  }
+
+  expect steps < 120
+}
+
 test "the slowest, loosest hand on the worst road still reads a cell between any two potholes" {
   settings = Settings { roughness: 100, speed: 12, anchor: 0 }
   var ride = Ride(settings)
