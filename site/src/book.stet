@@ -1,6 +1,7 @@
 // Which line is under her finger: one from the story, or a message that she has been handed.
 import ./braille { Cell }
-import ./reader { Pace, Reader }
+import ./message { Message }
+import ./reader { Pace, Reader, cell_width }
 import ./story
 
 // A line takes this many steps to slide in, and as many to slide away.
@@ -17,11 +18,26 @@ pub type Book {
   story_line: Int = 0,
   in_story: Reader,
   in_message: Reader? = none,
-  next_message: Reader? = none,
+  next_message: Message? = none,
   stage: Stage = :reading,
 }
+  claim 0 <= @story_line < story.lines.size and @in_story.text == story.lines[@story_line]
+  // A line is only put away once she has finished it, or for a message.
+  claim match @stage {
+    :arriving(steps) => 0 <= steps <= slide_steps and not @reader().is_finished()
+    :reading => true
+    :resting(steps) => 0 <= steps <= rest_steps and @reader().is_finished()
+    :leaving(steps) =>
+      0 <= steps <= slide_steps and (@reader().is_finished() or @next_message is not none)
+  }
+  // Nothing that's done to the book skips or doubles a letter.
+  claim every pub method { @follows(old self) }
 
-pub fn Book.new() -> Book { Book { in_story: open_story_at(0) } }
+pub fn Book.new() -> Book {
+  claim result.story_read() == "" and not result.is_on_message() and result.next_message is none
+
+  Book { in_story: open_story_at(0) }
+}
 
 fn open_story_at(line: Int) -> Reader {
   Reader.of(story.lines[line]) else panic("the story only has characters that have signs")
@@ -43,14 +59,42 @@ pub fn Book.slide(self) -> F32 {
 }
 
 // She turns to a new message as soon as she can, even from the middle of another.
-pub fn Book.hand_over(edit self, take message: Reader) { @next_message = message }
+pub fn Book.hand_over(edit self, take message: Message) {
+  claim self == Book { ..old self, next_message: old message }
+
+  @next_message = message
+}
 
 pub fn Book.skid(edit self, distance: i32) {
+  claim @reader().is_lost and @crossed_since(old self) is none and @pause() == old @pause()
+
   if edit @in_message is some(message) { message.skid(distance) } else { @in_story.skid(distance) }
 }
 
 // Returns the cell that she has just crossed, if any.
 pub fn Book.step(edit self, pace: Pace) -> Cell? {
+  spec was = old @reader()
+
+  // A cell is read only as her finger glides past its far edge, while the line lies still.
+  claim result == @crossed_since(old self)
+  claim (result is not none)
+    == (old @pause() == 0
+      and not was.is_lost
+      and was.finger + pace >= (was.crossed + 1) * cell_width)
+
+  // She's never held up: a pause runs out, a lost finger comes back, and otherwise she glides on.
+  claim if old @pause() > 0 { @pause() == old @pause() - 1 }
+  claim if was.is_lost and @reader().is_lost and not @has_turned(old self) {
+    @reader().stray() <= was.stray() - 50
+  }
+
+  claim if old @pause() == 0 and not was.is_lost { @reader().finger == was.finger + pace }
+
+  claim @has_turned(old self) or @next_message == old @next_message
+
+  // Whichever line she turns to, she'll feel its next cell from the near edge.
+  claim if @has_turned(old self) { @reader().is_lost or @reader().finger == @reader().place() }
+
   if @is_reading() { return @move_finger(pace) }
 
   // There's nothing to read just now, but after a jolt she still goes back to her place.
@@ -72,6 +116,8 @@ fn Book.is_reading(self) -> Bool {
 }
 
 fn Book.move_finger(edit self, pace: Pace) -> Cell? {
+  proved require @is_reading() or @reader().is_lost
+
   if edit @in_message is some(message) { message.step(pace) } else { @in_story.step(pace) }
 }
 
@@ -84,5 +130,69 @@ fn Book.change_line(edit self) {
   } else {
     // She has lifted her finger, so she'll begin the cell that she was on again.
     @in_story.skid(0)
+  }
+}
+
+// Since `before`, she has either turned to the line that's due, or stayed on hers and read no more
+// than the cell that she crossed.
+pub spec fn Book.follows(self, before: Book) -> Bool {
+  if @has_turned(before) { return @is_due_after(before) }
+  letters = if @crossed_since(before)?.print is some(letter) { [letter] } else { [] }
+  @is_on_message() == before.is_on_message()
+    and @reader().cells == before.reader().cells
+    and @reader().printed == before.reader().printed + letters
+    and @story_read() == before.story_read() + (if @is_on_message() { [] } else { letters })
+    and (@next_message is not none or before.next_message is none)
+}
+
+// A waiting message comes first, and she leaves one unfinished only for a newer one. The story is
+// where she left it, unless she had read it all.
+spec fn Book.is_due_after(self, before: Book) -> Bool {
+  @in_message == before.next_message
+    and @next_message is none
+    and (before.reader().is_finished() or @is_on_message())
+    and (@story_read() == before.story_read()
+      or (before.story_read() == whole_story() and @story_read() == ""))
+}
+
+spec fn Book.has_turned(self, before: Book) -> Bool {
+  before.stage is :leaving(_) and @stage is :arriving(_)
+}
+
+pub spec fn Book.crossed_since(self, before: Book) -> Cell? {
+  if @has_turned(before) or @reader().crossed == before.reader().crossed { return none }
+  before.reader().cells.get(before.reader().crossed)
+}
+
+// All that she has read of the story, since she last began it.
+spec fn Book.story_read(self) -> [u8] {
+  story.lines[..@story_line].flat_map(line => line.bytes) + @in_story.printed
+}
+
+spec fn whole_story() -> [u8] { story.lines.flat_map(line => line.bytes) }
+
+// How many steps it will be until a line lies still, with more to read and no message waiting.
+spec fn Book.pause(self) -> Int {
+  (slide, rest) = (slide_steps + 1, rest_steps + 1)
+  for_message = if @next_message is none { 0 } else { 1 + 2 * slide }
+  match @stage {
+    :arriving(steps) => slide - steps + for_message
+    :leaving(steps) => 2 * slide - steps
+    _ if for_message > 0 => for_message
+    :resting(steps) => rest - steps + 2 * slide
+    :reading => if @reader().is_finished() { 1 + rest + 2 * slide } else { 0 }
+  }
+}
+
+// What she has read of the story is always how the story begins.
+pub proof fn keeps_story_in_order(book: Book) {
+  claim book.story_read().is_prefix_of(whole_story())
+}
+
+// No pause is longer than two and a half seconds, and by its end she has turned to any message.
+pub proof fn pauses_are_short(book: Book) {
+  claim 0 <= book.pause() <= 150
+  claim if book.pause() == 0 {
+    book.slide() == 0 and book.next_message is none and not book.reader().is_finished()
   }
 }

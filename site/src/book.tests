@@ -1,4 +1,4 @@
-fn message(text: Str) -> Reader { Reader.of(text) else panic("the test's text has signs") }
+fn message(text: Str) -> Message { Reader.of(text) else panic("the test's text has signs") }
 
 // Steps until she has read this many characters, and returns them.
 fn read_out(edit book: Book, count: Int) -> Text {

@@ -1,6 +1,5 @@
 // The sliders and the message field, below the picture.
-import ./message
-import ./reader { Reader }
+import ./message { Message }
 import ./ride { Percent, Settings }
 
 table road_name(roughness: Percent) -> Str {
@@ -38,7 +37,7 @@ pub view Sliders(edit settings: Settings) {
   </label>
 }
 
-pub view MessageForm(on.send: Reader) {
+pub view MessageForm(on.send: Message) {
   var draft = ""
   var problem: Text? = none
 

@@ -5,6 +5,9 @@ import ./reader { Reader }
 
 const most_characters = 200
 
+// A line that she hasn't begun, and that has something on it.
+pub type Message = Reader where it.crossed == 0 and it.finger == 0 and not it.cells.is_empty()
+
 pub type Refusal = empty | too_long | no_sign(Text)
 
 pub fn Refusal.explanation(self) -> Text {
@@ -16,7 +19,7 @@ pub fn Refusal.explanation(self) -> Text {
   }
 }
 
-pub fn emboss(typed: Str) -> Reader {
+pub fn emboss(typed: Str) -> Message {
   spec line = as_printed(typed)
   spec has_signs = line.all(braille.has_sign)
 
@@ -25,6 +28,7 @@ pub fn emboss(typed: Str) -> Reader {
   claim succeeds == (has_signs and 1 <= line.size <= 200)
   claim (fails Refusal.empty) == (line.size == 0)
   claim (fails Refusal.too_long) == (has_signs and line.size > 200)
+  claim never panics except [first_without_sign]
 
   text = made_plain(typed).words().list().join(" ")
   if text.is_empty() { fail Refusal.empty }

@@ -48,6 +48,8 @@ pub data Context {
 pub spec fn approves(cells: [Cell]) -> Bool { context_after(cells).can_end() }
 
 pub spec fn context_after(cells: [Cell]) -> Context {
+  claim result.open_quotes <= cells.size
+
   last = cells.last() else return Context {}
   context_after(cells[..cells.size - 1]).after(last)
 }

@@ -31,6 +31,8 @@ pub type Reader {
   // Unless she's lost, her finger is past all of those cells, and hasn't passed any other.
   claim @is_lost or 0 <= @finger - @crossed * cell_width < cell_width
   claim -farthest_skid <= @finger - @crossed * cell_width <= farthest_skid
+  // The line never changes under her finger.
+  claim every method { @text == old @text and @cells == old @cells }
 
 // Returns none if the text can't be put into braille.
 pub fn Reader.of(text: [u8]) -> Reader? {
@@ -49,7 +51,7 @@ pub fn Reader.is_finished(self) -> Bool { @crossed == @cells.size }
 
 // A jolt knocks her off the line. Whatever her finger skids over doesn't count as read.
 pub fn Reader.skid(edit self, distance: i32) {
-  claim @is_lost and @text == old @text
+  claim @is_lost
   claim @crossed == old @crossed and @printed == old @printed
 
   @finger = (@finger + distance).clamp(@place() - farthest_skid, @place() + farthest_skid)
@@ -73,7 +75,6 @@ pub fn Reader.step(edit self, pace: Pace) -> Cell? {
   // After a jolt she starts again from the cell's near edge, so she always feels the whole of it.
   claim if old @is_lost { @is_lost == (@finger != @crossed * cell_width) }
   claim if @is_lost { @stray() <= old @stray() - slowest_return }
-  claim @text == old @text
 
   if @is_lost {
     @seek_place()
@@ -95,7 +96,8 @@ fn Reader.seek_place(edit self) {
   (@finger, @is_lost) = (finger, finger != @place())
 }
 
-fn Reader.stray(self) -> Int { (@finger - @place()).abs() }
+// How far her finger is from her place.
+pub fn Reader.stray(self) -> Int { (@finger - @place()).abs() }
 
 // What has been printed is always how the text begins, and in the end it's the whole text.
 pub proof fn never_skips_or_doubles(reader: Reader) {

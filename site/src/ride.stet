@@ -2,7 +2,8 @@
 // reads.
 import shading { Vec3, mix, random }
 import ./book { Book }
-import ./reader { Pace, Reader, cell_width }
+import ./message { Message }
+import ./reader { Pace, cell_width }
 import ./route { Progress }
 import ./signs
 import ./sway { Pose, Sway, step_seconds }
@@ -76,7 +77,7 @@ pub fn Ride.under_finger(self) -> F32 {
   F32(@book.reader().finger) / cell_width - @book.slide().powi(3) * slide_cells
 }
 
-pub fn Ride.hand_over(edit self, take message: Reader) { @book.hand_over(message) }
+pub fn Ride.hand_over(edit self, take message: Message) { @book.hand_over(message) }
 
 pub fn Ride.hit_pothole(edit self, depth: F32) {
   @potholes += 1

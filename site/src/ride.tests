@@ -1,3 +1,5 @@
+import ./reader { Reader }
+
 fn run_for(edit ride: Ride, steps: Int, settings: Settings) {
   for _ in 0..steps { ride.step(settings) }
 }
