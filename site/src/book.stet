@@ -155,6 +155,8 @@ spec fn Book.is_due_after(self, before: Book) -> Bool {
       or (before.story_read() == whole_story() and @story_read() == ""))
 }
 
+pub spec fn Book.has_waiting(self, message: Message) -> Bool { @next_message == message }
+
 spec fn Book.has_turned(self, before: Book) -> Bool {
   before.stage is :leaving(_) and @stage is :arriving(_)
 }

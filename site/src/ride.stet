@@ -62,6 +62,8 @@ pub type Ride {
   potholes: Int = 0,
   road_to_pothole: F32 = 0.9,
 }
+  // Whatever the road and the sliders do, no letter is skipped or doubled.
+  claim every method { @book.follows(old @book) }
 
 // The ride is already under way, so that the first picture has a whole exposure.
 pub fn Ride.new(settings: Settings) -> Ride {
@@ -77,7 +79,11 @@ pub fn Ride.under_finger(self) -> F32 {
   F32(@book.reader().finger) / cell_width - @book.slide().powi(3) * slide_cells
 }
 
-pub fn Ride.hand_over(edit self, take message: Message) { @book.hand_over(message) }
+pub fn Ride.hand_over(edit self, take message: Message) {
+  claim @book.has_waiting(old message)
+
+  @book.hand_over(message)
+}
 
 pub fn Ride.hit_pothole(edit self, depth: F32) {
   @potholes += 1
@@ -86,6 +92,13 @@ pub fn Ride.hit_pothole(edit self, depth: F32) {
 }
 
 pub fn Ride.step(edit self, settings: Settings) {
+  // Each cell that she crosses leaves a touch with its own dots, and nothing else leaves one.
+  claim if @book.crossed_since(old @book) is some(cell) {
+    @touches.first()?.dots == signs.bits(cell.dots) and @touches.size <= old @touches.size + 1
+  } else {
+    @touches.size <= old @touches.size
+  }
+
   // The sliders take hold smoothly. Even at its loosest, her hand partly follows the book.
   @roughness = mix(@roughness, F32(settings.roughness) / 100, 0.1)
   @looseness = mix(@looseness, F32(100 - settings.anchor) / 100 * 0.75, 0.15)
@@ -120,6 +133,13 @@ fn Ride.drive(edit self) -> F32 {
 
 // Returns how many cells went past her finger other than by reading.
 fn Ride.move_finger(edit self, pace: Pace) -> F32 {
+  claim if @book.crossed_since(old @book) is some(cell) {
+    @touches.first() == Touch { dots: signs.bits(cell.dots) }
+      and @touches.size == old @touches.size + 1
+  } else {
+    @touches.size == old @touches.size
+  }
+
   (before, slide) = (@under_finger(), @book.slide())
   is_thrown = @sway.upset() * @looseness > most_slip
   is_gliding = not is_thrown and not @book.reader().is_lost and slide == 0
@@ -135,6 +155,11 @@ fn Ride.move_finger(edit self, pace: Pace) -> F32 {
 }
 
 fn Ride.expose(edit self, legs: F32, cells: F32) {
+  claim @touches.size <= old @touches.size and @book == old @book
+  claim if (old @touches).first() is some(newest) and newest.age == 0 {
+    @touches.first()?.dots == newest.dots
+  }
+
   for edit touch in @touches { touch.age += step_seconds }
   @touches.retain(touch => touch.age < touch_seconds)
   for edit instant in @exposure {

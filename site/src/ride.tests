@@ -27,6 +27,18 @@ test "an anchored hand keeps the line still on the worst road, while the bus sto
   expect ride.potholes >= 3 and widest_sway > 20
 }
 
+test "half a second after a loose hand is anchored, no run of potholes throws it" {
+  var ride = Ride(Settings { roughness: 100, speed: 12, anchor: 0 })
+  anchored = Settings { roughness: 100, speed: 12, anchor: 100 }
+  run_for(edit ride, 30, anchored)
+  gap = each(1, 7, 35)
+  for step in 0..200 {
+    if step % gap == 0 { ride.hit_pothole(1) }
+    ride.step(anchored)
+    expect not ride.book.reader().is_lost
+  }
+}
+
 test "a pothole throws a loose hand, which reads nothing until it's back, within two seconds" {
   settings = Settings { roughness: 0, speed: 120, anchor: 0 }
   var ride = Ride(settings)
