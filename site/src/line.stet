@@ -83,9 +83,13 @@ fn Dot.spark(self, seed: u32, instant: Instant) -> Spark {
   }
 }
 
+fn spark_of(dots: [Dot], grain: u32, instant: Instant) -> Spark {
+  dots[grain / grains_per_dot].spark(grain % grains_per_dot, instant)
+}
+
 pub fn draw(edit pass: RenderPass, view: View, ride: Ride, exposure: gpu.Buffer<Instant>) {
   dots = gpu.Buffer.of(visible_dots(ride))
   streaks.draw(edit pass, view, dots.size * grains_per_dot, (grain, age) => {
-    dots.items()[grain / grains_per_dot].spark(grain % grains_per_dot, exposure.items()[age])
+    spark_of(dots.items(), grain, exposure.items()[age])
   })
 }

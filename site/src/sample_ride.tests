@@ -1,0 +1,20 @@
+// A ride with all that can happen to a line, for tests of what's drawn.
+import ./message { emboss }
+import ./ride { Ride, Settings }
+
+// On the worst road, a message interrupts the first line, and another interrupts that. She then
+// reads on, well into the second line.
+pub fn at_every_step(check: fn(Ride)) {
+  settings = Settings { roughness: 100, speed: 110, anchor: each(0, 100) }
+  var ride = Ride(settings)
+  for step in 0..3000 {
+    if step == 30 { ride.hand_over(emboss("Why (not)?")) }
+    if step == 120 { ride.hand_over(emboss("BUS 4b & home")) }
+    if step % 170 == 169 { ride.hit_pothole(1) }
+    ride.step(settings)
+    check(ride)
+    if ride.book.reader().printed == "Its streets drifted" { return }
+  }
+
+  panic("she never got there")
+}
