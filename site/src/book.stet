@@ -90,6 +90,7 @@ pub fn Book.step(edit self, pace: Pace) -> Cell? {
 
   claim if old @pause() == 0 and not was.is_lost { @reader().finger == was.finger + pace }
 
+  // A message waits until she turns to it.
   claim @has_turned(old self) or @next_message == old @next_message
 
   // Whichever line she turns to, she'll feel its next cell from the near edge.

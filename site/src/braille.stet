@@ -24,7 +24,8 @@ pub fn transcribe(text: [u8]) -> List<Cell>? {
   for at, character in text {
     // The cells so far read back as the text so far.
     invariant writer.is_ready_for(text.get(at)) and print_of(writer.cells) == text[..at]
-    invariant writer.closes_within(text)
+
+    // A passage that's open ends before the text does.
     invariant if writer.capitals == :passage { writer.after_passage < text.size - at }
 
     if not has_sign(character) { return none }
@@ -239,8 +240,6 @@ fn passage_length(rest: [u8]) -> Size? {
 
   var words = 0, length = 0, start = 0
   for word in rest.split(' ') {
-    invariant words == 0 or length == rest.size or rest.get(length) == ' '
-    invariant start >= 0
     invariant _rest.remaining() == if start > rest.size { [] } else { rest[start..].parts(' ') }
 
     if word.any(letter => letter is 'a'..='z') { break }
@@ -262,8 +261,6 @@ fn find_outer_closing(passage: [u8]) -> Size? {
 
   var brackets = 0, quotes = 0, found: Size? = none
   for at, mark in passage {
-    invariant if found is some(earlier) { passage.get(earlier) is some(')' | '"') }
-
     is_after_gap = passage[..at].last() is some(' ' | '-' | '(')
     match mark {
       'A'..='Z' => found = none

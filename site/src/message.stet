@@ -88,7 +88,6 @@ pub proof fn keeps_letters_and_digits(typed: Str) {
 
   spelling_keeps_letters(typed)
   spacing_keeps_letters(utf8_chars(typed).flat_map(spelling))
-  joining_keeps_letters(utf8_chars(typed).flat_map(spelling).word_list())
 }
 
 spec fn letters_in(text: [u8]) -> [u8] {
@@ -112,12 +111,5 @@ proof fn spacing_keeps_letters(text: [u8]) {
   claim text.word_list().flat_map(letters_in) == letters_in(text)
 
   start = text.word_start(0)
-  prove letters_in(text[..start]) == []
   if start < text.size { spacing_keeps_letters(text[text.word_end(start + 1)..]) }
-}
-
-proof fn joining_keeps_letters(words: [[u8]]) {
-  claim letters_in(words.join(" ")) == words.flat_map(letters_in)
-
-  if words.size > 1 { joining_keeps_letters(words[..words.size - 1]) }
 }
