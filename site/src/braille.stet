@@ -107,7 +107,7 @@ fn Writer.write(edit self, character: u8, rest: [u8]) {
     '0'..='9' => @write_in_number(character)
     '.' if @is_at_word_start and rest.first() is some('0'..='9') => @write_in_number(character)
     '.' | ',' if @is_in_number => @write_in_number(character)
-    '"' if @open_quotes > 0 or @is_at_word_start => @write_quote(rest.first())
+    '"' if @open_quotes > 0 or @is_at_word_start => @write_quote(rest)
     else => @write_symbol(character)
   }
 
@@ -190,20 +190,22 @@ fn Writer.write_in_number(edit self, character: u8) {
   (@is_in_number, @is_at_word_start) = (true, false)
 }
 
-fn Writer.write_quote(edit self, next: u8?) {
+fn Writer.write_quote(edit self, rest: [u8]) {
   proved require @is_ready_for('"') and (@open_quotes > 0 or @is_at_word_start)
-  claim @has_added('"', old self, next)
+  claim @has_added('"', old self, rest.first())
 
   // Inside a quote, a mark that follows a space or a dash opens another only if a word comes next.
-  opens = @open_quotes == 0 or (@is_at_word_start and can_begin_word(next))
+  opens = @open_quotes == 0 or (@is_at_word_start and begins_with_word(rest))
   put(edit @cells, if opens { '⠦' } else { '⠴' }, print: '"')
   if opens { @open_quotes += 1 } else { @open_quotes -= 1 }
   if @capitals == :word { @capitals = :off }
   (@is_in_number, @is_at_word_start) = (false, opens)
 }
 
-fn can_begin_word(next: u8?) -> Bool {
-  next is not none | some(' ' | ',' | ';' | ':' | '.' | '!' | '?' | ')' | '"')
+// An ellipsis, a decimal point or more quotes may lead up to the word.
+fn begins_with_word(text: [u8]) -> Bool {
+  first = text.first_where(mark => mark is not '.' | '"') else return false
+  first is not ' ' | ',' | ';' | ':' | '!' | '?' | ')'
 }
 
 fn Writer.write_symbol(edit self, symbol: u8) {
@@ -266,7 +268,7 @@ fn find_outer_closing(passage: [u8]) -> Size? {
       'A'..='Z' => found = none
       '(' => brackets += 1
       ')' if brackets > 0 => brackets -= 1
-      '"' if is_after_gap and can_begin_word(passage.get(at + 1)) => quotes += 1
+      '"' if is_after_gap and begins_with_word(passage[at + 1..]) => quotes += 1
       '"' if quotes > 0 => quotes -= 1
       ')' | '"' if found is none => found = at
       else => {}

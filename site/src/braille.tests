@@ -63,6 +63,8 @@ test "quotes can't be mistaken for question marks" {
 test "a quote opens before a word and closes after one, even inside another" {
   expect dots_of(`"a "b" c"`) == "⠦⠁ ⠦⠃⠴ ⠉⠴"
   expect dots_of(`"a "b`) == "⠦⠁ ⠦⠃"
+  expect dots_of(`"a "...b""`) == "⠦⠁ ⠦⠲⠲⠲⠃⠴⠴"
+  expect dots_of(`"a ".5" b-".`) == "⠦⠁ ⠦⠼⠲⠑⠴ ⠃⠤⠴⠲"
   expect dots_of(`""a"" 5"`) == "⠦⠦⠁⠴⠴ ⠼⠑⠠⠶"
   expect dots_of(`"no--", a`) == "⠦⠝⠕⠤⠤⠴⠂ ⠁"
   expect dots_of(`" a " b ""`) == "⠦ ⠁ ⠴ ⠃ ⠦⠴"
