@@ -17,19 +17,27 @@ It's written in Stet, and needs a browser that has WebGPU. Without that, or to a
 
 The braille is uncontracted Unified English Braille, with its indicators for capitals, numbers and grade 1. A message can have up to 200 English letters, digits, spaces and `. , ; : ! ? ' " - ( ) + = * @ & $ / # %`. Curly quotes, dashes, ellipses and runs of spaces are made plain, and a single quote is always an apostrophe. A message with any other character is refused whole, so that the dots never say something other than the text.
 
-**Proved,** for every text, and any mix of steps and jolts along a line:
+Quotes may be nested. A new message takes the place of the last, even if she hasn't finished or begun that one.
+
+**Proved,** for every text, and any mix of steps, jolts, slider settings and messages:
 
 - **The dots match the text.** A proofreader who sees only the dots reads back exactly the text, capitals and all. Every text whose characters have signs is accepted. The proofreader has its own chart and rules, in proofreader.stet.
-- **A letter is printed only when her finger has crossed its whole cell,** and always is then. After a jolt, she begins that cell again from its near edge.
-- **No letter is skipped or doubled.** What's printed is always how the line begins, and in the end it's the whole line.
-- **She finds her place.** Once a jolt is over, every step takes her finger back to her place, or at least a twentieth of a cell nearer.
+- **Every indicator has a job.** None is left dangling, a passage of capitals is always closed, a numeric indicator begins a number, and a terminator ends capitals that would have gone on. A closing quote closes one that's open, and never comes between a space and a letter or a digit.
+- **A message's line is what was typed,** made plain as above, with all of its letters and digits. It's refused only if it's then empty, too long or has a character with no sign.
+- **A letter is printed only when her finger has crossed its whole cell,** and always is then. After a jolt or a message, she begins that cell again from its near edge. She reads nothing while a line is sliding.
+- **No letter is skipped or doubled.** What's printed is always how the line begins, and in the end it's the whole line. The story's lines come in order, and it starts over only once she has read it all. After a message, she's where she was in the story. She reads a message from its start, and to its end unless a newer one comes.
+- **She finds her place.** Once a jolt is over, every step takes her finger back to her place, or at least a twentieth of a cell nearer, even while a line rests or slides.
+- **She gets on.** A pause between lines, or before the newest message, lasts at most two and a half seconds, not counting any time that a jolt has her hand off the page.
+
+The proofs stop at the state of the ride. They don't cover the page or the picture, or when the road throws her hand and for how long. A few things are checked as it runs, and panic if they're wrong, such as that each line of the story has signs. A test reads them all.
 
 **Only tested:**
 
-- That the chart and the choice of indicators are those of real braille. The examples were written by hand, and no transcriber or other program has checked them.
+- That the chart and the proofreader's rules are those of real braille. So are the choices that the proofreader leaves open: where a passage of capitals begins and ends, and whether a quote after a space or a dash opens or closes when punctuation or a space follows it. The examples, both good and bad, were written by hand, and no transcriber or other program has checked them.
+- That the dots and letters that are sent to the GPU are the line's, in their places. They're compared at every step of a ride that has jolts, two messages and a change of line.
 - That the picture shows those dots and letters, and the ripples, comets, bus, people and town. The tests read a sample of each from its pixels.
-- That the story's lines come in order, and that a message costs her none of them.
-- That an anchored hand is never thrown, that a loose one is back within two seconds of a pothole, and that she still gets on at her slowest on the worst road.
+- That the page steps the ride, passes on the sliders and the message, and names the character that a message is refused for.
+- That a hand that has been anchored for half a second is never thrown, that a loose one is back within two seconds of a pothole, and that she still gets on at her slowest on the worst road.
 
 The tests use a software GPU, so the frame rate on a real one hasn't been measured.
 
@@ -41,8 +49,8 @@ It's all in site/src.
 
 | Part | Files |
 |-|-|
-| The proved rules | signs, braille, proofreader, reader |
-| The ride, which needs no GPU | **ride**, book, story, message, route, sway |
+| The proved rules | signs, braille, proofreader, reader, message, book |
+| The ride, which needs no GPU | **ride**, story, route, sway |
 | The exposure | **picture**, streaks, scenery, street |
 | The enlargement | line, fingertip, letters, typeface |
 | The drawings | outlines, sketch, colors, bus, passengers, woman, buildings, town |
