@@ -29,7 +29,7 @@ Quotes may be nested. A new message takes the place of the last, even if she has
 - **She finds her place.** Once a jolt is over, every step takes her finger back to her place, or at least a twentieth of a cell nearer, even while a line rests or slides.
 - **She gets on.** A pause between lines, or before the newest message, lasts at most two and a half seconds, not counting any time that a jolt has her hand off the page.
 
-The proofs stop at the state of the ride. They don't cover the page or the picture, or when the road throws her hand and for how long. A few things are checked as it runs, and panic if they're wrong, such as that each line of the story has signs. A test reads them all.
+The proofs stop at the state of the ride. They don't cover the page or the picture, and the last two count the steps that the book is given. That it gets one whenever her hand isn't thrown is only tested. A few things are checked as it runs, and panic if they're wrong, such as that each line of the story has signs. A test reads them all.
 
 **Only tested:**
 
