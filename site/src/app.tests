@@ -1,4 +1,4 @@
-import test_tabs { BrowserTab, TestColor, css, open_blank_tab, open_tab, wait }
+import test_tabs { BrowserTab, TestColor, becomes_true, css, open_blank_tab, open_tab, wait }
 
 with test_tabs
 
@@ -85,6 +85,16 @@ test "she reads a message, and then goes back to her story" {
   expect transcript(tab) == "Bus 42!"
   wait(2350ms)
   expect transcript(tab).trim() == "Once"
+}
+
+test "a second message doesn't cost her the first" {
+  tab = open_tab("/")
+  set_sliders(tab, 0, 100, 100)
+  hand_over(tab, "Dear Oda,")
+  wait(each(0ms, 1500ms))
+  hand_over(tab, "come home.")
+  expect becomes_true(3s, () => transcript(tab) == "Dear Oda,")
+  expect becomes_true(4s, () => transcript(tab) == "come home.")
 }
 
 test "a message that can't be put into braille is refused, and kept for mending" {
