@@ -32,6 +32,8 @@ pub type Book {
   }
   // Nothing that's done to the book skips or doubles a letter.
   claim every pub method { @follows(old self) }
+  // Nor does it lose a letter that someone has written to her.
+  claim every pub method { @keeps_messages(old self) }
 
 pub fn Book.new() -> Book {
   claim result.story_read() == "" and not result.is_on_message() and result.next_message is none
@@ -138,7 +140,7 @@ fn Book.change_line(edit self) {
 // than the cell that she crossed.
 pub spec fn Book.follows(self, before: Book) -> Bool {
   if @has_turned(before) { return @is_due_after(before) }
-  letters = if @crossed_since(before)?.print is some(letter) { [letter] } else { [] }
+  letters = @letters_since(before)
   @is_on_message() == before.is_on_message()
     and @reader().cells == before.reader().cells
     and @reader().printed == before.reader().printed + letters
@@ -156,6 +158,17 @@ spec fn Book.is_due_after(self, before: Book) -> Bool {
       or (before.story_read() == whole_story() and @story_read() == ""))
 }
 
+// Each letter that was unread is still there, in its order, unless she has just read it.
+pub spec fn Book.keeps_messages(self, before: Book) -> Bool {
+  just_read = if @is_on_message() { @letters_since(before) } else { [] }
+  before.unread_messages().is_prefix_of(just_read + @unread_messages())
+}
+
+spec fn Book.unread_messages(self) -> [u8] {
+  begun = if @in_message is some(message) { message.text[message.printed.size..] } else { [] }
+  begun + (if @next_message is some(message) { message.text[..] } else { [] })
+}
+
 pub spec fn Book.has_waiting(self, message: Message) -> Bool { @next_message == message }
 
 spec fn Book.has_turned(self, before: Book) -> Bool {
@@ -165,6 +178,10 @@ spec fn Book.has_turned(self, before: Book) -> Bool {
 pub spec fn Book.crossed_since(self, before: Book) -> Cell? {
   if @has_turned(before) or @reader().crossed == before.reader().crossed { return none }
   before.reader().cells.get(before.reader().crossed)
+}
+
+spec fn Book.letters_since(self, before: Book) -> [u8] {
+  if @crossed_since(before)?.print is some(letter) { [letter] } else { [] }
 }
 
 // All that she has read of the story, since she last began it.
