@@ -17,7 +17,7 @@ It's written in Stet, and needs a browser that has WebGPU. Without that, or to a
 
 The braille is uncontracted Unified English Braille, with its indicators for capitals, numbers and grade 1. A message can have up to 200 English letters, digits, spaces and `. , ; : ! ? ' " - ( ) + = * @ & $ / # %`. Curly quotes, dashes, ellipses and runs of spaces are made plain, and a single quote is always an apostrophe. A message with any other character is refused whole, so that the dots never say something other than the text.
 
-Quotes may be nested. A new message takes the place of the last, even if she hasn't finished or begun that one.
+Quotes may be nested. A message that comes while she's reading another waits its turn, and the page says how many are waiting.
 
 **Proved,** for every text, and any mix of steps, jolts, slider settings and messages:
 
@@ -25,9 +25,9 @@ Quotes may be nested. A new message takes the place of the last, even if she has
 - **Every indicator has a job.** None is left dangling, a passage of capitals is always closed, a numeric indicator begins a number, and a terminator ends capitals that would have gone on. A closing quote closes one that's open, and never comes between a space and a letter or a digit.
 - **A message's line is what was typed,** made plain as above, with all of its letters and digits. It's refused only if it's then empty, too long or has a character with no sign.
 - **A letter is printed only when her finger has crossed its whole cell,** and always is then. After a jolt or a message, she begins that cell again from its near edge. She reads nothing while a line is sliding.
-- **No letter is skipped or doubled.** What's printed is always how the line begins, and in the end it's the whole line. The story's lines come in order, and it starts over only once she has read it all. After a message, she's where she was in the story. She reads a message from its start, and to its end unless a newer one comes.
+- **No letter is skipped or doubled.** What's printed is always how the line begins, and in the end it's the whole line. The story's lines come in order, and it starts over only once she has read it all. After a message, she's where she was in the story. No message is dropped or cut short, and she reads them in the order that they came.
 - **She finds her place.** Once a jolt is over, every step takes her finger back to her place, or at least a twentieth of a cell nearer, even while a line rests or slides.
-- **She gets on.** A pause between lines, or before the newest message, lasts at most two and a half seconds, not counting any time that a jolt has her hand off the page.
+- **She gets on.** A pause between lines is over within two and a half seconds of its start, or of the last message to come during it. That doesn't count any time that a jolt has her hand off the page.
 
 The proofs stop at the state of the ride. They don't cover the page or the picture, and the last two count the steps that the book is given. That it gets one whenever her hand isn't thrown is only tested. A few things are checked as it runs, and panic if they're wrong, such as that each line of the story has signs. A test reads them all.
 

@@ -8,6 +8,7 @@ b { font-weight: 500; color: #f5c783; }
 .scene { position: relative; }
 canvas { position: absolute; inset: 0; width: 100%; height: 100%; cursor: pointer; touch-action: manipulation; }
 .no-gpu { position: absolute; inset: 40% 1rem auto; text-align: center; }
+#waiting { position: absolute; top: 1rem; left: 1.5rem; margin: 0; pointer-events: none; }
 
 .captions { position: absolute; inset: auto 1.5rem 0.5rem; display: flex; justify-content: space-between; align-items: baseline; gap: 1rem; pointer-events: none; }
 .captions h1 { margin: 0; font: italic 400 1.15rem Georgia, serif; letter-spacing: 0; color: #e9e2d6; }
@@ -23,6 +24,7 @@ canvas { position: absolute; inset: 0; width: 100%; height: 100%; cursor: pointe
 @media (max-width: 760px) {
   .captions { inset-inline: 0.75rem; font-size: 0.8rem; }
   .captions h1 { font-size: 0.95rem; }
+  #waiting { left: 0.75rem; font-size: 0.8rem; }
   .controls { grid-template-columns: repeat(3, minmax(0, 1fr)); column-gap: 0.75rem; padding-inline: 0.75rem; }
   .controls label { font-size: 0.8rem; }
   .controls form { grid-column: 1 / -1; }

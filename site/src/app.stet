@@ -16,6 +16,7 @@ var settings = first_settings()
 var journey = Ride(first_settings())
 live progress = @journey.progress()
 live printed = @journey.book.reader().printed.utf8_lossy()
+live waiting = if @journey.book.is_on_message() { @journey.book.waiting.size } else { 0 }
 
 // Someone who has asked for less motion begins on a smooth road.
 fn first_settings() -> Settings {
@@ -74,6 +75,9 @@ view Page() {
         if @has_gpu == false { <p>"The picture needs a browser that has WebGPU."</p> }
         <p>"She has read: " <b id="printed">{@printed}</b></p>
       </div>
+      <p id="waiting" role="status">
+        if @waiting > 0 { <b>{@waiting.with_noun("message", "messages")}</b> " waiting" }
+      </p>
       <div class="captions">
         <h1>"The Still Point Aboard"</h1>
         <p id="stop">

@@ -97,6 +97,16 @@ test "a second message doesn't cost her the first" {
   expect becomes_true(4s, () => transcript(tab) == "come home.")
 }
 
+test "the page says how many messages are waiting behind the one that she's on" {
+  tab = open_tab("/")
+  set_sliders(tab, 0, 100, 100)
+  for text in ["a", "b", "c"] { hand_over(tab, text) }
+  for (text, notice) in [("a", "2 messages waiting"), ("b", "1 message waiting"), ("c", "")] {
+    expect becomes_true(3s, () => transcript(tab) == text)
+    expect tab.texts(css("#waiting")).join("") == notice
+  }
+}
+
 test "a message that can't be put into braille is refused, and kept for mending" {
   tab = open_tab("/")
   hand_over(tab, "5 €")

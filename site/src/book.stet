@@ -14,21 +14,21 @@ const rest_steps = 80
 type Stage = arriving(Int) | reading | resting(Int) | leaving(Int)
 
 // The story keeps its own Reader while she reads a message, so she doesn't lose her place in it.
+// `waiting` has the messages that she has yet to turn to, oldest first.
 pub type Book {
   story_line: Int = 0,
   in_story: Reader,
   in_message: Reader? = none,
-  next_message: Message? = none,
+  pub readonly waiting: List<Message> = [],
   stage: Stage = :reading,
 }
   claim 0 <= @story_line < story.lines.size and @in_story.text == story.lines[@story_line]
-  // A line is only put away once she has finished it, or for a message.
+  // A line is only put away once she has finished it, unless it's the story's and a message waits.
   claim match @stage {
     :arriving(steps) => 0 <= steps <= slide_steps and not @reader().is_finished()
     :reading => true
     :resting(steps) => 0 <= steps <= rest_steps and @reader().is_finished()
-    :leaving(steps) =>
-      0 <= steps <= slide_steps and (@reader().is_finished() or @next_message is not none)
+    :leaving(steps) => 0 <= steps <= slide_steps and (@reader().is_finished() or @is_interrupted())
   }
   // Nothing that's done to the book skips or doubles a letter.
   claim every pub method { @follows(old self) }
@@ -36,7 +36,7 @@ pub type Book {
   claim every pub method { @keeps_messages(old self) }
 
 pub fn Book.new() -> Book {
-  claim result.story_read() == "" and not result.is_on_message() and result.next_message is none
+  claim result.story_read() == "" and not result.is_on_message() and result.waiting.is_empty()
 
   Book { in_story: open_story_at(0) }
 }
@@ -60,11 +60,11 @@ pub fn Book.slide(self) -> F32 {
   }
 }
 
-// She turns to a new message as soon as she can, even from the middle of another.
+// She breaks off the story for a message, but finishes any earlier ones first.
 pub fn Book.hand_over(edit self, take message: Message) {
-  claim self == Book { ..old self, next_message: old message }
+  claim self == Book { ..old self, waiting: @waiting } and @waiting == old @waiting + [old message]
 
-  @next_message = message
+  @waiting.push(message)
 }
 
 pub fn Book.skid(edit self, distance: i32) {
@@ -93,7 +93,7 @@ pub fn Book.step(edit self, pace: Pace) -> Cell? {
   claim if old @pause() == 0 and not was.is_lost { @reader().finger == was.finger + pace }
 
   // A message waits until she turns to it.
-  claim @has_turned(old self) or @next_message == old @next_message
+  claim @has_turned(old self) or @waiting == old @waiting
 
   // Whichever line she turns to, she'll feel its next cell from the near edge.
   claim if @has_turned(old self) { @reader().is_lost or @reader().finger == @reader().place() }
@@ -104,7 +104,7 @@ pub fn Book.step(edit self, pace: Pace) -> Cell? {
   if @reader().is_lost { _ = @move_finger(pace) }
   match @stage {
     :arriving(steps) => @stage = if steps < slide_steps { :arriving(steps + 1) } else { :reading }
-    :reading | :resting(_) if @next_message is not none => @stage = :leaving(0)
+    :reading | :resting(_) if @is_interrupted() => @stage = :leaving(0)
     :reading => @stage = :resting(0)
     :resting(steps) => @stage = if steps < rest_steps { :resting(steps + 1) } else { :leaving(0) }
     :leaving(steps) if steps < slide_steps => @stage = :leaving(steps + 1)
@@ -115,8 +115,10 @@ pub fn Book.step(edit self, pace: Pace) -> Cell? {
 }
 
 fn Book.is_reading(self) -> Bool {
-  @stage == :reading and @next_message is none and not @reader().is_finished()
+  @stage == :reading and not @is_interrupted() and not @reader().is_finished()
 }
+
+fn Book.is_interrupted(self) -> Bool { not @is_on_message() and not @waiting.is_empty() }
 
 fn Book.move_finger(edit self, pace: Pace) -> Cell? {
   proved require @is_reading() or @reader().is_lost
@@ -125,7 +127,10 @@ fn Book.move_finger(edit self, pace: Pace) -> Cell? {
 }
 
 fn Book.change_line(edit self) {
-  @in_message = @next_message.take()
+  proved require @stage is :leaving(_)
+  claim @unread_messages() == old @unread_messages()
+
+  @in_message = if @waiting.is_empty() { none } else { @waiting.remove(0) }
   @stage = :arriving(0)
   if @in_story.is_finished() {
     @story_line = (@story_line + 1) % story.lines.size
@@ -145,15 +150,15 @@ pub spec fn Book.follows(self, before: Book) -> Bool {
     and @reader().cells == before.reader().cells
     and @reader().printed == before.reader().printed + letters
     and @story_read() == before.story_read() + (if @is_on_message() { [] } else { letters })
-    and (@next_message is not none or before.next_message is none)
+    and before.waiting.is_prefix_of(@waiting)
 }
 
-// A waiting message comes first, and she leaves one unfinished only for a newer one. The story is
-// where she left it, unless she had read it all.
+// The oldest message that's waiting comes first, and only the story is left unfinished for it. The
+// story is where she left it, unless she had read it all.
 spec fn Book.is_due_after(self, before: Book) -> Bool {
-  @in_message == before.next_message
-    and @next_message is none
-    and (before.reader().is_finished() or @is_on_message())
+  @in_message == before.waiting.first()
+    and @waiting == before.waiting[min(1, before.waiting.size)..]
+    and (before.reader().is_finished() or (@is_on_message() and not before.is_on_message()))
     and (@story_read() == before.story_read()
       or (before.story_read() == whole_story() and @story_read() == ""))
 }
@@ -166,10 +171,8 @@ pub spec fn Book.keeps_messages(self, before: Book) -> Bool {
 
 spec fn Book.unread_messages(self) -> [u8] {
   begun = if @in_message is some(message) { message.text[message.printed.size..] } else { [] }
-  begun + (if @next_message is some(message) { message.text[..] } else { [] })
+  begun + @waiting.flat_map(message => message.text)
 }
-
-pub spec fn Book.has_waiting(self, message: Message) -> Bool { @next_message == message }
 
 spec fn Book.has_turned(self, before: Book) -> Bool {
   before.stage is :leaving(_) and @stage is :arriving(_)
@@ -191,10 +194,10 @@ spec fn Book.story_read(self) -> [u8] {
 
 spec fn whole_story() -> [u8] { story.lines.flat_map(line => line.bytes) }
 
-// How many steps it will be until a line lies still, with more to read and no message waiting.
+// How many steps it will be until a line lies still, and she can go on reading it.
 spec fn Book.pause(self) -> Int {
   (slide, rest) = (slide_steps + 1, rest_steps + 1)
-  for_message = if @next_message is none { 0 } else { 1 + 2 * slide }
+  for_message = if @is_interrupted() { 1 + 2 * slide } else { 0 }
   match @stage {
     :arriving(steps) => slide - steps + for_message
     :leaving(steps) => 2 * slide - steps
@@ -209,10 +212,12 @@ pub proof fn keeps_story_in_order(book: Book) {
   claim book.story_read().is_prefix_of(whole_story())
 }
 
-// No pause is longer than two and a half seconds, and by its end she has turned to any message.
+// No pause is longer than two and a half seconds, and by its end she's on a message if any is left.
 pub proof fn pauses_are_short(book: Book) {
   claim 0 <= book.pause() <= 150
   claim if book.pause() == 0 {
-    book.slide() == 0 and book.next_message is none and not book.reader().is_finished()
+    book.slide() == 0
+      and (book.is_on_message() or book.waiting.is_empty())
+      and not book.reader().is_finished()
   }
 }

@@ -32,23 +32,26 @@ test "a message that comes between two lines costs her neither of them" {
   expect read_out(edit book, 14) == "Hi!Its streets"
 }
 
-test "a new message takes the place of the last" {
+test "messages are read whole, in the order that they came" {
   var book = Book()
   book.hand_over(message("first"))
   expect read_out(edit book, 2) == "fi"
   book.hand_over(message("second"))
-  expect read_out(edit book, 10) == "secondOnce"
+  book.hand_over(message("third"))
+  expect read_out(edit book, 18) == "rstsecondthirdOnce"
 }
 
 test "a line that's sliding in doesn't jump when a message comes" {
   var book = Book()
+  (is_story, expected) = each((false, "firstsecondOnce"), (true, "secondOnce"))
   book.hand_over(message("first"))
+  if is_story { _ = read_out(edit book, 5) }
   while not (0 < book.slide() < 0.5) { _ = book.step(130) }
   before = book.slide()
   book.hand_over(message("second"))
   _ = book.step(130)
   expect 0 < before - book.slide() < 0.04
-  expect read_out(edit book, 6) == "second"
+  expect read_out(edit book, expected.size) == expected
 }
 
 // One message replaces the story, and is read, rested on and put away, all within 230 steps.

@@ -62,8 +62,8 @@ pub type Ride {
   potholes: Int = 0,
   road_to_pothole: F32 = 0.9,
 }
-  // Whatever the road and the sliders do, no letter is skipped or doubled.
-  claim every method { @book.follows(old @book) }
+  // Whatever the road and the sliders do, no letter is skipped, doubled or lost.
+  claim every method { @book.follows(old @book) and @book.keeps_messages(old @book) }
 
 // The ride is already under way, so that the first picture has a whole exposure.
 pub fn Ride.new(settings: Settings) -> Ride {
@@ -80,7 +80,7 @@ pub fn Ride.under_finger(self) -> F32 {
 }
 
 pub fn Ride.hand_over(edit self, take message: Message) {
-  claim @book.has_waiting(old message)
+  claim @book.waiting == old @book.waiting + [old message]
 
   @book.hand_over(message)
 }

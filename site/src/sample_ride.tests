@@ -2,7 +2,7 @@
 import ./message { emboss }
 import ./ride { Ride, Settings }
 
-// On the worst road, a message interrupts the first line, and another interrupts that. She then
+// On the worst road, a message interrupts the first line, and another waits for that. She then
 // reads on, well into the second line.
 pub fn at_every_step(check: fn(Ride)) {
   settings = Settings { roughness: 100, speed: 110, anchor: each(0, 100) }
