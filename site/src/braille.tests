@@ -60,6 +60,13 @@ test "quotes can't be mistaken for question marks" {
   expect dots_of(`5"`) == "⠼⠑⠠⠶"
 }
 
+test "an apostrophe that leads up to a word doesn't hide the word's start" {
+  expect dots_of("'?") == "⠄⠰⠦"
+  expect dots_of(`'"hi"`) == "⠄⠦⠓⠊⠴"
+  expect dots_of(`"a '"b-"'"`) == "⠦⠁ ⠄⠦⠃⠤⠴⠄⠴"
+  expect dots_of("goin'?") == "⠛⠕⠊⠝⠄⠦"
+}
+
 test "a quote opens before a word and closes after one, even inside another" {
   expect dots_of(`"a "b" c"`) == "⠦⠁ ⠦⠃⠴ ⠉⠴"
   expect dots_of(`"a "b`) == "⠦⠁ ⠦⠃"
