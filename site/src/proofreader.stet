@@ -68,7 +68,7 @@ pub fn Context.after(self, cell: Cell) -> Context {
     promise: @promise_after(character),
     open_quotes: @open_quotes,
     is_in_number: @is_in_number and character is '0'..='9' | '.' | ',',
-    is_at_word_start: character is ' ' | '-' | '(',
+    is_at_word_start: character is ' ' | '-' | '(' or (@is_at_word_start and character == '\''),
     has_found_mistake: @has_found_mistake,
   }
 

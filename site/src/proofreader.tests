@@ -53,6 +53,12 @@ test "a grade 1 indicator comes before a cell that would be misread" {
   expect proofread(each("⠰⠃", "⠁⠰⠃", "⠼⠙⠰⠅", "⠁⠰⠦")) is none
 }
 
+test "dots 236 open a quote after any run of the marks that can lead up to a word" {
+  (first, second) = (each(" ", "⠤", "⠐⠣", "⠦", "⠄"), each(" ", "⠤", "⠐⠣", "⠦", "⠄"))
+  expect proofread("{first}{second}⠦")?.ends_with(`"`) == true
+  expect proofread("{first}{second}⠰⠦")?.ends_with("?") == true
+}
+
 test "a closing quote closes one that's open, and never begins a word" {
   expect proofread("⠦⠁ ⠦⠃⠴ ⠉⠤⠴ ⠙") == `"a "b" c-" d`
   expect proofread(each("⠴⠁⠴", "⠁⠴", "⠦⠁⠴⠴", "⠦⠁ ⠴⠃", "⠦⠁ ⠴⠠⠃", "⠦⠁ ⠴⠼⠃", "⠦⠴⠁")) is none
