@@ -202,9 +202,9 @@ fn Writer.write_quote(edit self, rest: [u8]) {
   (@is_in_number, @is_at_word_start) = (false, opens)
 }
 
-// An ellipsis, a decimal point or more quotes may lead up to the word.
+// An ellipsis, a decimal point, an apostrophe or more quotes may lead up to the word.
 fn begins_with_word(text: [u8]) -> Bool {
-  first = text.first_where(mark => mark is not '.' | '"') else return false
+  first = text.first_where(mark => mark is not '.' | '"' | '\'') else return false
   first is not ' ' | ',' | ';' | ':' | '!' | '?' | ')'
 }
 
@@ -220,7 +220,8 @@ fn Writer.write_symbol(edit self, symbol: u8) {
   if signs.prefix_of(symbol) is some(prefix) { put(edit @cells, prefix) }
   put_root(edit @cells, symbol)
   if @capitals == :word { @capitals = :off }
-  (@is_in_number, @is_at_word_start) = (false, symbol is ' ' | '-' | '(')
+  @is_in_number = false
+  if symbol != '\'' { @is_at_word_start = symbol is ' ' | '-' | '(' }
 }
 
 fn put_root(edit cells: List<Cell>, character: u8) {

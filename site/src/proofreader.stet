@@ -27,7 +27,7 @@ pub fn keeps(promise: Promise, next: u8?) -> Bool {
     :digit => character is '0'..='9'
     :a_to_j => character is 'a'..='j' | 'A'..='J'
     :question_mark => character == '?'
-    :word_end => character is ' ' | ',' | ';' | ':' | '.' | '!' | '?' | ')' | '"'
+    :word_end => character is ' ' | ',' | ';' | ':' | '.' | '!' | '?' | ')' | '"' | '\''
   }
 }
 
