@@ -55,6 +55,12 @@ test "a number can't be mistaken for letters" {
   expect dots_of(".5 3.a") == "⠼⠲⠑ ⠼⠉⠲⠰⠁"
 }
 
+test "a decimal point is part of its number, and a period isn't" {
+  expect dots_of("$.50") == "⠈⠎⠼⠲⠑⠚"
+  expect dots_of("1+.5=x") == "⠼⠁⠐⠖⠼⠲⠑⠐⠶⠭"
+  expect dots_of("No.4 ...5") == "⠠⠝⠕⠲⠼⠙ ⠲⠲⠲⠼⠑"
+}
+
 test "quotes can't be mistaken for question marks" {
   expect dots_of(`"hi?" ?`) == "⠦⠓⠊⠦⠴ ⠰⠦"
   expect dots_of(`5"`) == "⠼⠑⠠⠶"
