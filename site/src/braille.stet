@@ -62,6 +62,7 @@ spec fn Writer.is_understood_after(self, prefix: Char, next: u8?) -> Bool {
   proofreader.keeps(@promise(), next)
     and proofreader.context_after(@cells) == proofreader.Context {
       prefix,
+      last: proofreader.context_after(@cells).last,
       case,
       promise: @promise(),
       open_quotes: @open_quotes,
@@ -80,6 +81,10 @@ spec fn Writer.is_ready_for(self, next: u8?) -> Bool {
     :word_end => not @is_at_word_start
     :capital => @capitals == :word and not @is_in_number
     :digit => @is_in_number
+    :no_digit => proofreader.context_after(@cells).last == '.'
+      and @capitals != :word
+      and not @is_in_number
+      and not @is_at_word_start
     else => false
   }
 }
@@ -108,7 +113,7 @@ fn Writer.write(edit self, character: u8, rest: [u8]) {
     '.' if @is_at_word_start and rest.first() is some('0'..='9') => @write_in_number(character)
     '.' | ',' if @is_in_number => @write_in_number(character)
     '"' if @open_quotes > 0 or @is_at_word_start => @write_quote(rest)
-    else => @write_symbol(character)
+    else => @write_symbol(character, rest)
   }
 
   if @capitals == :passage and rest.size <= @after_passage { @end_capitals() }
@@ -143,7 +148,7 @@ fn Writer.begin_capitals(edit self, rest: [u8]) {
   proved require @is_ready_for('A') and @capitals == :off
   claim @is_understood_after(signs.capital, 'A') and not @is_in_number and @closes_within(rest)
   claim match @capitals {
-    :off => @promise() == :nothing
+    :off => @promise() is :nothing | :no_digit
     :word => @promise() == :two_capitals and rest.first() is some('A'..='Z')
     :passage => @promise() == :capital
   }
@@ -208,12 +213,13 @@ fn begins_with_word(text: [u8]) -> Bool {
   first is not ' ' | ',' | ';' | ':' | '!' | '?' | ')'
 }
 
-fn Writer.write_symbol(edit self, symbol: u8) {
+fn Writer.write_symbol(edit self, symbol: u8, rest: [u8]) {
   proved require @is_ready_for(symbol) and has_sign(symbol)
   proved require symbol is not 'a'..='z' | 'A'..='Z' | '0'..='9'
   proved require not (@is_in_number and symbol is '.' | ',')
   proved require symbol != '"' or not (@open_quotes > 0 or @is_at_word_start)
-  claim @has_added(symbol, old self, none)
+  proved require not (symbol == '.' and @is_at_word_start and rest.first() is some('0'..='9'))
+  claim @has_added(symbol, old self, rest.first())
 
   // At the start of a word, a bare question mark would be read as an opening quote.
   if symbol == '?' and @is_at_word_start { put(edit @cells, signs.grade_one) }

@@ -12,19 +12,21 @@ pub type Promise =
   | small_letter
   | number
   | digit
+  | no_digit
   | a_to_j
   | question_mark
   | word_end
 
 // `next` is none at the end of the line.
 pub fn keeps(promise: Promise, next: u8?) -> Bool {
-  character = next else return promise is :nothing | :word_end
+  character = next else return promise is :nothing | :no_digit | :word_end
   match promise {
     :nothing => true
     :capital | :two_capitals => character is 'A'..='Z'
     :small_letter => character is 'a'..='z'
     :number => character is '0'..='9' | '.'
     :digit => character is '0'..='9'
+    :no_digit => character is not '0'..='9'
     :a_to_j => character is 'a'..='j' | 'A'..='J'
     :question_mark => character == '?'
     :word_end => character is ' ' | ',' | ';' | ':' | '.' | '!' | '?' | ')' | '"' | '\''
@@ -32,9 +34,10 @@ pub fn keeps(promise: Promise, next: u8?) -> Bool {
 }
 
 // What the proofreader has to remember. `prefix` is the last cell if that was an indicator or a
-// prefix, and otherwise a space.
+// prefix, and otherwise a space. `last` is the last character.
 pub data Context {
   prefix: Char = ' ',
+  last: u8 = ' ',
   case: Case = :lower,
   promise: Promise = :nothing,
   open_quotes: Int = 0,
@@ -63,7 +66,9 @@ pub fn Context.after(self, cell: Cell) -> Context {
   if meaning != cell.print { return @with_mistake() }
   character = meaning else return @after_indicator(cell.dots)
   if not keeps(@promise, character) { return @with_mistake() }
+  if character == '.' and @promise == :number and not @is_before_term() { return @with_mistake() }
   next = Context {
+    last: character,
     case: if @case == :upper_word and character is not 'A'..='Z' { :lower } else { @case },
     promise: @promise_after(character),
     open_quotes: @open_quotes,
@@ -90,9 +95,16 @@ fn Context.after_quote(self, dots: Char, was_at_word_start: Bool) -> Context {
   }
 }
 
-// A number needs a digit after its point, and a word of capitals needs a second letter.
+// No word or sentence can end here, so a point that has a digit after it is a decimal point.
+fn Context.is_before_term(self) -> Bool {
+  @is_at_word_start or @last is '$' | '#' | '@' | '&' | '+' | '=' | '*' | '/' | ',' | ';' | ':'
+}
+
+// A decimal point comes between the numeric indicator and a digit, and a word of capitals needs a
+// second letter.
 fn Context.promise_after(self, character: u8) -> Promise {
   if @promise == :number and character == '.' { return :digit }
+  if character == '.' and not @is_in_number and @is_before_term() { return :no_digit }
   if @promise == :two_capitals { return :capital }
   :nothing
 }
@@ -122,9 +134,10 @@ fn Context.is_before_first_capital(self) -> Bool {
   (@case, @promise) is (:upper_word, :two_capitals) | (:upper_passage, :capital)
 }
 
-// One promise has to be kept before another is made.
+// One promise has to be kept before another is made, unless keeping the new one keeps both.
 fn Context.promising(self, promise: Promise) -> Context {
-  if @promise == :nothing { Context { ..self, promise } } else { @with_mistake() }
+  is_free = (@promise, promise) is (:nothing, _) | (:no_digit, :two_capitals)
+  if is_free { Context { ..self, promise } } else { @with_mistake() }
 }
 
 fn Context.with_mistake(self) -> Context { Context { ..self, has_found_mistake: true } }

@@ -41,6 +41,13 @@ test "a numeric indicator begins a number" {
   expect proofread(each("⠼⠅", "⠼⠲", "⠼⠲⠅", "⠼⠲⠲⠁", "⠼⠼⠁", "⠼⠁⠼⠃", "⠼⠠⠁", "⠼⠠⠠⠁⠃", "⠼⠰⠁")) is none
 }
 
+test "a decimal point comes after the numeric indicator, and a period before it" {
+  lead = each("", "⠁ ", "⠈⠎", "⠁⠐⠶", "⠼⠁⠸⠌", "⠐⠣")
+  expect proofread("{lead}⠼⠲⠑")?.ends_with(".5") == true and proofread("{lead}⠲⠼⠑") is none
+  ending = each("⠁", "⠲⠲", "⠐⠜")
+  expect proofread("{ending}⠲⠼⠑")?.ends_with(".5") == true and proofread("{ending}⠼⠲⠑") is none
+}
+
 test "a terminator ends capitals that would have gone on" {
   expect proofread("⠠⠠⠉⠙⠠⠄⠎") == "CDs"
   expect proofread(
