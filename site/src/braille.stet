@@ -38,9 +38,11 @@ pub fn transcribe(text: [u8]) -> List<Cell>? {
 // How far the last capital indicator reaches.
 type Capitals = off | word | passage
 
-// A passage of capitals ends when only `after_passage` characters are left to write.
+// A passage of capitals ends when only `after_passage` characters are left to write. `last` is
+// the last character that was written.
 type Writer {
   cells: List<Cell> = [],
+  last: u8 = ' ',
   capitals: Capitals = :off,
   after_passage: Size = 0,
   open_quotes: Size = 0,
@@ -62,7 +64,7 @@ spec fn Writer.is_understood_after(self, prefix: Char, next: u8?) -> Bool {
   proofreader.keeps(@promise(), next)
     and proofreader.context_after(@cells) == proofreader.Context {
       prefix,
-      last: proofreader.context_after(@cells).last,
+      last: @last,
       case,
       promise: @promise(),
       open_quotes: @open_quotes,
@@ -81,10 +83,7 @@ spec fn Writer.is_ready_for(self, next: u8?) -> Bool {
     :word_end => not @is_at_word_start
     :capital => @capitals == :word and not @is_in_number
     :digit => @is_in_number
-    :no_digit => proofreader.context_after(@cells).last == '.'
-      and @capitals != :word
-      and not @is_in_number
-      and not @is_at_word_start
+    :no_digit => @last == '.' and @capitals != :word and not @is_in_number and not @is_at_word_start
     else => false
   }
 }
@@ -110,13 +109,18 @@ fn Writer.write(edit self, character: u8, rest: [u8]) {
     'a'..='z' => @write_small_letter(character)
     'A'..='Z' => @write_capital(character, rest)
     '0'..='9' => @write_in_number(character)
-    '.' if @is_at_word_start and rest.first() is some('0'..='9') => @write_in_number(character)
+    '.' if @is_after_lead_in() and rest.first() is some('0'..='9') => @write_in_number(character)
     '.' | ',' if @is_in_number => @write_in_number(character)
     '"' if @open_quotes > 0 or @is_at_word_start => @write_quote(rest)
     else => @write_symbol(character, rest)
   }
 
   if @capitals == :passage and rest.size <= @after_passage { @end_capitals() }
+}
+
+// What has been written leads up to something, as "$" or "x=" does, and doesn't end anything.
+fn Writer.is_after_lead_in(self) -> Bool {
+  @is_at_word_start or @last is ',' | ';' | ':' | '+' | '=' | '*' | '@' | '&' | '$' | '/' | '#'
 }
 
 fn Writer.write_small_letter(edit self, letter: u8) {
@@ -128,7 +132,7 @@ fn Writer.write_small_letter(edit self, letter: u8) {
   // Straight after a number, "a" to "j" would be read as more digits.
   if @is_in_number and letter <= 'j' { put(edit @cells, signs.grade_one) }
   put_root(edit @cells, letter)
-  (@is_in_number, @is_at_word_start) = (false, false)
+  (@last, @is_in_number, @is_at_word_start) = (letter, false, false)
 }
 
 fn Writer.write_capital(edit self, letter: u8, rest: [u8]) {
@@ -140,7 +144,7 @@ fn Writer.write_capital(edit self, letter: u8, rest: [u8]) {
   // Inside a passage, there's no capital indicator to end a number.
   if @is_in_number and letter <= 'J' { put(edit @cells, signs.grade_one) }
   put_root(edit @cells, letter)
-  (@is_in_number, @is_at_word_start) = (false, false)
+  (@last, @is_in_number, @is_at_word_start) = (letter, false, false)
 }
 
 // One indicator makes a capital of a letter, two of a word, and three of a passage.
@@ -182,7 +186,7 @@ fn Writer.write_in_number(edit self, character: u8) {
   proved require @is_ready_for(character)
   proved require character is '0'..='9'
     or (character is '.' | ',' and @is_in_number)
-    or (character == '.' and @is_at_word_start)
+    or (character == '.' and @is_after_lead_in())
   claim @has_added(
     character,
     old self,
@@ -192,7 +196,7 @@ fn Writer.write_in_number(edit self, character: u8) {
   if not @is_in_number { put(edit @cells, signs.numeric) }
   put_root(edit @cells, character)
   if @capitals == :word { @capitals = :off }
-  (@is_in_number, @is_at_word_start) = (true, false)
+  (@last, @is_in_number, @is_at_word_start) = (character, true, false)
 }
 
 fn Writer.write_quote(edit self, rest: [u8]) {
@@ -204,7 +208,7 @@ fn Writer.write_quote(edit self, rest: [u8]) {
   put(edit @cells, if opens { '⠦' } else { '⠴' }, print: '"')
   if opens { @open_quotes += 1 } else { @open_quotes -= 1 }
   if @capitals == :word { @capitals = :off }
-  (@is_in_number, @is_at_word_start) = (false, opens)
+  (@last, @is_in_number, @is_at_word_start) = ('"', false, opens)
 }
 
 // An ellipsis, a decimal point, an apostrophe or more quotes may lead up to the word.
@@ -218,7 +222,7 @@ fn Writer.write_symbol(edit self, symbol: u8, rest: [u8]) {
   proved require symbol is not 'a'..='z' | 'A'..='Z' | '0'..='9'
   proved require not (@is_in_number and symbol is '.' | ',')
   proved require symbol != '"' or not (@open_quotes > 0 or @is_at_word_start)
-  proved require not (symbol == '.' and @is_at_word_start and rest.first() is some('0'..='9'))
+  proved require not (symbol == '.' and @is_after_lead_in() and rest.first() is some('0'..='9'))
   claim @has_added(symbol, old self, rest.first())
 
   // At the start of a word, a bare question mark would be read as an opening quote.
@@ -226,7 +230,7 @@ fn Writer.write_symbol(edit self, symbol: u8, rest: [u8]) {
   if signs.prefix_of(symbol) is some(prefix) { put(edit @cells, prefix) }
   put_root(edit @cells, symbol)
   if @capitals == :word { @capitals = :off }
-  @is_in_number = false
+  (@last, @is_in_number) = (symbol, false)
   if symbol != '\'' { @is_at_word_start = symbol is ' ' | '-' | '(' }
 }
 
