@@ -39,6 +39,11 @@ test "a passage needs three words that have capitals, and ends with the last of 
   expect dots_of("A B 1 C 2") == "⠠⠠⠠⠁ ⠃ ⠼⠁ ⠉⠠⠄ ⠼⠃"
 }
 
+test "a passage can begin after punctuation, but not partway through a word's letters" {
+  expect dots_of("...I AM SO LATE") == "⠲⠲⠲⠠⠠⠠⠊ ⠁⠍ ⠎⠕ ⠇⠁⠞⠑⠠⠄"
+  expect dots_of("iPOD IS ON") == "⠊⠠⠠⠏⠕⠙ ⠠⠠⠊⠎ ⠠⠠⠕⠝"
+}
+
 test "a passage ends inside the marks that opened before it, and outside those that it holds" {
   expect dots_of("(A B C).") == "⠐⠣⠠⠠⠠⠁ ⠃ ⠉⠠⠄⠐⠜⠲"
   expect dots_of(`("A B C!")`) == "⠐⠣⠦⠠⠠⠠⠁ ⠃ ⠉⠖⠠⠄⠴⠐⠜"
