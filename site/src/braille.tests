@@ -44,6 +44,16 @@ test "a passage can begin after punctuation, but not partway through a word's le
   expect dots_of("iPOD IS ON") == "⠊⠠⠠⠏⠕⠙ ⠠⠠⠊⠎ ⠠⠠⠕⠝"
 }
 
+test "three words in capitals are one passage, whatever marks are on either side of them" {
+  marks = ` 1.,;:!?'"-()+=*@&$/#%`
+  for before in marks.chars {
+    for after in marks.chars {
+      dots = dots_of("{before}GO ON IN{after}")
+      expect dots.contains("⠠⠠⠠⠛⠕ ⠕⠝ ⠊⠝")
+    }
+  }
+}
+
 test "a passage ends inside the marks that opened before it, and outside those that it holds" {
   expect dots_of("(A B C).") == "⠐⠣⠠⠠⠠⠁ ⠃ ⠉⠠⠄⠐⠜⠲"
   expect dots_of(`("A B C!")`) == "⠐⠣⠦⠠⠠⠠⠁ ⠃ ⠉⠖⠠⠄⠴⠐⠜"
