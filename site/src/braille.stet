@@ -159,7 +159,7 @@ fn Writer.begin_capitals(edit self, rest: [u8]) {
 
   claim print_of(@cells) == print_of(old @cells)
 
-  if @is_at_word_start and passage_length(rest) is some(length) {
+  if @last is not 'a'..='z' and passage_length(rest) is some(length) {
     (@capitals, @after_passage) = (:passage, rest.size - length)
   } else if rest.first() is some('A'..='Z') {
     @capitals = :word
