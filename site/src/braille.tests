@@ -98,6 +98,14 @@ test "a quote opens before a word and closes after one, even inside another" {
   expect dots_of(`" a " b ""`) == "⠦ ⠁ ⠴ ⠃ ⠦⠴"
 }
 
+test "a quote that has no space beside it still faces the right way" {
+  expect dots_of(`"a:"b" c"`) == "⠦⠁⠒⠘⠦⠃⠘⠴ ⠉⠴"
+  expect dots_of(`"pre-"/"ex-"`) == "⠦⠏⠗⠑⠤⠴⠸⠌⠘⠦⠑⠭⠤⠘⠴"
+  expect dots_of(`a:"b "c""`) == "⠁⠒⠘⠦⠃ ⠘⠦⠉⠘⠴⠘⠴"
+  expect dots_of(`"a,"b "c"`) == "⠦⠁⠂⠴⠃ ⠦⠉⠴"
+  expect dots_of(`5"x7"`) == "⠼⠑⠠⠶⠭⠼⠛⠠⠶"
+}
+
 test "text with a character that has no sign is refused whole" {
   expect dots_of("café") == "refused"
   expect dots_of("a\nb") == "refused"
