@@ -106,6 +106,33 @@ test "a quote that has no space beside it still faces the right way" {
   expect dots_of(`5"x7"`) == "⠼⠑⠠⠶⠭⠼⠛⠠⠶"
 }
 
+// Which way each of these marks faces in the dots: "<" opens, ">" closes, and "|" does neither.
+fn sides_of(text: Str, mark: u8) -> Text {
+  cells = transcribe(text) else return "refused"
+  cells
+    .filter(cell => cell.print == mark)
+    .map(cell => if cell.dots == '⠦' { "<" } else if cell.dots == '⠴' { ">" } else { "|" })
+    .join("")
+}
+
+// What can come before a quotation, in it and after it.
+const leads = ["", "a ", "a (", "a--", "a:", "a,", "a/", "a...", "a=", "*", "5 "]
+const quotations = ["b", "5", "b c", "b!", "b,", "b--", "...b", "$5", ".5", "(b)", "B C D"]
+const trails = ["", " e", ".", ", e", "?", ")", "--e", "/e", "*"]
+
+test "a quotation's marks open and close it, wherever it stands and whatever it holds" {
+  (lead, quotation) = (leads[each(0..leads.size)], quotations[each(0..quotations.size)])
+  for trail in trails {
+    text = "{lead}\"{quotation}\"{trail}"
+    expect sides_of(text, '"') == "<>"
+    expect sides_of("{text} {text}", '"') == "<><>"
+    expect sides_of("\"f {text} g\"", '"') == "<<>>"
+    if quotation == "B C D" {
+      expect ["⠙⠠⠄⠴", "⠙⠠⠄⠘⠴"].any(end => dots_of(text).contains(end))
+    }
+  }
+}
+
 test "text with a character that has no sign is refused whole" {
   expect dots_of("café") == "refused"
   expect dots_of("a\nb") == "refused"
