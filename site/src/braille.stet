@@ -1,5 +1,6 @@
 // Turns print into uncontracted Unified English Braille.
 import ./proofreader
+import ./quotes
 import ./signs { Dots }
 
 // `print` is the character that this cell completes. Indicators and prefixes have none.
@@ -39,13 +40,14 @@ pub fn transcribe(text: [u8]) -> List<Cell>? {
 type Capitals = off | word | passage
 
 // A passage of capitals ends when only `after_passage` characters are left to write. `last` is
-// the last character that was written.
+// the last character that was written. `two_cell_quotes` are the innermost of `open_quotes`.
 type Writer {
   cells: List<Cell> = [],
   last: u8 = ' ',
   capitals: Capitals = :off,
   after_passage: Size = 0,
   open_quotes: Size = 0,
+  two_cell_quotes: Size = 0,
   is_in_number: Bool = false,
   is_at_word_start: Bool = true,
 }
@@ -68,6 +70,7 @@ spec fn Writer.is_understood_after(self, prefix: Char, next: u8?) -> Bool {
       case,
       promise: @promise(),
       open_quotes: @open_quotes,
+      two_cell_quotes: @two_cell_quotes,
       is_in_number: @is_in_number,
       is_at_word_start: @is_at_word_start,
     }
@@ -77,7 +80,8 @@ spec fn Writer.promise(self) -> proofreader.Promise { proofreader.context_after(
 
 // Between two characters, a promise is only left open if it can be kept with no more indicators.
 spec fn Writer.is_ready_for(self, next: u8?) -> Bool {
-  if not @is_understood(next) or (@is_in_number and @is_at_word_start) { return false }
+  if not @is_understood(next) { return false }
+  if @is_at_word_start and (@is_in_number or quotes.is_in_word(@last)) { return false }
   match @promise() {
     :nothing => true
     :word_end => not @is_at_word_start
@@ -111,7 +115,7 @@ fn Writer.write(edit self, character: u8, rest: [u8]) {
     '0'..='9' => @write_in_number(character)
     '.' if @is_after_lead_in() and rest.first() is some('0'..='9') => @write_in_number(character)
     '.' | ',' if @is_in_number => @write_in_number(character)
-    '"' if @open_quotes > 0 or @is_at_word_start => @write_quote(rest)
+    '"' => @write_quote(rest)
     else => @write_symbol(character, rest)
   }
 
@@ -200,21 +204,44 @@ fn Writer.write_in_number(edit self, character: u8) {
 }
 
 fn Writer.write_quote(edit self, rest: [u8]) {
-  proved require @is_ready_for('"') and (@open_quotes > 0 or @is_at_word_start)
+  proved require @is_ready_for('"')
   claim @has_added('"', old self, rest.first())
 
-  // Inside a quote, a mark that follows a space or a dash opens another only if a word comes next.
-  opens = @open_quotes == 0 or (@is_at_word_start and begins_with_word(rest))
-  put(edit @cells, if opens { '⠦' } else { '⠴' }, print: '"')
-  if opens { @open_quotes += 1 } else { @open_quotes -= 1 }
-  if @capitals == :word { @capitals = :off }
-  (@last, @is_in_number, @is_at_word_start) = ('"', false, opens)
+  if @opens_quote(rest) {
+    // Partway through a word, the one cell would be read as a question mark.
+    if not @is_at_word_start or @two_cell_quotes > 0 {
+      put(edit @cells, signs.double_quote)
+      @two_cell_quotes += 1
+    }
+
+    @open_quotes += 1
+    @finish_quote('"', opens: true)
+  } else if @open_quotes > 0 {
+    if @two_cell_quotes > 0 {
+      put(edit @cells, signs.double_quote)
+      @two_cell_quotes -= 1
+    }
+
+    @open_quotes -= 1
+    @finish_quote('"', opens: false)
+  } else {
+    @write_symbol('"', rest)
+  }
 }
 
-// An ellipsis, a decimal point, an apostrophe or more quotes may lead up to the word.
-fn begins_with_word(text: [u8]) -> Bool {
-  first = text.first_where(mark => mark is not '.' | '"' | '\'') else return false
-  first is not ' ' | ',' | ';' | ':' | '!' | '?' | ')'
+// Partway through a word, a mark only opens a quote if there's one to spare for closing it.
+fn Writer.opens_quote(self, rest: [u8]) -> Bool {
+  if @is_at_word_start {
+    return @open_quotes == 0 or quotes.seems_to_open(@last, rest)
+  }
+
+  quotes.seems_to_open(@last, rest) and quotes.spare_closings('"', rest) > @open_quotes
+}
+
+fn Writer.finish_quote(edit self, mark: u8, opens: Bool) {
+  put(edit @cells, if opens { '⠦' } else { '⠴' }, print: mark)
+  if @capitals == :word { @capitals = :off }
+  (@last, @is_in_number, @is_at_word_start) = (mark, false, opens)
 }
 
 fn Writer.write_symbol(edit self, symbol: u8, rest: [u8]) {
@@ -272,15 +299,15 @@ fn passage_length(rest: [u8]) -> Size? {
 fn find_outer_closing(passage: [u8]) -> Size? {
   claim if result is some(at) { passage.get(at) is some(')' | '"') }
 
-  var brackets = 0, quotes = 0, found: Size? = none
+  var brackets = 0, open_quotes = 0, found: Size? = none
   for at, mark in passage {
-    is_after_gap = passage[..at].last() is some(' ' | '-' | '(')
+    last = passage[..at].last() else 'A'
     match mark {
       'A'..='Z' => found = none
       '(' => brackets += 1
       ')' if brackets > 0 => brackets -= 1
-      '"' if is_after_gap and begins_with_word(passage[at + 1..]) => quotes += 1
-      '"' if quotes > 0 => quotes -= 1
+      '"' if quotes.seems_to_open(last, passage[at + 1..]) => open_quotes += 1
+      '"' if open_quotes > 0 => open_quotes -= 1
       ')' | '"' if found is none => found = at
       else => {}
     }

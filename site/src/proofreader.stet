@@ -29,7 +29,7 @@ pub fn keeps(promise: Promise, next: u8?) -> Bool {
     :no_digit => character is not '0'..='9'
     :a_to_j => character is 'a'..='j' | 'A'..='J'
     :question_mark => character == '?'
-    :word_end => character is ' ' | ',' | ';' | ':' | '.' | '!' | '?' | ')' | '"' | '\''
+    :word_end => character is not 'a'..='z' | 'A'..='Z' | '0'..='9'
   }
 }
 
@@ -41,6 +41,7 @@ pub data Context {
   case: Case = :lower,
   promise: Promise = :nothing,
   open_quotes: Int = 0,
+  two_cell_quotes: Int = 0,
   is_in_number: Bool = false,
   is_at_word_start: Bool = true,
   has_found_mistake: Bool = false,
@@ -51,7 +52,7 @@ pub data Context {
 pub spec fn approves(cells: [Cell]) -> Bool { context_after(cells).can_end() }
 
 pub spec fn context_after(cells: [Cell]) -> Context {
-  claim result.open_quotes <= cells.size
+  claim result.open_quotes <= cells.size and result.two_cell_quotes <= cells.size
 
   last = cells.last() else return Context {}
   context_after(cells[..cells.size - 1]).after(last)
@@ -72,22 +73,32 @@ pub fn Context.after(self, cell: Cell) -> Context {
     case: if @case == :upper_word and character is not 'A'..='Z' { :lower } else { @case },
     promise: @promise_after(character),
     open_quotes: @open_quotes,
+    two_cell_quotes: @two_cell_quotes,
     is_in_number: @is_in_number and character is '0'..='9' | '.' | ',',
     is_at_word_start: character is ' ' | '-' | '(' or (@is_at_word_start and character == '\''),
     has_found_mistake: @has_found_mistake,
   }
 
-  if character == '"' { next.after_quote(cell.dots, @is_at_word_start) } else { next }
+  if character == '"' { next.after_quote(cell.dots, self) } else { next }
 }
 
-// A closing quote closes one that's open, and never begins a word. The quote that has no direction
-// is only for where neither of the others could stand.
-fn Context.after_quote(self, dots: Char, was_at_word_start: Bool) -> Context {
+// A closing quote matches the last one that's open, and never begins a word. The two-cell quotes
+// are for where one cell couldn't open, and for any inside those. The quote that has no direction
+// is only for where neither of the one-cell ones could stand.
+fn Context.after_quote(self, dots: Char, before: Context) -> Context {
+  has_two_cells = before.prefix == '⠘'
+  (is_inner, was_at_word_start) = (@two_cell_quotes > 0, before.is_at_word_start)
   match dots {
-    '⠦' => Context { ..self, open_quotes: @open_quotes.saturating_add(1), is_at_word_start: true }
-    '⠴' if @open_quotes > 0 => Context {
+    '⠦' if has_two_cells == (is_inner or not was_at_word_start) => Context {
+      ..self,
+      open_quotes: @open_quotes.saturating_add(1),
+      two_cell_quotes: if has_two_cells { @two_cell_quotes.saturating_add(1) } else { 0 },
+      is_at_word_start: true,
+    }
+    '⠴' if @open_quotes > 0 and has_two_cells == is_inner => Context {
       ..self,
       open_quotes: @open_quotes - 1,
+      two_cell_quotes: if has_two_cells { @two_cell_quotes - 1 } else { 0 },
       promise: if was_at_word_start { :word_end } else { :nothing },
     }
     '⠶' if @open_quotes == 0 and not was_at_word_start => self
@@ -116,7 +127,7 @@ fn Context.after_indicator(self, dots: Char) -> Context {
     (' ', '⠼') if not @is_in_number => Context { ..self, is_in_number: true }.promising(:number)
     (' ', '⠰') if @is_in_number => prefixed.promising(:a_to_j)
     (' ', '⠰') if @is_at_word_start => prefixed.promising(:question_mark)
-    (' ', '⠠' | '⠐' | '⠈' | '⠸' | '⠨') => prefixed
+    (' ', '⠠' | '⠐' | '⠈' | '⠸' | '⠨' | '⠘') => prefixed
     ('⠠', '⠠') if @case == :lower => Context { ..self, case: :upper_word }.promising(:two_capitals)
     ('⠠', '⠠') if @promise == :two_capitals => Context {
       ..self,
@@ -212,6 +223,8 @@ table symbol(prefix: Char, dots: Char) -> u8? {
   ' ' | '⠄'        => '\''
   ' ' | '⠤'        => '-'
   ' ' | '⠴'        => '"'
+  '⠘' | '⠦'        => '"'
+  '⠘' | '⠴'        => '"'
   '⠠' | '⠶'        => '"'
   '⠐' | '⠣'        => '('
   '⠐' | '⠜'        => ')'

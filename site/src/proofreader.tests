@@ -21,7 +21,7 @@ test "a cell that's labeled with other print is a mistake, whatever follows it" 
 
 test "no indicator or prefix is left dangling" {
   expect proofread("⠁ ⠃") == "a b"
-  indicator = each("⠠", "⠠⠠", "⠠⠠⠠", "⠼", "⠰", "⠼⠁⠰", "⠐", "⠈", "⠸", "⠨")
+  indicator = each("⠠", "⠠⠠", "⠠⠠⠠", "⠼", "⠰", "⠼⠁⠰", "⠐", "⠈", "⠸", "⠨", "⠘")
   expect proofread("⠁ {indicator}") is none
   expect proofread("⠁ {indicator} ⠃") is none
 }
@@ -69,6 +69,11 @@ test "dots 236 open a quote after any run of the marks that can lead up to a wor
 test "a closing quote closes one that's open, and never begins a word" {
   expect proofread("⠦⠁ ⠦⠃⠴ ⠉⠤⠴ ⠙") == `"a "b" c-" d`
   expect proofread(each("⠴⠁⠴", "⠁⠴", "⠦⠁⠴⠴", "⠦⠁ ⠴⠃", "⠦⠁ ⠴⠠⠃", "⠦⠁ ⠴⠼⠃", "⠦⠴⠁")) is none
+}
+
+test "a quote has two cells only where one couldn't open it, and closes as it opened" {
+  expect proofread("⠦⠁⠒⠘⠦⠃⠘⠴⠴") == `"a:"b""`
+  expect proofread(each("⠘⠦⠃⠘⠴", "⠁⠒⠘⠦⠃⠴", "⠦⠃⠘⠴", "⠃⠘⠴")) is none
 }
 
 test "a quote has no direction only where it neither opens nor closes" {
