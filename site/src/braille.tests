@@ -84,7 +84,7 @@ test "quotes can't be mistaken for question marks" {
 test "an apostrophe that leads up to a word doesn't hide the word's start" {
   expect dots_of("'?") == "⠄⠰⠦"
   expect dots_of(`'"hi"`) == "⠄⠦⠓⠊⠴"
-  expect dots_of(`"a '"b-"'"`) == "⠦⠁ ⠄⠦⠃⠤⠴⠄⠴"
+  expect dots_of(`"a '"b-"'"`) == "⠦⠁ ⠠⠦⠦⠃⠤⠴⠠⠴⠴"
   expect dots_of("goin'?") == "⠛⠕⠊⠝⠄⠦"
 }
 
@@ -133,6 +133,15 @@ test "a quotation's marks open and close it, wherever it stands and whatever it 
       expect ["⠙⠠⠄⠴", "⠙⠠⠄⠘⠴"].any(end => dots_of(text).contains(end))
     }
   }
+}
+
+test "single quotes have signs of their own, and apostrophes don't" {
+  expect dots_of("say 'hi'") == "⠎⠁⠽ ⠠⠦⠓⠊⠠⠴"
+  expect dots_of(`"a 'it's "b"'"`) == "⠦⠁ ⠠⠦⠊⠞⠄⠎ ⠦⠃⠴⠠⠴⠴"
+  expect dots_of("'?' 'OK' '42'") == "⠠⠦⠰⠦⠠⠴ ⠠⠦⠠⠠⠕⠅⠠⠴ ⠠⠦⠼⠙⠃⠠⠴"
+  expect dots_of("'A B 'C''") == "⠠⠦⠠⠠⠠⠁ ⠃ ⠠⠦⠉⠠⠴⠠⠄⠠⠴"
+  expect dots_of("I AM GOIN'") == "⠠⠠⠠⠊ ⠁⠍ ⠛⠕⠊⠝⠄⠠⠄"
+  expect dots_of("a 'n' b") == "⠁ ⠄⠝⠄ ⠃"
 }
 
 test "text with a character that has no sign is refused whole" {
