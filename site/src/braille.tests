@@ -107,10 +107,10 @@ test "a quote that has no space beside it still faces the right way" {
 }
 
 // Which way each of these marks faces in the dots: "<" opens, ">" closes, and "|" does neither.
-fn sides_of(text: Str, mark: u8) -> Text {
+fn sides_of(text: Str, mark: Char) -> Text {
   cells = transcribe(text) else return "refused"
   cells
-    .filter(cell => cell.print == mark)
+    .filter(cell => cell.print == u8(mark))
     .map(cell => if cell.dots == '⠦' { "<" } else if cell.dots == '⠴' { ">" } else { "|" })
     .join("")
 }
@@ -122,17 +122,44 @@ const trails = ["", " e", ".", ", e", "?", ")", "--e", "/e", "*"]
 
 test "a quotation's marks open and close it, wherever it stands and whatever it holds" {
   (lead, quotation) = (leads[each(0..leads.size)], quotations[each(0..quotations.size)])
-  for trail in trails {
-    text = "{lead}\"{quotation}\"{trail}"
-    expect sides_of(text, '"') == "<>"
-    expect sides_of("{text} {text}", '"') == "<><>"
-    expect sides_of("\"f {text} g\"", '"') == "<<>>"
+  for mark in `"'`.chars {
+    for trail in trails {
+      text = "{lead}{mark}{quotation}{mark}{trail}"
+      expect sides_of(text, mark) == "<>"
+      expect sides_of("{text} {text}", mark) == "<><>"
+      expect sides_of("{mark}f {text} g{mark}", mark) == "<<>>"
 
-    // A word that runs on into small letters doesn't count toward a passage.
-    if quotation == "B C D" and not trail.cut(' ').0.has('e') {
-      expect ["⠙⠠⠄⠴", "⠙⠠⠄⠘⠴"].any(end => dots_of(text).contains(end))
+      // A word that runs on into small letters doesn't count toward a passage.
+      if quotation == "B C D" and not trail.cut(' ').0.has('e') {
+        expect ["⠴", "⠘⠴", "⠠⠴"].any(closing => dots_of(text).contains("⠙⠠⠄{closing}"))
+      }
     }
   }
+}
+
+const with_apostrophes = [
+  "it's", "dogs'", "goin'", "'Tis", "'em", "'cause", "'90s", "'05", "U.S.'s", "5'", "5'6", "'",
+]
+
+test "no two apostrophes are taken for a pair of quotes" {
+  for first in with_apostrophes {
+    for second in with_apostrophes { expect sides_of("{first} {second}", '\'') == "||" }
+  }
+}
+
+table Piece | text: Str {
+  single    | "'"
+  double    | `"`
+  space     | " "
+  word      | "a"
+  elided    | "em"
+  point     | "."
+  dash      | "-"
+}
+
+test "single quotes come in whole pairs, whatever is typed" (pieces: List<Piece>) {
+  sides = sides_of(pieces.map(piece => piece.text).join(""), '\'')
+  expect sides.bytes.count(side => side == '<') == sides.bytes.count(side => side == '>')
 }
 
 test "single quotes have signs of their own, and apostrophes don't" {
