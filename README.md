@@ -15,9 +15,11 @@ It's written in Stet, and needs a browser that has WebGPU. Without that, or to a
 
 ## Its rules
 
-The braille is uncontracted Unified English Braille, with its indicators for capitals, numbers and grade 1. A message can have up to 200 English letters, digits, spaces and `. , ; : ! ? ' " - ( ) + = * @ & $ / # %`. Curly quotes, dashes, ellipses and runs of spaces are made plain, and a single quote is always an apostrophe. A message with any other character is refused whole, so that the dots never say something other than the text.
+The braille is uncontracted Unified English Braille, with its indicators for capitals, numbers and grade 1. A message can have up to 200 English letters, digits, spaces and `. , ; : ! ? ' " - ( ) + = * @ & $ / # %`. Curly quotes, dashes, ellipses and runs of spaces are made plain. A message with any other character is refused whole, so that the dots never say something other than the text.
 
-Quotes may be nested. A message that comes while she's reading another waits its turn, and the page says how many are waiting.
+Quotes may be nested. Which way one faces is judged from the print around it. Single marks are quotes where they pair up in just one way, not counting common words such as 'tis, and otherwise they're apostrophes. That's a guess, and it's wrong for `'twere the dogs' dinner` or `"a 5" nail"`, though the dots still read back as the marks that were typed.
+
+A message that comes while she's reading another waits its turn, and the page says how many are waiting.
 
 **Proved,** for every text, and any mix of steps, jolts, slider settings and messages:
 

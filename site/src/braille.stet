@@ -48,6 +48,7 @@ type Writer {
   after_passage: Size = 0,
   open_quotes: Size = 0,
   two_cell_quotes: Size = 0,
+  open_singles: Size = 0,
   is_in_number: Bool = false,
   is_at_word_start: Bool = true,
 }
@@ -71,6 +72,7 @@ spec fn Writer.is_understood_after(self, prefix: Char, next: u8?) -> Bool {
       promise: @promise(),
       open_quotes: @open_quotes,
       two_cell_quotes: @two_cell_quotes,
+      open_singles: @open_singles,
       is_in_number: @is_in_number,
       is_at_word_start: @is_at_word_start,
     }
@@ -116,6 +118,7 @@ fn Writer.write(edit self, character: u8, rest: [u8]) {
     '.' if @is_after_lead_in() and rest.first() is some('0'..='9') => @write_in_number(character)
     '.' | ',' if @is_in_number => @write_in_number(character)
     '"' => @write_quote(rest)
+    '\'' => @write_single(rest)
     else => @write_symbol(character, rest)
   }
 
@@ -163,7 +166,8 @@ fn Writer.begin_capitals(edit self, rest: [u8]) {
 
   claim print_of(@cells) == print_of(old @cells)
 
-  if @last is not 'a'..='z' and passage_length(rest) is some(length) {
+  if @last is not 'a'..='z'
+      and passage_length(rest, is_in_single: @open_singles > 0) is some(length) {
     (@capitals, @after_passage) = (:passage, rest.size - length)
   } else if rest.first() is some('A'..='Z') {
     @capitals = :word
@@ -231,11 +235,26 @@ fn Writer.write_quote(edit self, rest: [u8]) {
 
 // Partway through a word, a mark only opens a quote if there's one to spare for closing it.
 fn Writer.opens_quote(self, rest: [u8]) -> Bool {
-  if @is_at_word_start {
-    return @open_quotes == 0 or quotes.seems_to_open(@last, rest)
+  seems_to = quotes.likely_role('"', @last, rest) == :opening
+  if @is_at_word_start { return @open_quotes == 0 or seems_to }
+  seems_to and quotes.spare_closings('"', rest) > @open_quotes
+}
+
+// Single marks are quotes only if they pair up in just one way. In any doubt they're apostrophes,
+// whose sign also serves for a single quote that has no direction.
+fn Writer.write_single(edit self, rest: [u8]) {
+  proved require @is_ready_for('\'')
+  claim @has_added('\'', old self, rest.first())
+
+  role = quotes.likely_role('\'', @last, rest)
+  match role {
+    :opening if quotes.spare_closings('\'', rest) - 1 == @open_singles => @open_singles += 1
+    :closing if @open_singles > 0 => @open_singles -= 1
+    else => return @write_symbol('\'', rest)
   }
 
-  quotes.seems_to_open(@last, rest) and quotes.spare_closings('"', rest) > @open_quotes
+  put(edit @cells, signs.single_quote)
+  @finish_quote('\'', opens: role == :opening)
 }
 
 fn Writer.finish_quote(edit self, mark: u8, opens: Bool) {
@@ -275,8 +294,10 @@ fn put(edit cells: List<Cell>, dots: Dots, print: u8? = none) {
 
 // A passage is three or more words in capitals. Given the text after a word's first capital, this
 // returns how much of it belongs to the passage, if one starts there.
-fn passage_length(rest: [u8]) -> Size? {
-  claim if result is some(size) { size == rest.size or rest.get(size) is some(' ' | ')' | '"') }
+fn passage_length(rest: [u8], is_in_single: Bool) -> Size? {
+  claim if result is some(size) {
+    size == rest.size or rest.get(size) is some(' ' | ')' | '"' | '\'')
+  }
 
   var words = 0, length = 0, start = 0
   for word in rest.split(' ') {
@@ -291,24 +312,27 @@ fn passage_length(rest: [u8]) -> Size? {
   }
 
   if words < 3 { return none }
-  find_outer_closing(rest[..length]) else length
+  find_outer_closing(rest[..length], is_in_single) else length
 }
 
 // A quote or a bracket that opened before a passage closes after it. This finds the first such mark
 // that comes after all of the capitals.
-fn find_outer_closing(passage: [u8]) -> Size? {
-  claim if result is some(at) { passage.get(at) is some(')' | '"') }
+fn find_outer_closing(passage: [u8], is_in_single: Bool) -> Size? {
+  claim if result is some(at) { passage.get(at) is some(')' | '"' | '\'') }
 
-  var brackets = 0, open_quotes = 0, found: Size? = none
+  var brackets = 0, doubles = 0, singles = 0, found: Size? = none
   for at, mark in passage {
-    last = passage[..at].last() else 'A'
-    match mark {
-      'A'..='Z' => found = none
-      '(' => brackets += 1
-      ')' if brackets > 0 => brackets -= 1
-      '"' if quotes.seems_to_open(last, passage[at + 1..]) => open_quotes += 1
-      '"' if open_quotes > 0 => open_quotes -= 1
-      ')' | '"' if found is none => found = at
+    role = quotes.likely_role(mark, passage[..at].last() else 'A', passage[at + 1..])
+    match (mark, role) {
+      ('A'..='Z', _) => found = none
+      ('(', _) => brackets += 1
+      (')', _) if brackets > 0 => brackets -= 1
+      ('"', :opening) => doubles += 1
+      ('"', _) if doubles > 0 => doubles -= 1
+      ('\'', :opening) => singles += 1
+      ('\'', :closing) if singles > 0 => singles -= 1
+      ('\'', :closing) if is_in_single and found is none => found = at
+      (')' | '"', _) if found is none => found = at
       else => {}
     }
   }

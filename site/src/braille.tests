@@ -90,6 +90,7 @@ test "an apostrophe that leads up to a word doesn't hide the word's start" {
 
 test "a quote opens before a word and closes after one, even inside another" {
   expect dots_of(`"a "b" c"`) == "⠦⠁ ⠦⠃⠴ ⠉⠴"
+  expect dots_of(`"a "?" b"`) == "⠦⠁ ⠦⠰⠦⠴ ⠃⠴"
   expect dots_of(`"a "b`) == "⠦⠁ ⠦⠃"
   expect dots_of(`"a "...b""`) == "⠦⠁ ⠦⠲⠲⠲⠃⠴⠴"
   expect dots_of(`"a ".5" b-".`) == "⠦⠁ ⠦⠼⠲⠑⠴ ⠃⠤⠴⠲"

@@ -42,6 +42,7 @@ pub data Context {
   promise: Promise = :nothing,
   open_quotes: Int = 0,
   two_cell_quotes: Int = 0,
+  open_singles: Int = 0,
   is_in_number: Bool = false,
   is_at_word_start: Bool = true,
   has_found_mistake: Bool = false,
@@ -53,6 +54,7 @@ pub spec fn approves(cells: [Cell]) -> Bool { context_after(cells).can_end() }
 
 pub spec fn context_after(cells: [Cell]) -> Context {
   claim result.open_quotes <= cells.size and result.two_cell_quotes <= cells.size
+  claim result.open_singles <= cells.size
 
   last = cells.last() else return Context {}
   context_after(cells[..cells.size - 1]).after(last)
@@ -74,12 +76,17 @@ pub fn Context.after(self, cell: Cell) -> Context {
     promise: @promise_after(character),
     open_quotes: @open_quotes,
     two_cell_quotes: @two_cell_quotes,
+    open_singles: @open_singles,
     is_in_number: @is_in_number and character is '0'..='9' | '.' | ',',
     is_at_word_start: character is ' ' | '-' | '(' or (@is_at_word_start and character == '\''),
     has_found_mistake: @has_found_mistake,
   }
 
-  if character == '"' { next.after_quote(cell.dots, self) } else { next }
+  match character {
+    '"' => next.after_quote(cell.dots, self)
+    '\'' => next.after_single(cell.dots, self)
+    else => next
+  }
 }
 
 // A closing quote matches the last one that's open, and never begins a word. The two-cell quotes
@@ -102,6 +109,25 @@ fn Context.after_quote(self, dots: Char, before: Context) -> Context {
       promise: if was_at_word_start { :word_end } else { :nothing },
     }
     '⠶' if @open_quotes == 0 and not was_at_word_start => self
+    else => @with_mistake()
+  }
+}
+
+// A single quote never opens after a letter or a digit, or closes before one.
+fn Context.after_single(self, dots: Char, before: Context) -> Context {
+  match dots {
+    '⠄' => self
+    '⠦' if before.last is not 'a'..='z' | 'A'..='Z' | '0'..='9' => Context {
+      ..self,
+      open_singles: @open_singles.saturating_add(1),
+      is_at_word_start: true,
+    }
+    '⠴' if @open_singles > 0 => Context {
+      ..self,
+      open_singles: @open_singles - 1,
+      promise: :word_end,
+      is_at_word_start: false,
+    }
     else => @with_mistake()
   }
 }
@@ -225,6 +251,8 @@ table symbol(prefix: Char, dots: Char) -> u8? {
   ' ' | '⠴'        => '"'
   '⠘' | '⠦'        => '"'
   '⠘' | '⠴'        => '"'
+  '⠠' | '⠦'        => '\''
+  '⠠' | '⠴'        => '\''
   '⠠' | '⠶'        => '"'
   '⠐' | '⠣'        => '('
   '⠐' | '⠜'        => ')'

@@ -76,6 +76,11 @@ test "a quote has two cells only where one couldn't open it, and closes as it op
   expect proofread(each("⠘⠦⠃⠘⠴", "⠁⠒⠘⠦⠃⠴", "⠦⠃⠘⠴", "⠃⠘⠴")) is none
 }
 
+test "a single quote closes one that's open, and is never inside a word" {
+  expect proofread("⠠⠦⠁⠄⠎⠠⠴") == "'a's'"
+  expect proofread(each("⠁⠠⠴", "⠁⠠⠦⠎⠠⠴", "⠠⠦⠁⠠⠴⠎", "⠦⠁⠠⠴", "⠠⠠⠦⠁⠃⠠⠴")) is none
+}
+
 test "a quote has no direction only where it neither opens nor closes" {
   expect proofread("⠼⠑⠠⠶") == `5"`
   expect proofread(each("⠠⠶⠁", "⠦⠁⠠⠶")) is none

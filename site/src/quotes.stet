@@ -2,11 +2,22 @@
 // way a mark faces from the print around it. `last` is the character before the mark, and `rest` is
 // the text after it.
 
-// An ellipsis, a decimal point or more quotes may come between an opening mark and its word.
-pub fn seems_to_open(last: u8, rest: [u8]) -> Bool {
-  next = rest.first_where(mark => mark is not '.' | '"' | '\'') else return false
-  if last is ' ' | '(' { return next is not ' ' | ',' | ';' | ':' | '!' | '?' | ')' }
-  not is_in_word(last) and (is_in_word(next) or next is '(' | '$' | '#' | '@')
+pub type Role = opening | closing | apostrophe
+
+// What's left of some common words, after an apostrophe that stands for their beginnings.
+const elided: List<Text> = [
+  "bout", "cause", "cos", "d", "em", "ll", "m", "n", "re", "round", "s", "til", "till", "tis", "twas", "ve",
+]
+
+// What the mark would be taken for, by someone who looked only at its neighbors.
+pub fn likely_role(mark: u8, last: u8, rest: [u8]) -> Role {
+  if last is ' ' | '(' and encloses_punctuation(mark, rest) { return :opening }
+  if seems_to_open(last, rest) {
+    return if mark == '\'' and is_elided(rest) { :apostrophe } else { :opening }
+  }
+
+  can_end_quote = last != ' ' and not is_in_word(rest.first() else ' ')
+  if mark == '"' or can_end_quote { :closing } else { :apostrophe }
 }
 
 // How many of the marks that follow this one seem to close a quote that doesn't open after it.
@@ -14,12 +25,11 @@ pub fn spare_closings(mark: u8, rest: [u8]) -> Size {
   var open: Size = 0, spare: Size = 0
   for at, character in rest {
     if character != mark { continue }
-    if seems_to_open(rest[..at].last() else mark, rest[at + 1..]) {
-      open += 1
-    } else if open > 0 {
-      open -= 1
-    } else {
-      spare += 1
+    match likely_role(mark, rest[..at].last() else mark, rest[at + 1..]) {
+      :opening => open += 1
+      :closing if open > 0 => open -= 1
+      :closing => spare += 1
+      :apostrophe => {}
     }
   }
 
@@ -27,3 +37,24 @@ pub fn spare_closings(mark: u8, rest: [u8]) -> Size {
 }
 
 pub fn is_in_word(character: u8) -> Bool { character is 'a'..='z' | 'A'..='Z' | '0'..='9' }
+
+// An ellipsis, a decimal point or more quotes may come between an opening mark and its word.
+fn seems_to_open(last: u8, rest: [u8]) -> Bool {
+  next = rest.first_where(mark => mark is not '.' | '"' | '\'') else return false
+  if last is ' ' | '(' { return next is not ' ' | ',' | ';' | ':' | '!' | '?' | ')' }
+  not is_in_word(last) and (is_in_word(next) or next is '(' | '$' | '#' | '@')
+}
+
+// As in '?' or "...".
+fn encloses_punctuation(mark: u8, rest: [u8]) -> Bool {
+  size = rest.find_where(next => next is not '.' | ',' | ';' | ':' | '!' | '?') else return false
+  size > 0 and rest[size] == mark
+}
+
+// As in 'tis or the '90s. With a mark on each side, a word is taken as quoted, except for 'n'.
+fn is_elided(rest: [u8]) -> Bool {
+  size = rest.find_where(character => not is_in_word(character)) else rest.size
+  word = rest[..size].lower_ascii()
+  if rest.get(size) == '\'' { return word == "n" }
+  word is ['0'..='9', '0'..='9'] | ['0'..='9', '0', 's'] or elided.any(known => known.bytes == word)
+}

@@ -10,8 +10,9 @@ pub const capital: Dots = '⠠'
 pub const numeric: Dots = '⠼'
 pub const grade_one: Dots = '⠰'
 
-// This prefix makes the one-cell signs that open and close a quote into two-cell ones.
+// These prefixes make the one-cell signs that open and close a quote into two-cell ones.
 pub const double_quote: Dots = '⠘'
+pub const single_quote: Dots = '⠠'
 
 // Bit 0 is dot 1, and so on. Dots 1 to 3 run down the left of a cell, and 4 to 6 down the right.
 pub fn bits(dots: Dots) -> u32 { u32(dots) - u32(blank) }
