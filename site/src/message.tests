@@ -14,6 +14,16 @@ test "a refusal names the first character that has no sign, whole" {
   expect emboss("go 🇮🇪") fails Refusal.no_sign("🇮🇪")
 }
 
+fn reason_for(typed: Str) -> Text {
+  _ = emboss(typed) catch refusal { return refusal.explanation() }
+  "accepted"
+}
+
+test "a character that can't be seen is named by its code" {
+  expect reason_for("a\u{200b}b")
+    == "This book has no sign for a hidden character, U+200B. Try typing the message afresh."
+}
+
 test "a message can have 200 characters, once it has been made plain" {
   expect emboss("a".repeat(200)).text.size == 200
   expect emboss("a".repeat(201)) fails Refusal.too_long
