@@ -24,6 +24,29 @@ test "a character that can't be seen is named by its code" {
     == "This book has no sign for a hidden character, U+200B. Try typing the message afresh."
 }
 
+// Anything that's left out here takes no ink, as the browser shows it.
+fn as_seen(text: Str) -> Text {
+  text.chars.list()
+    .filter(mark => unicode.is_printable(mark) and not unicode.is_default_ignorable(mark))
+    .map(mark => "{mark}")
+    .join("")
+    .replace("\u{2800}", "")
+}
+
+test "whichever character is refused, all of the reason can be seen, and it names that one" {
+  for code in 0..0x3200 { check_reason(u32(code)) }
+  for code in 0xfe00..0x10000 { check_reason(u32(code)) }
+  for code in 0xe0000..0xe0200 { check_reason(u32(code)) }
+}
+
+fn check_reason(code: u32) {
+  character = Char.of(code) else panic("these ranges have no surrogates")
+  reason = reason_for("a{character}b")
+  if reason == "accepted" { return }
+  expect as_seen(reason) == reason
+  expect reason.contains("{character}") or reason.contains("U+{code.hex(4).upper_ascii()}")
+}
+
 test "a message can have 200 characters, once it has been made plain" {
   expect emboss("a".repeat(200)).text.size == 200
   expect emboss("a".repeat(201)) fails Refusal.too_long
