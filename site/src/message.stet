@@ -2,6 +2,7 @@
 import unicode
 import ./braille
 import ./reader { Reader }
+import ./signs
 
 const most_characters = 200
 
@@ -14,9 +15,18 @@ pub fn Refusal.explanation(self) -> Text {
   match self {
     :empty => "Type something for her to read."
     :too_long => "Keep it to {most_characters} characters."
+    :no_sign(character) if hidden_code(character) is some(code) =>
+      "This book has no sign for a hidden character, U+{code}. Try typing the message afresh."
     :no_sign(character) =>
       "This book has no sign for “{character}”. Try plain letters, digits and punctuation."
   }
+}
+
+// Pasted text can have characters that don't show, alone or joined to a letter that has a sign.
+fn hidden_code(character: Str) -> Text? {
+  odd = try character.chars.first_where(part => part is not ' '..='~')
+  shows = unicode.is_printable(odd) and not unicode.is_default_ignorable(odd) and odd != signs.blank
+  if shows { none } else { u32(odd).hex(4).upper_ascii() }
 }
 
 pub fn emboss(typed: Str) -> Message {

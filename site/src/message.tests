@@ -22,6 +22,7 @@ fn reason_for(typed: Str) -> Text {
 test "a character that can't be seen is named by its code" {
   expect reason_for("a\u{200b}b")
     == "This book has no sign for a hidden character, U+200B. Try typing the message afresh."
+  expect reason_for("❤\u{fe0f}").contains("“❤\u{fe0f}”")
 }
 
 // Anything that's left out here takes no ink, as the browser shows it.
