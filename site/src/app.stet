@@ -76,7 +76,9 @@ view Page() {
         <p>"She has read: " <b id="printed">{@printed}</b></p>
       </div>
       <p id="waiting" role="status">
-        if @waiting > 0 { <b>{@waiting.with_noun("message", "messages")}</b> " waiting" }
+        if @waiting > 0 {
+          <b>{@waiting.with_noun("message", "messages")}</b> " waiting"
+        }
       </p>
       <div class="captions">
         <h1>"The Still Point Aboard"</h1>

@@ -321,3 +321,13 @@ test "the controls fit on a phone" {
   button = tab.bounding_box("Hand it to her")
   expect button.y + button.height <= 640.0
 }
+
+test "the keyboard can hit a pothole in a narrow window" {
+  tab = open_tab("/")
+  tab.resize(640, 480)
+  set_sliders(tab, 0, 30, 0)
+  wait(700ms)
+  tab.press_in("Hit a pothole", "enter")
+  wait(700ms)
+  expect transcript(tab) == "Onc"
+}
