@@ -331,3 +331,22 @@ test "the keyboard can hit a pothole in a narrow window" {
   wait(700ms)
   expect transcript(tab) == "Onc"
 }
+
+// From a small phone to a desktop, and on both sides of the width at which the layout changes.
+fn open_at_each_size() -> BrowserTab {
+  (width, height) = each((320, 568), (740, 340), (760, 500), (761, 500), (1280, 720))
+  tab = open_tab("/")
+  tab.resize(width, height)
+  tab
+}
+
+test "in any window, the keyboard reaches every control" {
+  tab = open_at_each_size()
+  for control in [
+    "Road roughness", "Reading speed", "Hand anchor", "Hit a pothole", "Your message",
+    "Hand it to her",
+  ] {
+    tab.press("tab")
+    expect tab.is_visible(control) and tab.is_focused(control)
+  }
+}
