@@ -4,7 +4,7 @@ A woman is reading braille on the night bus home. The bus and the town are about
 
 - **Road** and **Reading** set how rough the road is, and how fast she reads.
 - **Hand** sets how firmly she holds to the page. Loose, each pothole scatters the dots into comets. Anchored, she and her line are sharp while the bus storms around her.
-- **Touch the picture** to hit a pothole.
+- **Touch the picture,** or press the button, to hit a pothole.
 - **Write her a message,** and she reads it, and then goes back to her place in the story.
 
 It's written in Stet, and needs a browser that has WebGPU. Without that, or to a screen reader, the page gives what she has read as text.

@@ -28,4 +28,5 @@ canvas { position: absolute; inset: 0; width: 100%; height: 100%; cursor: pointe
   .controls { grid-template-columns: repeat(3, minmax(0, 1fr)); column-gap: 0.75rem; padding-inline: 0.75rem; }
   .controls label { font-size: 0.8rem; }
   .controls form { grid-column: 1 / -1; }
+  #pothole { position: absolute; top: 0.5rem; right: 0.75rem; font-size: 0.8rem; }
 }

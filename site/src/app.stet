@@ -90,7 +90,7 @@ view Page() {
     </div>
     <div class="controls">
       <Sliders settings={edit @settings}/>
-      <button class="wide-only" on.click={@journey.hit_pothole(1)}>"Hit a pothole"</button>
+      <button id="pothole" on.click={@journey.hit_pothole(1)}>"Hit a pothole"</button>
       <MessageForm on.send={@journey.hand_over(value)}/>
     </div>
   </main>
