@@ -350,3 +350,19 @@ test "in any window, the keyboard reaches every control" {
     expect tab.is_visible(control) and tab.is_focused(control)
   }
 }
+
+test "on a phone, a refusal leaves the sliders clear" {
+  tab = open_tab("/")
+  tab.resize(360, 640)
+  tab.click("Hand it to her")
+  expect not tab.bounding_box(css(".alert")).overlaps(tab.bounding_box("Hand anchor"))
+}
+
+test "on a phone without WebGPU, a long word stays on the screen" {
+  tab = open_tab("/")
+  tab.resize(360, 640)
+  set_sliders(tab, 0, 120, 100)
+  hand_over(tab, "w".repeat(50))
+  wait(6s)
+  expect transcript(tab).size == 50 and not tab.overflows_horizontally(css("html"))
+}
