@@ -366,3 +366,21 @@ test "on a phone without WebGPU, a long word stays on the screen" {
   wait(6s)
   expect transcript(tab).size == 50 and not tab.overflows_horizontally(css("html"))
 }
+
+test "in any window, with the page at its fullest, nothing is covered or off the screen" {
+  set_time_limit(120s)
+  tab = open_at_each_size()
+  tab.set_frame_rate(4)
+  set_sliders(tab, 100, 120, 100)
+  for text in ["w".repeat(200), "next", "\u{200b}"] { hand_over(tab, text) }
+  wait(18s)
+  expect transcript(tab).size == 200 and not tab.overflows_horizontally(css("html, .no-gpu"))
+
+  window = tab.bounding_box(css("main"))
+  boxes = tab.bounding_boxes(css(".no-gpu, #waiting, h1, #stop, label, button, form input, .alert"))
+  expect boxes.size == 11
+  for k, box in boxes {
+    expect box.y >= 0.0 and box.y + box.height <= window.height
+    expect boxes[..k].filter(other => other.overlaps(box)) == []
+  }
+}
