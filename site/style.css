@@ -2,12 +2,12 @@
 @palette { color: #f0b562; gray: cool }
 
 html, body { margin: 0; height: 100%; background: #04050e; }
-main { display: grid; grid-template: minmax(12rem, 1fr) auto / minmax(0, 1fr); height: 100dvh; background: #04050e; color: #b4b9d0; }
+main { display: grid; grid-template: minmax(10rem, 1fr) auto / minmax(0, 1fr); height: 100dvh; background: #04050e; color: #b4b9d0; }
 b { font-weight: 500; color: #f5c783; }
 
 .scene { position: relative; }
 canvas { position: absolute; inset: 0; width: 100%; height: 100%; cursor: pointer; touch-action: manipulation; }
-.no-gpu { position: absolute; inset: 40% 1rem auto; text-align: center; }
+.no-gpu { position: absolute; inset: 3rem 1rem; display: grid; align-content: safe center; overflow-y: auto; overflow-wrap: anywhere; text-align: center; }
 #waiting { position: absolute; top: 1rem; left: 1.5rem; margin: 0; pointer-events: none; }
 
 .captions { position: absolute; inset: auto 1.5rem 0.5rem; display: flex; justify-content: space-between; align-items: baseline; gap: 1rem; pointer-events: none; }
@@ -17,9 +17,9 @@ canvas { position: absolute; inset: 0; width: 100%; height: 100%; cursor: pointe
 .controls { display: grid; grid-template-columns: repeat(3, minmax(0, 1fr)) auto minmax(0, 2.2fr); align-items: center; gap: 0.6rem 1.5rem; padding: 0.6rem 1.5rem; border-top: 1px solid #ffffff14; }
 .controls label { gap: 0; margin: 0; white-space: nowrap; font-weight: 400; }
 .controls input { width: 100%; min-width: 0; }
-.controls form { position: relative; display: flex; flex-direction: row; gap: 0.5rem; margin: 0; max-width: none; }
+.controls form { display: flex; flex-direction: row; gap: 0.5rem; margin: 0; max-width: none; }
 .controls button { flex: none; }
-.controls .alert { position: absolute; right: 0; bottom: calc(100% + 0.75rem); }
+.controls .alert { grid-column: 1 / -1; order: -1; justify-self: end; margin: 0; }
 
 @media (max-width: 760px) {
   .captions { inset-inline: 0.75rem; font-size: 0.8rem; }

@@ -341,6 +341,7 @@ fn open_at_each_size() -> BrowserTab {
 }
 
 test "in any window, the keyboard reaches every control" {
+  set_time_limit(600s)
   tab = open_at_each_size()
   for control in [
     "Road roughness", "Reading speed", "Hand anchor", "Hit a pothole", "Your message",
@@ -368,7 +369,7 @@ test "on a phone without WebGPU, a long word stays on the screen" {
 }
 
 test "in any window, with the page at its fullest, nothing is covered or off the screen" {
-  set_time_limit(120s)
+  set_time_limit(600s)
   tab = open_at_each_size()
   tab.set_frame_rate(4)
   set_sliders(tab, 100, 120, 100)

@@ -59,6 +59,6 @@ pub view MessageForm(on.send: Message) {
       value={edit @draft}
     />
     <button class="primary">"Hand it to her"</button>
-    if @problem is some(problem) { <p class="alert warning" role="alert">{problem}</p> }
   </form>
+  if @problem is some(problem) { <p class="alert warning" role="alert">{problem}</p> }
 }
