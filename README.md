@@ -31,7 +31,7 @@ A message that comes while she's reading another waits its turn, and the page sa
 - **She finds her place.** Once a jolt is over, every step takes her finger back to her place, or at least a twentieth of a cell nearer, even while a line rests or slides.
 - **She gets on.** A pause between lines is over within two and a half seconds of its start, or of the last message to come during it. That doesn't count any time that a jolt has her hand off the page.
 
-The proofs stop at the state of the ride. They don't cover the page or the picture, and the last two count the steps that the book is given. That it gets one whenever her hand isn't thrown is only tested. A few things are checked as it runs, and panic if they're wrong, such as that each line of the story has signs. A test reads them all.
+The proofs stop at the state of the ride. They don't cover the page or the picture, nor when a jolt throws her hand or how soon it's over. A few things are checked as it runs, and panic if they're wrong, such as that each line of the story has signs. A test reads them all.
 
 **Only tested:**
 

@@ -84,13 +84,7 @@ pub fn Book.step(edit self, pace: Pace) -> Cell? {
       and not was.is_lost
       and was.finger + pace >= (was.crossed + 1) * cell_width)
 
-  // She's never held up: a pause runs out, a lost finger comes back, and otherwise she glides on.
-  claim if old @pause() > 0 { @pause() == old @pause() - 1 }
-  claim if was.is_lost and @reader().is_lost and not @has_turned(old self) {
-    @reader().stray() <= was.stray() - 50
-  }
-
-  claim if old @pause() == 0 and not was.is_lost { @reader().finger == was.finger + pace }
+  claim @gets_on_from(old self, pace)
 
   // A message waits until she turns to it.
   claim @has_turned(old self) or @waiting == old @waiting
@@ -161,6 +155,23 @@ spec fn Book.is_due_after(self, before: Book) -> Bool {
     and (before.reader().is_finished() or (@is_on_message() and not before.is_on_message()))
     and (@story_read() == before.story_read()
       or (before.story_read() == whole_story() and @story_read() == ""))
+}
+
+// She's never held up: a pause runs out, a lost finger comes back, and otherwise she glides on.
+pub spec fn Book.gets_on_from(self, before: Book, pace: Int) -> Bool {
+  (was, now) = (before.reader(), @reader())
+  if before.pause() > 0 and @pause() != before.pause() - 1 { return false }
+  if @has_turned(before) { return true }
+  if not was.is_lost {
+    return now.finger == was.finger + (if before.pause() == 0 { pace } else { 0 })
+  }
+
+  place = was.crossed * cell_width
+  if now.is_lost {
+    (now.finger - place).abs() <= (was.finger - place).abs() - 50
+  } else {
+    now.finger == place
+  }
 }
 
 // Each letter that was unread is still there, in its order, unless she has just read it.

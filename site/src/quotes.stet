@@ -6,7 +6,8 @@ pub type Role = opening | closing | apostrophe
 
 // What's left of some common words, after an apostrophe that stands for their beginnings.
 const elided: List<Text> = [
-  "bout", "cause", "cos", "d", "em", "ll", "m", "n", "re", "round", "s", "til", "till", "tis", "twas", "ve",
+  "bout", "cause", "cos", "d", "em", "ll", "m", "n", "re", "round", "s", "til", "till", "tis",
+  "twas", "ve",
 ]
 
 // What the mark would be taken for, by someone who looked only at its neighbors.

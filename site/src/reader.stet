@@ -97,7 +97,7 @@ fn Reader.seek_place(edit self) {
 }
 
 // How far her finger is from her place.
-pub fn Reader.stray(self) -> Int { (@finger - @place()).abs() }
+fn Reader.stray(self) -> Int { (@finger - @place()).abs() }
 
 // What has been printed is always how the text begins, and in the end it's the whole text.
 pub proof fn never_skips_or_doubles(reader: Reader) {

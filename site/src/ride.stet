@@ -99,6 +99,9 @@ pub fn Ride.step(edit self, settings: Settings) {
     @touches.size <= old @touches.size
   }
 
+  // Only a jolt that has her hand off the page holds her up.
+  claim @is_thrown() or @book.gets_on_from(old @book, pace_of(settings.speed))
+
   // The sliders take hold smoothly. Even at its loosest, her hand partly follows the book.
   @roughness = mix(@roughness, F32(settings.roughness) / 100, 0.1)
   @looseness = mix(@looseness, F32(100 - settings.anchor) / 100 * 0.75, 0.15)
@@ -131,6 +134,8 @@ fn Ride.drive(edit self) -> F32 {
   F32(now.legs - before.legs)
 }
 
+fn Ride.is_thrown(self) -> Bool { @sway.upset() * @looseness > most_slip }
+
 // Returns how many cells went past her finger other than by reading.
 fn Ride.move_finger(edit self, pace: Pace) -> F32 {
   claim if @book.crossed_since(old @book) is some(cell) {
@@ -141,9 +146,8 @@ fn Ride.move_finger(edit self, pace: Pace) -> F32 {
   }
 
   (before, slide) = (@under_finger(), @book.slide())
-  is_thrown = @sway.upset() * @looseness > most_slip
-  is_gliding = not is_thrown and not @book.reader().is_lost and slide == 0
-  if is_thrown {
+  is_gliding = not @is_thrown() and not @book.reader().is_lost and slide == 0
+  if @is_thrown() {
     slipped = (@exposure.first()?.slip.x else 0) - @sway.slip(@looseness).x
     @book.skid(i32((slipped * skid_per_centimeter).to_int_clamped(-cell_width, cell_width)))
   } else if @book.step(pace) is some(cell) {
