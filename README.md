@@ -24,7 +24,7 @@ A message that comes while she's reading another waits its turn, and the page sa
 **Proved,** for every text, and any mix of steps, jolts, slider settings and messages:
 
 - **The dots match the text.** A proofreader who sees only the dots reads back exactly the text, capitals and all. Every text whose characters have signs is accepted. The proofreader has its own chart and rules, in proofreader.stet.
-- **Every indicator has a job.** None is left dangling, a passage of capitals is always closed, a numeric indicator begins a number, and a terminator ends capitals that would have gone on. A closing quote closes one that's open, and never comes between a space and a letter or a digit.
+- **Every indicator has a job.** None is left dangling, a passage of capitals is always closed, a numeric indicator begins a number, ahead of any decimal point, and a terminator ends capitals that would have gone on. A closing quote closes one that's open, and never comes between a space and a letter or a digit.
 - **A message's line is what was typed,** made plain as above, with all of its letters and digits. It's refused only if it's then empty, too long or has a character with no sign.
 - **A letter is printed only when her finger has crossed its whole cell,** and always is then. After a jolt or a message, she begins that cell again from its near edge. She reads nothing while a line is sliding.
 - **No letter is skipped or doubled.** What's printed is always how the line begins, and in the end it's the whole line. The story's lines come in order, and it starts over only once she has read it all. After a message, she's where she was in the story. No message is dropped or cut short, and she reads them in the order that they came.
@@ -35,10 +35,11 @@ The proofs stop at the state of the ride. They don't cover the page or the pictu
 
 **Only tested:**
 
-- That the chart and the proofreader's rules are those of real braille. So are the choices that the proofreader leaves open: where a passage of capitals begins and ends, and whether a quote after a space or a dash opens or closes when punctuation or a space follows it. The examples, both good and bad, were written by hand, and no transcriber or other program has checked them.
+- That the chart and the proofreader's rules are those of real braille. So are the choices that the proofreader leaves open: whether capitals are marked by the letter, the word or the passage, where a passage begins and ends, which way a quote faces where both could be read, and whether a single mark is a quote or an apostrophe. The examples, both good and bad, were written by hand, and no transcriber or other program has checked them.
 - That the dots and letters that are sent to the GPU are the line's, in their places. They're compared at every step of a ride that has jolts, two messages and a change of line.
 - That the picture shows those dots and letters, and the ripples, comets, bus, people and town. The tests read a sample of each from its pixels.
 - That the page steps the ride, passes on the sliders and the message, and names the character that a message is refused for.
+- That the keyboard reaches every control, and that nothing is covered or off the screen, in five sizes of window.
 - That a hand that has been anchored for half a second is never thrown, that a loose one is back within two seconds of a pothole, and that she still gets on at her slowest on the worst road.
 
 The tests use a software GPU, so the frame rate on a real one hasn't been measured.
@@ -51,7 +52,7 @@ It's all in site/src.
 
 | Part | Files |
 |-|-|
-| The proved rules | signs, braille, proofreader, reader, message, book |
+| The proved rules | signs, quotes, braille, proofreader, reader, message, book |
 | The ride, which needs no GPU | **ride**, story, route, sway |
 | The exposure | **picture**, streaks, scenery, street |
 | The enlargement | line, fingertip, letters, typeface |
