@@ -17,14 +17,14 @@ It's written in Stet, and needs a browser that has WebGPU. Without that, or to a
 
 The braille is uncontracted Unified English Braille, with its indicators for capitals, numbers and grade 1. A message can have up to 200 English letters, digits, spaces and `. , ; : ! ? ' " - ( ) + = * @ & $ / # %`. Curly quotes, dashes, ellipses and runs of spaces are made plain. A message with any other character is refused whole, so that the dots never say something other than the text.
 
-Quotes may be nested. Which way one faces is judged from the print around it. Single marks are quotes where they pair up in just one way, not counting common words such as 'tis, and otherwise they're apostrophes. That's a guess, and it's wrong for `'twere the dogs' dinner` or `"a 5" nail"`, though the dots still read back as the marks that were typed.
+Quotes may be nested. Which way one faces is judged from the print around it. Single marks are quotes where they pair up in just one way, not counting common words such as 'tis, and otherwise they're apostrophes. Those are guesses, and they're wrong for `'twere the dogs' dinner` or `"a 5" nail"`, though the dots still read back as the marks that were typed.
 
 A message that comes while she's reading another waits its turn, and the page says how many are waiting.
 
 **Proved,** for every text, and any mix of steps, jolts, slider settings and messages:
 
 - **The dots match the text.** A proofreader who sees only the dots reads back exactly the text, capitals and all. Every text whose characters have signs is accepted. The proofreader has its own chart and rules, in proofreader.stet.
-- **Every indicator has a job.** None is left dangling, a passage of capitals is always closed, a numeric indicator begins a number, ahead of any decimal point, and a terminator ends capitals that would have gone on. A closing quote closes one that's open, and never comes between a space and a letter or a digit.
+- **Every indicator has a job.** None is left dangling, a passage of capitals is always closed, a numeric indicator begins a number, and a terminator ends capitals that would have gone on. In `.5` or `$.50`, the point is inside the number. A closing quote closes one that's open, and never comes between a space and a letter or a digit.
 - **A message's line is what was typed,** made plain as above, with all of its letters and digits. It's refused only if it's then empty, too long or has a character with no sign.
 - **A letter is printed only when her finger has crossed its whole cell,** and always is then. After a jolt or a message, she begins that cell again from its near edge. She reads nothing while a line is sliding.
 - **No letter is skipped or doubled.** What's printed is always how the line begins, and in the end it's the whole line. The story's lines come in order, and it starts over only once she has read it all. After a message, she's where she was in the story. No message is dropped or cut short, and she reads them in the order that they came.
@@ -52,7 +52,8 @@ It's all in site/src.
 
 | Part | Files |
 |-|-|
-| The proved rules | signs, quotes, braille, proofreader, reader, message, book |
+| The proved rules | signs, braille, proofreader, reader, message, book |
+| The guess at which way a quote faces | quotes |
 | The ride, which needs no GPU | **ride**, story, route, sway |
 | The exposure | **picture**, streaks, scenery, street |
 | The enlargement | line, fingertip, letters, typeface |
