@@ -6,6 +6,7 @@ A woman is reading braille on the night bus home. The bus and the town are about
 - **Hand** sets how firmly she holds to the page. Loose, each pothole scatters the dots into comets. Anchored, she and her line are sharp while the bus storms around her.
 - **Touch the picture,** or press the button, to hit a pothole.
 - **Write her a message,** and she reads it, and then goes back to her place in the story.
+- **Guide her hand** to take the line a cell at a time, with a caption that explains each one.
 
 It's written in Stet, and needs a browser that has WebGPU. Without that, or to a screen reader, the page gives what she has read as text.
 
@@ -20,6 +21,20 @@ The braille is uncontracted Unified English Braille, with its indicators for cap
 Quotes may be nested. Which way one faces is judged from the print around it. Single marks are quotes where they pair up in just one way, not counting common words such as 'tis, and otherwise they're apostrophes. Those are guesses, and they're wrong for `'twere the dogs' dinner` or `"a 5" nail"`, though the dots still read back as the marks that were typed.
 
 A message that comes while she's reading another waits its turn, and the page says how many are waiting.
+
+### While her hand is guided
+
+The switch is off at first. Once it's on, she goes to the near edge of her cell and waits, even at a line's end. A sliding line finishes its change first. Switched off, she forgets any presses, and reads on from where her finger is.
+
+- **Next cell,** or the right arrow, glides her over one cell. Quick presses add up as far as the line's end, and one that's made once she's there turns to the line that's due.
+- **Back a cell,** or the left arrow, drops the presses that she hasn't carried out, and lifts her finger to the cell before the one that she's on. It stops at the line's start. Print stays, and a cell that's crossed again ripples but prints nothing.
+- The message field and the sliders keep the arrows for themselves. Presses do nothing while a line slides.
+- **A jolt** neither loses a press nor adds one, and she finds the cell that she was on.
+- **A message** breaks off the story at once, which drops any presses. She returns to the story's first unread cell.
+- **The caption** gives the dots of the cell just behind her place, and what they mean in this line. It's empty at a line's start, and from when she leaves one line until the next lies still. A mark goes by its plain name, so `.` is a period even in `3.5`. A quote says which way it was embossed to face, and the one in `5"` faces neither way.
+- **The picture** shows each cell's six positions faintly, frames the captioned cell, and picks out its letter. If she goes so far back that the letter would be out of sight, the print moves along to show it. The positions and the frame streak with the line, and the letter stays with the rest of the print.
+
+### How they're checked
 
 **Proved,** for every text, and any mix of steps, jolts, slider settings and messages:
 
