@@ -130,8 +130,7 @@ fn Book.change_line(edit self) {
     @story_line = (@story_line + 1) % story.lines.size
     @in_story = open_story_at(@story_line)
   } else {
-    // She has lifted her finger, so she'll begin the cell that she was on again.
-    @in_story.skid(0)
+    @in_story.set_aside()
   }
 }
 

@@ -14,12 +14,14 @@ const slowest_return = 50
 // How far her finger glides in one step.
 pub type Pace = Int where 1 <= it <= cell_width
 
-// `crossed` counts the cells that she has read. She's lost from a jolt until her finger is back at
-// the start of the next one.
+// `crossed` counts the cells that she has read. `current` is the cell that she's on, which is the
+// first unread one unless she has gone back. She's lost from when her finger leaves the page until
+// it's at that cell's near edge.
 pub type Reader {
   pub readonly text: List<u8>,
   pub readonly cells: List<Cell>,
   pub readonly finger: Int = 0,
+  pub readonly current: Size = 0,
   pub readonly crossed: Size = 0,
   pub readonly printed: List<u8> = [],
   pub readonly is_lost: Bool = false,
@@ -28,9 +30,10 @@ pub type Reader {
   claim print_of(@cells) == @text and proofreader.approves(@cells)
   // The print is that of the cells that she has crossed, each once and in order.
   claim @crossed <= @cells.size and @printed == print_of(@cells[..@crossed])
-  // Unless she's lost, her finger is past all of those cells, and hasn't passed any other.
-  claim @is_lost or 0 <= @finger - @crossed * cell_width < cell_width
-  claim -farthest_skid <= @finger - @crossed * cell_width <= farthest_skid
+  // She has crossed every cell that's behind hers, and unless she's lost, her finger is on it.
+  claim @current <= @crossed
+  claim @is_lost or 0 <= @finger - @current * cell_width < cell_width
+  claim @current * cell_width - farthest_skid <= @finger <= @crossed * cell_width + farthest_skid
   // The line never changes under her finger.
   claim every method { @text == old @text and @cells == old @cells }
 
@@ -44,36 +47,61 @@ pub fn Reader.of(text: [u8]) -> Reader? {
   Reader { text, cells: try braille.transcribe(text) }
 }
 
-// Where the first cell that she hasn't read begins.
-pub fn Reader.place(self) -> Int { @crossed * cell_width }
+// The near edge of the cell that she's on.
+pub fn Reader.place(self) -> Int { @current * cell_width }
 
+// She has read the whole line, though she may have gone back since.
 pub fn Reader.is_finished(self) -> Bool { @crossed == @cells.size }
+
+pub fn Reader.is_at_end(self) -> Bool { @current == @cells.size }
 
 // A jolt knocks her off the line. Whatever her finger skids over doesn't count as read.
 pub fn Reader.skid(edit self, distance: i32) {
-  claim @is_lost
+  claim @is_lost and @stray() <= max(old @stray(), farthest_skid)
+  claim @current == old @current and @crossed == old @crossed and @printed == old @printed
+
+  // On her way back over several cells, she may be farther ahead than a jolt could throw her.
+  limit = max(@finger, @place() + farthest_skid)
+  @finger = (@finger + distance).clamp(@place() - farthest_skid, limit)
+  @is_lost = true
+}
+
+// She lifts her finger toward the cell before hers, or the line's start if there's none.
+pub fn Reader.go_back(edit self) {
+  claim @current == max(old @current - 1, 0) and (@is_lost or @finger == @place())
+  claim @finger == old @finger and @crossed == old @crossed and @printed == old @printed
+
+  (@current, @is_lost) = (max(@current - 1, 0), true)
+}
+
+// When she returns to this line, she'll begin its first unread cell from the near edge.
+pub fn Reader.set_aside(edit self) {
+  claim @is_lost and @current == @crossed
   claim @crossed == old @crossed and @printed == old @printed
 
-  @finger = (@finger + distance).clamp(@place() - farthest_skid, @place() + farthest_skid)
+  if @current < @crossed { (@current, @finger) = (@crossed, @crossed * cell_width) }
   @is_lost = true
 }
 
 // Moves her finger on, or back toward her place. Returns the cell that she has just crossed, if
 // any.
 pub fn Reader.step(edit self, pace: Pace) -> Cell? {
-  spec is_reading = not (old @is_lost) and not (old @is_finished())
-  spec reaches_end = old @finger + pace >= (old @crossed + 1) * cell_width
+  spec is_reading = not (old @is_lost) and not (old @is_at_end())
+  spec reaches_end = old @finger + pace >= (old @current + 1) * cell_width
 
   // A cell is read only as her finger glides past its far edge.
   claim if is_reading { @finger == old @finger + pace and not @is_lost }
   claim if is_reading and reaches_end {
-    @crossed == old @crossed + 1 and result == @cells[old @crossed]
+    @current == old @current + 1 and result == @cells[old @current]
   } else {
-    @crossed == old @crossed and result is none
+    @current == old @current and result is none
   }
 
+  // Crossing a cell again adds nothing to what she has read.
+  claim @crossed == max(old @crossed, @current)
+
   // After a jolt she starts again from the cell's near edge, so she always feels the whole of it.
-  claim if old @is_lost { @is_lost == (@finger != @crossed * cell_width) }
+  claim if old @is_lost { @is_lost == (@finger != @current * cell_width) }
   claim if @is_lost { @stray() <= old @stray() - slowest_return }
 
   if @is_lost {
@@ -81,11 +109,15 @@ pub fn Reader.step(edit self, pace: Pace) -> Cell? {
     return none
   }
 
-  cell = try @cells.get(@crossed)
+  cell = try @cells.get(@current)
   @finger += pace
-  if @finger < (@crossed + 1) * cell_width { return none }
-  if cell.print is some(character) { @printed.push(character) }
-  @crossed += 1
+  if @finger < (@current + 1) * cell_width { return none }
+  if @current == @crossed {
+    if cell.print is some(character) { @printed.push(character) }
+    @crossed += 1
+  }
+
+  @current += 1
   cell
 }
 

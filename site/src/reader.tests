@@ -37,7 +37,42 @@ test "after a jolt either way, she's back within 40 steps and feels the whole ce
   expect reader.printed == "abc"
 }
 
-type Event = glide(Pace) | jolt(i32)
+fn find_place(edit reader: Reader) {
+  while reader.is_lost { expect reader.step(100) is none }
+}
+
+test "she goes back to the cell before hers, and crosses it again without printing it" {
+  var reader = reader_of("abcd")
+  read_for(edit reader, each(20, 25), 100)
+  reader.go_back()
+  if each(false, true) { reader.skid(1500) }
+  find_place(edit reader)
+  expect reader.finger == 1000 and reader.printed == "ab"
+  expect reader.step(1000)?.print == 'b' and reader.printed == "ab"
+  expect reader.step(1000)?.print == 'c' and reader.printed == "abc"
+}
+
+test "going back stops at the line's start, and her finger doesn't jump on the way" {
+  var reader = reader_of("abcdef")
+  read_for(edit reader, 6, 1000)
+  for _ in 0..20 { reader.go_back() }
+  reader.skid(-100)
+  expect reader.finger == 5900
+  find_place(edit reader)
+  expect reader.finger == 0 and reader.is_finished() and not reader.is_at_end()
+}
+
+test "a line that was set aside goes on from its first unread cell" {
+  var reader = reader_of("abcdef")
+  read_for(edit reader, 45, 100)
+  for _ in 0..each(0, 1, 4) { reader.go_back() }
+  find_place(edit reader)
+  reader.set_aside()
+  find_place(edit reader)
+  expect reader.finger == 4000 and reader.printed == "abcd"
+}
+
+type Event = glide(Pace) | jolt(i32) | back
 
 test "whatever the road does, she ends up with the whole text" (events: List<Event>) {
   text = "All 22 bells"
@@ -46,6 +81,7 @@ test "whatever the road does, she ends up with the whole text" (events: List<Eve
     match event {
       :glide(pace) => read_for(edit reader, 8, pace)
       :jolt(distance) => reader.skid(distance)
+      :back => reader.go_back()
     }
 
     expect text.bytes.starts_with(reader.printed)
