@@ -1,5 +1,7 @@
 // Which line is under her finger: one from the story, or a message that she has been handed.
+// She goes through them by herself, or a cell at a time if a visitor guides her hand.
 import ./braille { Cell }
+import ./caption
 import ./message { Message }
 import ./reader { Pace, Reader, cell_width }
 import ./story
@@ -14,21 +16,30 @@ const rest_steps = 80
 type Stage = arriving(Int) | reading | resting(Int) | leaving(Int)
 
 // The story keeps its own Reader while she reads a message, so she doesn't lose her place in it.
-// `waiting` has the messages that she has yet to turn to, oldest first.
+// `waiting` has the messages that she has yet to turn to, oldest first. `asked` counts the
+// presses of Next cell that she has yet to carry out.
 pub type Book {
   story_line: Int = 0,
   in_story: Reader,
   in_message: Reader? = none,
   pub readonly waiting: List<Message> = [],
   stage: Stage = :reading,
+  pub readonly is_guided: Bool = false,
+  asked: Size = 0,
 }
   claim 0 <= @story_line < story.lines.size and @in_story.text == story.lines[@story_line]
   // A line is only put away once she has finished it, unless it's the story's and a message waits.
   claim match @stage {
     :arriving(steps) => 0 <= steps <= slide_steps and not @reader().is_finished()
     :reading => true
-    :resting(steps) => 0 <= steps <= rest_steps and @reader().is_finished()
+    :resting(steps) => 0 <= steps <= rest_steps and @reader().is_at_end() and not @is_guided
     :leaving(steps) => 0 <= steps <= slide_steps and (@reader().is_finished() or @is_interrupted())
+  }
+  // Presses add up only to the line's end. There, a single one turns the line.
+  claim @asked <= max(@cells_ahead(), 1) and (@asked == 0 or (@is_guided and @stage == :reading))
+  // She waits at the near edge of her cell, or is on her way there.
+  claim if @is_guided and @asked == 0 and @stage is not :leaving(_) {
+    @reader().is_lost or @reader().finger == @reader().place()
   }
   // Nothing that's done to the book skips or doubles a letter.
   claim every pub method { @follows(old self) }
@@ -37,6 +48,7 @@ pub type Book {
 
 pub fn Book.new() -> Book {
   claim result.story_read() == "" and not result.is_on_message() and result.waiting.is_empty()
+  claim not result.is_guided
 
   Book { in_story: open_story_at(0) }
 }
@@ -60,6 +72,56 @@ pub fn Book.slide(self) -> F32 {
   }
 }
 
+// The cell just behind her place, while she's guided along a line that lies still.
+pub fn Book.captioned(self) -> Size? {
+  // It's never one that she hasn't wholly crossed.
+  claim if result is some(index) { index < @reader().crossed and index + 1 == @reader().current }
+  claim if @slide() != 0 or not @is_guided { result is none }
+  claim if @is_guided and @pause() == 0 { (result is none) == (@reader().current == 0) }
+
+  if @takes_presses() { Size.of(@reader().current - 1) } else { none }
+}
+
+pub fn Book.caption(self) -> Text {
+  caption.explain(@reader().cells, @captioned() else return "")
+}
+
+pub fn Book.set_guided(edit self, is_on: Bool) {
+  claim @is_guided == is_on and @asked == 0 and @slide() == old @slide()
+  claim @reader().current == old @reader().current
+  claim is_on or @reader() == old @reader()
+
+  if is_on {
+    @skid(0)
+    if @stage is :resting(_) { @stage = :reading }
+  }
+
+  (@is_guided, @asked) = (is_on, 0)
+}
+
+pub fn Book.ask_next(edit self) {
+  claim self == Book { ..old self, asked: @asked }
+  claim if @takes_presses() and (old @asked < @cells_ahead() or old @asked == 0) {
+    @asked == old @asked + 1
+  } else {
+    @asked == old @asked
+  }
+
+  if @takes_presses() { @asked = min(@asked + 1, max(@cells_ahead(), 1)) }
+}
+
+pub fn Book.go_back(edit self) {
+  claim if old @takes_presses() {
+    @asked == 0 and @reader().current == max(old @reader().current - 1, 0)
+  } else {
+    self == old self
+  }
+
+  if not @takes_presses() { return }
+  @asked = 0
+  if edit @in_message is some(message) { message.go_back() } else { @in_story.go_back() }
+}
+
 // She breaks off the story for a message, but finishes any earlier ones first.
 pub fn Book.hand_over(edit self, take message: Message) {
   claim self == Book { ..old self, waiting: @waiting } and @waiting == old @waiting + [old message]
@@ -69,6 +131,7 @@ pub fn Book.hand_over(edit self, take message: Message) {
 
 pub fn Book.skid(edit self, distance: i32) {
   claim @reader().is_lost and @crossed_since(old self) is none and @pause() == old @pause()
+  claim @obeys(old self) and @reader().current == old @reader().current
 
   if edit @in_message is some(message) { message.skid(distance) } else { @in_story.skid(distance) }
 }
@@ -81,15 +144,18 @@ pub fn Book.step(edit self, pace: Pace) -> Cell? {
   claim result == @crossed_since(old self)
   claim (result is not none)
     == (old @pause() == 0
+      and not (old @awaits_press())
       and not was.is_lost
-      and was.finger + pace >= (was.crossed + 1) * cell_width)
+      and was.finger + pace >= (was.current + 1) * cell_width)
 
   claim @gets_on_from(old self, pace)
+  claim @obeys(old self)
 
   // A message waits until she turns to it.
   claim @has_turned(old self) or @waiting == old @waiting
 
-  // Whichever line she turns to, she'll feel its next cell from the near edge.
+  // Whichever line she turns to, she'll feel its first unread cell from the near edge.
+  claim if @has_turned(old self) { @reader().current == @reader().crossed }
   claim if @has_turned(old self) { @reader().is_lost or @reader().finger == @reader().place() }
 
   if @is_reading() { return @move_finger(pace) }
@@ -98,8 +164,8 @@ pub fn Book.step(edit self, pace: Pace) -> Cell? {
   if @reader().is_lost { _ = @move_finger(pace) }
   match @stage {
     :arriving(steps) => @stage = if steps < slide_steps { :arriving(steps + 1) } else { :reading }
-    :reading | :resting(_) if @is_interrupted() => @stage = :leaving(0)
-    :reading => @stage = :resting(0)
+    :reading | :resting(_) if @is_interrupted() or @asked > 0 => (@stage, @asked) = (:leaving(0), 0)
+    :reading => if not @is_guided { @stage = :resting(0) }
     :resting(steps) => @stage = if steps < rest_steps { :resting(steps + 1) } else { :leaving(0) }
     :leaving(steps) if steps < slide_steps => @stage = :leaving(steps + 1)
     :leaving(_) => @change_line()
@@ -109,15 +175,35 @@ pub fn Book.step(edit self, pace: Pace) -> Cell? {
 }
 
 fn Book.is_reading(self) -> Bool {
-  @stage == :reading and not @is_interrupted() and not @reader().is_finished()
+  @stage == :reading and not @is_interrupted() and not @reader().is_at_end() and not @awaits_press()
 }
+
+fn Book.takes_presses(self) -> Bool { @is_guided and @stage == :reading and not @is_interrupted() }
+
+fn Book.awaits_press(self) -> Bool { @is_guided and @asked == 0 }
+
+fn Book.cells_ahead(self) -> Int { @reader().cells.size - @reader().current }
 
 fn Book.is_interrupted(self) -> Bool { not @is_on_message() and not @waiting.is_empty() }
 
+// Each cell uses up a press, and she stops right at the far edge of the last that was asked for.
 fn Book.move_finger(edit self, pace: Pace) -> Cell? {
   proved require @is_reading() or @reader().is_lost
 
-  if edit @in_message is some(message) { message.step(pace) } else { @in_story.step(pace) }
+  stride = if @asked == 1 and not @reader().is_lost {
+    min(pace, @reader().place() + cell_width - @reader().finger)
+  } else {
+    pace
+  }
+
+  cell = if edit @in_message is some(message) {
+    message.step(stride)
+  } else {
+    @in_story.step(stride)
+  }
+
+  if @is_guided and cell is not none { @asked -= 1 }
+  cell
 }
 
 fn Book.change_line(edit self) {
@@ -156,21 +242,38 @@ spec fn Book.is_due_after(self, before: Book) -> Bool {
       or (before.story_read() == whole_story() and @story_read() == ""))
 }
 
-// She's never held up: a pause runs out, a lost finger comes back, and otherwise she glides on.
+// She's never held up: a pause runs out, a lost finger comes back, and otherwise she glides on,
+// as far as she has been asked to if she's guided.
 pub spec fn Book.gets_on_from(self, before: Book, pace: Int) -> Bool {
   (was, now) = (before.reader(), @reader())
   if before.pause() > 0 and @pause() != before.pause() - 1 { return false }
   if @has_turned(before) { return true }
+  place = was.current * cell_width
   if not was.is_lost {
-    return now.finger == was.finger + (if before.pause() == 0 { pace } else { 0 })
+    if before.pause() > 0 { return now.finger == was.finger }
+    if not before.is_guided { return now.finger == was.finger + pace }
+    return now.finger == min(was.finger + pace, place + before.asked * cell_width)
   }
 
-  place = was.crossed * cell_width
   if now.is_lost {
     (now.finger - place).abs() <= (was.finger - place).abs() - 50
   } else {
     now.finger == place
   }
+}
+
+// While she's guided, each cell that she crosses and each line that she leaves uses up one press.
+// No press is added, and none is lost unless a message breaks off the story.
+pub spec fn Book.obeys(self, before: Book) -> Bool {
+  if @is_guided != before.is_guided { return false }
+  if not @is_guided or @has_turned(before) { return @asked == before.asked }
+  moved = @reader().current - before.reader().current
+  if @stage is :leaving(_) and before.stage is not :leaving(_) {
+    was_asked_to = before.reader().is_at_end() and before.asked == 1
+    return moved == 0 and @asked == 0 and (was_asked_to or before.is_interrupted())
+  }
+
+  0 <= moved <= 1 and @asked == before.asked - moved
 }
 
 // Each letter that was unread is still there, in its order, unless she has just read it.
@@ -189,11 +292,13 @@ spec fn Book.has_turned(self, before: Book) -> Bool {
 }
 
 pub spec fn Book.crossed_since(self, before: Book) -> Cell? {
-  if @has_turned(before) or @reader().crossed == before.reader().crossed { return none }
-  before.reader().cells.get(before.reader().crossed)
+  if @has_turned(before) or @reader().current <= before.reader().current { return none }
+  before.reader().cells.get(before.reader().current)
 }
 
+// A cell only gives its letter the first time that she crosses it.
 spec fn Book.letters_since(self, before: Book) -> [u8] {
+  if before.reader().current < before.reader().crossed { return [] }
   if @crossed_since(before)?.print is some(letter) { [letter] } else { [] }
 }
 
@@ -213,7 +318,8 @@ spec fn Book.pause(self) -> Int {
     :leaving(steps) => 2 * slide - steps
     _ if for_message > 0 => for_message
     :resting(steps) => rest - steps + 2 * slide
-    :reading => if @reader().is_finished() { 1 + rest + 2 * slide } else { 0 }
+    :reading if not @reader().is_at_end() or @awaits_press() => 0
+    :reading => 1 + (if @is_guided { 0 } else { rest }) + 2 * slide
   }
 }
 
@@ -228,6 +334,6 @@ pub proof fn pauses_are_short(book: Book) {
   claim if book.pause() == 0 {
     book.slide() == 0
       and (book.is_on_message() or book.waiting.is_empty())
-      and not book.reader().is_finished()
+      and (book.awaits_press() or not book.reader().is_at_end())
   }
 }

@@ -85,3 +85,166 @@ test "at each of those stages, she's back at her place within 15 steps of a jolt
     if book.is_on_message() == was_on_message { expect not book.reader().is_lost }
   }
 }
+
+// Steps for longer than any line takes to change, and returns the print of each cell that she felt.
+fn settle(edit book: Book) -> Text {
+  var felt = List<u8>()
+  for _ in 0..600 {
+    if book.step(130)?.print is some(character) { felt.push(character) }
+  }
+
+  felt.utf8_lossy()
+}
+
+fn guided_to(text: Str) -> Book {
+  var book = Book()
+  book.set_guided(true)
+  book.hand_over(message(text))
+  expect settle(edit book) == "" and book.is_on_message()
+  book
+}
+
+fn ask(edit book: Book, presses: Int) {
+  for _ in 0..presses { book.ask_next() }
+}
+
+test "switched on partway over a cell, she goes back to its near edge and waits" {
+  var book = Book()
+  for _ in 0..20 { _ = book.step(130) }
+  book.set_guided(true)
+  expect settle(edit book) == "" and book.reader().finger == 2000
+  expect book.caption() == "Dots 1-3-5: capital O"
+}
+
+test "switched on as she rests she stays on that line, but one that's sliding finishes its change" {
+  var book = Book()
+  _ = read_out(edit book, story.lines[0].size)
+  (steps, line) = each((0, 0), (81, 0), (82, 1), (130, 1))
+  for _ in 0..steps { _ = book.step(130) }
+  book.set_guided(true)
+  expect settle(edit book) == "" and book.reader().text == story.lines[line]
+}
+
+test "presses do nothing while a line slides, and there's no caption" {
+  var book = Book()
+  _ = read_out(edit book, 2)
+  book.hand_over(message("a"))
+  _ = read_out(edit book, 1)
+  book.set_guided(true)
+  book.ask_next()
+  _ = book.step(130)
+  for _ in 0..62 {
+    book.go_back()
+    book.ask_next()
+    expect book.caption() == "" and book.step(130) is none
+  }
+
+  expect settle(edit book) == "" and book.caption() == "Dots 1-3-4-5: letter n"
+}
+
+test "breaking off the story drops her presses, but a message that only queues doesn't" {
+  var book = Book()
+  book.set_guided(true)
+  ask(edit book, 5)
+  book.hand_over(message("hi"))
+  expect settle(edit book) == ""
+  ask(edit book, 5)
+  book.hand_over(message("yo"))
+  expect settle(edit book) == "hi" and book.reader().text == "hi"
+}
+
+test "switched off partway over a cell, she reads on from there" {
+  var book = guided_to("ab")
+  book.ask_next()
+  _ = book.step(400)
+  book.set_guided(false)
+  _ = book.step(400)
+  expect book.reader().finger == 800
+}
+
+test "switched off on a line that she has finished, she feels her way to its end first" {
+  var book = guided_to("abc")
+  ask(edit book, 3)
+  _ = settle(edit book)
+  for _ in 0..2 { book.go_back() }
+  book.set_guided(false)
+  expect read_out(edit book, 6) == "bcOnce"
+}
+
+// The ticket's rules, with no time in them. A message is known by its size, and `read` and
+// `story_read` count cells.
+data Model {
+  at: Int = 0,
+  read: Int = 0,
+  presses: Int = 0,
+  story_line: Int = 0,
+  story_read: Int = 0,
+  message: Int? = none,
+  queue: List<Int> = [],
+}
+
+fn Model.line(self) -> Reader {
+  if @message is some(size) { message("a".repeat(size)) } else { message(story.lines[@story_line]) }
+}
+
+fn Model.settle(edit self) {
+  size = @line().cells.size
+  if (@message is none and not @queue.is_empty()) or (@at == size and @presses > 0) {
+    if @message is none {
+      if @read == size { @story_line = (@story_line + 1) % story.lines.size }
+      @story_read = @read % size
+    }
+
+    @message = if @queue.is_empty() { none } else { @queue.remove(0) }
+    @at = if @message is none { @story_read } else { 0 }
+    @read = @at
+  } else {
+    @at = min(@at + @presses, size)
+    @read = max(@read, @at)
+  }
+
+  @presses = 0
+}
+
+type Few = Int where 1 <= it <= 4
+type Move = next(Few) | many | back | jolt(i32) | write(Few) | off_and_on | wait
+
+test "whatever is done at once, she comes to rest where the ticket's rules put her" (
+  moves: List<Move>,
+) {
+  var book = Book(), model = Model {}
+  book.set_guided(true)
+  for move in moves + [Move.wait] {
+    match move {
+      :next(presses) => {
+        ask(edit book, presses)
+        model.presses += presses
+      }
+      :many => {
+        ask(edit book, 70)
+        model.presses += 70
+      }
+      :back => {
+        book.go_back()
+        (model.at, model.presses) = (max(model.at - 1, 0), 0)
+      }
+      :jolt(distance) => book.skid(distance)
+      :write(size) => {
+        book.hand_over(message("a".repeat(size)))
+        model.queue.push(size)
+      }
+      :off_and_on => {
+        for is_on in [false, true] { book.set_guided(is_on) }
+        model.presses = 0
+      }
+      :wait => {
+        _ = settle(edit book)
+        model.settle()
+        (reader, line) = (book.reader(), model.line())
+        expect reader.text == line.text and book.waiting.size == model.queue.size
+        expect reader.finger == model.at * 1000 and book.captioned() == Size.of(model.at - 1)
+        expect reader.printed == line.cells[..model.read].filter_map(cell => cell.print)
+      }
+    }
+  }
+}
