@@ -23,11 +23,11 @@ data Letter { character: u8, at: Vec2, sources: [Vec2; 6], age: F32, shine: F32 
 
 // Lays out the letters of the cells that she has crossed, newest first, until they reach `left`.
 fn set_in_type(ride: Ride, metrics: [Metrics], left: F32) -> List<Letter> {
-  reader = ride.book.reader()
+  (reader, pouring) = (ride.book.reader(), ride.touches.filter(touch => touch.pours))
   var letters = List<Letter>(), x = line_end.x - ride.book.slide().powi(2) * 8
   for newness, cell in reader.cells[..reader.crossed].reversed() {
     character = cell.print else continue
-    age = ride.touches.get(newness)?.age else touch_seconds
+    age = pouring.get(newness)?.age else touch_seconds
     width = metrics[character].width * em
     at = vec2(x - width, line_end.y)
     if at.x < left { break }

@@ -79,7 +79,7 @@ test "a ripple or a letter starts from the dots of the cell that she has just cr
     reader = ride.book.reader()
     overshoot = vec2(F32(reader.finger % 1000) / 1000 * 8.6, 0)
     felt =
-      raised_dots(ride).filter(dot => dot.cell == reader.crossed - 1).map(dot => dot.at + overshoot)
+      raised_dots(ride).filter(dot => dot.cell == reader.current - 1).map(dot => dot.at + overshoot)
     sources = just_crossed(touch.dots)
     expect felt.all(dot => sources.any(source => is_near(source, dot)))
     expect felt.is_empty() or sources.all(source => felt.any(dot => is_near(source, dot)))

@@ -32,8 +32,9 @@ pub type WordsPerMinute = Int where 12 <= it <= 120
 
 pub data Settings { roughness: Percent = 55, speed: WordsPerMinute = 30, anchor: Percent = 40 }
 
-// A cell that she crossed `age` seconds ago.
-pub data Touch { dots: u32, age: F32 = 0 }
+// A cell that she crossed `age` seconds ago. It `pours` if it's on the line that she has now, and
+// she hadn't crossed it before.
+pub data Touch { dots: u32, pours: Bool, age: F32 = 0 }
 
 // Where everything was at one step. `clock` is in seconds, and `along_leg` goes from 0.0 to 1.0
 // between stops. Since then the bus has gone `legs_since` along its route, and the line has gone
@@ -62,8 +63,10 @@ pub type Ride {
   potholes: Int = 0,
   road_to_pothole: F32 = 0.9,
 }
-  // Whatever the road and the sliders do, no letter is skipped, doubled or lost.
+  // Whatever the road and the controls do, no letter is skipped, doubled or lost.
   claim every method { @book.follows(old @book) and @book.keeps_messages(old @book) }
+  // While she's guided, she only goes where the switch and the two buttons send her.
+  claim every pub method except [set_guided, ask_next, go_back] { @book.obeys(old @book) }
 
 // The ride is already under way, so that the first picture has a whole exposure.
 pub fn Ride.new(settings: Settings) -> Ride {
@@ -84,6 +87,12 @@ pub fn Ride.hand_over(edit self, take message: Message) {
 
   @book.hand_over(message)
 }
+
+pub fn Ride.set_guided(edit self, is_on: Bool) { @book.set_guided(is_on) }
+
+pub fn Ride.ask_next(edit self) { @book.ask_next() }
+
+pub fn Ride.go_back(edit self) { @book.go_back() }
 
 pub fn Ride.hit_pothole(edit self, depth: F32) {
   @potholes += 1
@@ -139,7 +148,8 @@ fn Ride.is_thrown(self) -> Bool { @sway.upset() * @looseness > most_slip }
 // Returns how many cells went past her finger other than by reading.
 fn Ride.move_finger(edit self, pace: Pace) -> F32 {
   claim if @book.crossed_since(old @book) is some(cell) {
-    @touches.first() == Touch { dots: signs.bits(cell.dots) }
+    is_first_time = @book.reader().crossed > old @book.reader().crossed
+    @touches.first() == Touch { dots: signs.bits(cell.dots), pours: is_first_time }
       and @touches.size == old @touches.size + 1
   } else {
     @touches.size == old @touches.size
@@ -147,14 +157,19 @@ fn Ride.move_finger(edit self, pace: Pace) -> F32 {
 
   (before, slide) = (@under_finger(), @book.slide())
   is_gliding = not @is_thrown() and not @book.reader().is_lost and slide == 0
+  is_unread = @book.reader().current == @book.reader().crossed
   if @is_thrown() {
     slipped = (@exposure.first()?.slip.x else 0) - @sway.slip(@looseness).x
     @book.skid(i32((slipped * skid_per_centimeter).to_int_clamped(-cell_width, cell_width)))
   } else if @book.step(pace) is some(cell) {
-    @touches.insert(0, Touch { dots: signs.bits(cell.dots) })
+    @touches.insert(0, Touch { dots: signs.bits(cell.dots), pours: is_unread })
   }
 
   is_new_line = @book.slide() > slide
+  if is_new_line {
+    for edit touch in @touches { touch.pours = false }
+  }
+
   if is_gliding or is_new_line { 0 } else { @under_finger() - before }
 }
 

@@ -102,3 +102,49 @@ test "however the sliders move, she feels each cell once and in order" (
 
   expect felt == [32, 1, 3, 3, 1]
 }
+
+// Returns the dots of each cell that sends a ripple in the next ten seconds.
+fn ripples_while_settling(edit ride: Ride, settings: Settings) -> List<u32> {
+  var felt = List<u32>()
+  for _ in 0..600 {
+    ride.step(settings)
+    if ride.touches.first() is some(touch) and touch.age < 0.02 { felt.push(touch.dots) }
+  }
+
+  felt
+}
+
+test "each press gives one ripple, whenever a pothole comes, and going back gives none" {
+  settings = Settings { speed: 12, anchor: 0 }
+  var ride = Ride(settings)
+  ride.set_guided(true)
+  ride.hand_over(Reader.of("abcdef") else panic("letters have signs"))
+  expect ripples_while_settling(edit ride, settings) == []
+
+  delay = each(0, 5, 45)
+  for _ in 0..3 { ride.ask_next() }
+  run_for(edit ride, delay, settings)
+  ride.hit_pothole(1)
+  expect ripples_while_settling(edit ride, settings) == [1, 3, 9]
+
+  for _ in 0..2 { ride.go_back() }
+  run_for(edit ride, delay, settings)
+  ride.hit_pothole(1)
+  expect ripples_while_settling(edit ride, settings) == []
+
+  ride.set_guided(false)
+  expect ripples_while_settling(edit ride, settings)[..3] == [3, 9, 25]
+}
+
+test "a press at a line's end turns it, even if a jolt has her hand off the page" {
+  settings = Settings { roughness: 0, anchor: 0 }
+  var ride = Ride(settings)
+  ride.hand_over(Reader.of("a") else panic("a has a sign"))
+  while ride.book.reader().printed != "a" { ride.step(settings) }
+  ride.set_guided(true)
+  ride.hit_pothole(1)
+  run_for(edit ride, 10, settings)
+  expect ride.is_thrown()
+  for _ in 0..3 { ride.ask_next() }
+  expect ripples_while_settling(edit ride, settings) == [] and ride.book.reader().printed == "O"
+}

@@ -3,11 +3,14 @@ import ./message { emboss }
 import ./ride { Ride, Settings }
 
 // On the worst road, a message interrupts the first line, and another waits for that. She then
-// reads on, well into the second line.
+// reads on, well into the second line. On some of the rides, a restless visitor guides her at first.
 pub fn at_every_step(check: fn(Ride)) {
   settings = Settings { roughness: 100, speed: 110, anchor: each(0, 100) }
   var ride = Ride(settings)
-  for step in 0..3000 {
+  guided_steps = each(0, 1500)
+  for step in 0..3000 + guided_steps {
+    if step < guided_steps { guide(edit ride, step) }
+    if step == guided_steps { ride.set_guided(false) }
     if step == 30 { ride.hand_over(emboss("Why (not)?")) }
     if step == 120 { ride.hand_over(emboss("BUS 4b & home")) }
     if step % 170 == 169 { ride.hit_pothole(1) }
@@ -17,4 +20,10 @@ pub fn at_every_step(check: fn(Ride)) {
   }
 
   panic("she never got there")
+}
+
+// The presses come so fast that a line is turned while its last letters are still falling.
+fn guide(edit ride: Ride, step: Int) {
+  if step == 0 { ride.set_guided(true) }
+  if step % 150 >= 147 { ride.go_back() } else { ride.ask_next() }
 }
