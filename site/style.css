@@ -16,10 +16,15 @@ canvas { position: absolute; inset: 0; width: 100%; height: 100%; cursor: pointe
 
 .controls { display: grid; grid-template-columns: repeat(3, minmax(0, 1fr)) auto minmax(0, 2.2fr); align-items: center; gap: 0.6rem 1.5rem; padding: 0.6rem 1.5rem; border-top: 1px solid #ffffff14; }
 .controls label { gap: 0; margin: 0; white-space: nowrap; font-weight: 400; }
-.controls input { width: 100%; min-width: 0; }
+.controls input:not([role=switch]) { width: 100%; min-width: 0; }
 .controls form { display: flex; flex-direction: row; gap: 0.5rem; margin: 0; max-width: none; }
 .controls button { flex: none; }
 .controls .alert { grid-column: 1 / -1; order: -1; justify-self: end; margin: 0; }
+
+.guide { grid-column: 1 / -1; order: -2; display: grid; grid-template-columns: auto auto auto minmax(0, 1fr); align-items: center; gap: 0.25rem 0.5rem; }
+.guide label { gap: 0.5rem; margin-right: 1rem; }
+.guide button { touch-action: manipulation; }
+#caption { margin: 0 0 0 1rem; font-size: 1rem; }
 
 @media (max-width: 760px) {
   .captions { inset-inline: 0.75rem; font-size: 0.8rem; }
@@ -29,4 +34,24 @@ canvas { position: absolute; inset: 0; width: 100%; height: 100%; cursor: pointe
   .controls label { font-size: 0.8rem; }
   .controls form { grid-column: 1 / -1; }
   #pothole { position: absolute; top: 0.5rem; right: 0.75rem; font-size: 0.8rem; }
+  .guide { grid-template: 2rem minmax(1.4rem, auto) / 1fr auto auto; column-gap: 0.25rem; }
+  .guide label { justify-self: start; margin: 0; }
+  .guide button { padding-inline: 0.5rem; font-size: 0.8rem; }
+  #caption { grid-column: 1 / -1; margin: 0; font-size: 0.9rem; }
+}
+
+/* In a narrow window the guide goes in the sky, if there's room for it above her or beside her. */
+@media (max-width: 760px) and (min-height: 560px), (max-width: 760px) and (min-aspect-ratio: 8 / 5) {
+  .guide { position: absolute; top: 0.5rem; left: 0.75rem; grid-template: 2rem 2rem auto / auto auto 1fr; pointer-events: none; }
+  .guide label { grid-column: 1 / -1; }
+  .guide label, .guide button { pointer-events: auto; }
+  .guide button:disabled { visibility: hidden; }
+  .guide label, #caption b, #waiting:has(b) { border-radius: 0.25rem; background: #04050ecc; box-shadow: 0 0 0.25rem 0.25rem #04050ecc; }
+  #waiting { inset: 3.15rem 0.75rem auto auto; }
+  .no-gpu { top: 7rem; }
+}
+
+@media (max-width: 760px) and (min-aspect-ratio: 8 / 5) {
+  .guide { max-width: 40vw; }
+  .no-gpu { top: 5rem; left: 45vw; }
 }

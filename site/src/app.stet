@@ -2,7 +2,8 @@
 import browser
 import gpu
 import graphics
-import ./controls { MessageForm, Sliders }
+import widgets/shortcuts
+import ./controls { Guide, MessageForm, Press, Sliders }
 import ./picture { Picture }
 import ./ride { Ride, Settings }
 import ./sway { step_seconds }
@@ -14,9 +15,13 @@ var screen: HTMLCanvasElement? = none
 var has_gpu: Bool? = none
 var settings = first_settings()
 var journey = Ride(first_settings())
+var keys = shortcuts.Listener()
 live progress = @journey.progress()
 live printed = @journey.book.reader().printed.utf8_lossy()
 live waiting = if @journey.book.is_on_message() { @journey.book.waiting.size } else { 0 }
+live is_guided = @journey.book.is_guided
+live captioned = @journey.book.captioned()
+live caption = @journey.book.caption()
 
 // Someone who has asked for less motion begins on a smooth road.
 fn first_settings() -> Settings {
@@ -61,8 +66,20 @@ task show {
   }
 }
 
+fn pass_on(press: Press) {
+  match press {
+    :back => @journey.go_back()
+    :next => @journey.ask_next()
+  }
+}
+
 view Page() {
-  <main class="dark">
+  <main
+    class="dark"
+    on.keydown={
+      if @is_guided and @keys.press(event, controls.presses) is some(press) { pass_on(press) }
+    }
+  >
     <div class="scene">
       <canvas
         role="img"
@@ -89,6 +106,13 @@ view Page() {
       </div>
     </div>
     <div class="controls">
+      <Guide
+        is_on={@is_guided}
+        cell={@captioned}
+        caption={@caption}
+        on.switch={@journey.set_guided(value)}
+        on.press={pass_on(value)}
+      />
       <Sliders settings={edit @settings}/>
       <button id="pothole" on.click={@journey.hit_pothole(1)}>"Hit a pothole"</button>
       <MessageForm on.send={@journey.hand_over(value)}/>

@@ -1,4 +1,6 @@
-import test_tabs { BrowserTab, TestColor, becomes_true, css, open_blank_tab, open_tab, wait }
+import test_tabs {
+  BoundingBox, BrowserTab, TestColor, becomes_true, css, open_blank_tab, open_tab, wait,
+}
 
 with test_tabs
 
@@ -6,7 +8,7 @@ with test_tabs
 fn open_with_gpu() -> BrowserTab {
   tab = open_blank_tab()
   tab.add_gpu()
-  tab.resize(900, 560)
+  tab.resize(900, 602)
   tab.set_gpu_drawing(false)
   tab.visit("/")
   tab
@@ -334,7 +336,8 @@ test "the keyboard can hit a pothole in a narrow window" {
 
 // From a small phone to a desktop, and on both sides of the width at which the layout changes.
 fn open_at_each_size() -> BrowserTab {
-  (width, height) = each((320, 568), (740, 340), (760, 500), (761, 500), (1280, 720))
+  (width, height) =
+    each((320, 480), (320, 568), (390, 800), (740, 340), (760, 500), (761, 500), (1280, 720))
   tab = open_tab("/")
   tab.resize(width, height)
   tab
@@ -344,11 +347,12 @@ test "in any window, the keyboard reaches every control" {
   set_time_limit(600s)
   tab = open_at_each_size()
   for control in [
-    "Road roughness", "Reading speed", "Hand anchor", "Hit a pothole", "Your message",
-    "Hand it to her",
+    "Guide her hand", "Back a cell", "Next cell", "Road roughness", "Reading speed", "Hand anchor",
+    "Hit a pothole", "Your message", "Hand it to her",
   ] {
     tab.press("tab")
     expect tab.is_visible(control) and tab.is_focused(control)
+    if control == "Guide her hand" { tab.press("space") }
   }
 }
 
@@ -373,15 +377,173 @@ test "in any window, with the page at its fullest, nothing is covered or off the
   tab = open_at_each_size()
   tab.set_frame_rate(4)
   set_sliders(tab, 100, 120, 100)
-  for text in ["w".repeat(200), "next", "\u{200b}"] { hand_over(tab, text) }
-  wait(18s)
+  for text in ["w".repeat(194) + " A B C", "next", "\u{200b}"] { hand_over(tab, text) }
+  wait(18500ms)
   expect transcript(tab).size == 200 and not tab.overflows_horizontally(css("html, .no-gpu"))
 
+  tab.click("Guide her hand")
+  for _ in 0..7 { tab.press("left") }
+  expect caption_of(tab) == "Dot 6: capital passage indicator, 3 of 3"
+
   window = tab.bounding_box(css("main"))
-  boxes = tab.bounding_boxes(css(".no-gpu, #waiting, h1, #stop, label, button, form input, .alert"))
-  expect boxes.size == 11
+  boxes = tab.bounding_boxes(
+    css(".no-gpu, #waiting, #caption, h1, #stop, label, button, form input, .alert")
+  )
+  expect boxes.size == 15
   for k, box in boxes {
     expect box.y >= 0.0 and box.y + box.height <= window.height
     expect boxes[..k].filter(other => other.overlaps(box)) == []
   }
+
+  for box in tab.bounding_boxes(css(".guide > *")) {
+    expect parts_to_keep_clear(tab).filter(part => part.overlaps(box)) == []
+  }
+
+  // From the longest caption to one of the shortest, and then to none, the buttons don't move.
+  buttons = tab.bounding_boxes(css(".guide button"))
+  for _ in 0..3 { tab.press("left") }
+  expect caption_of(tab) == "No dots: space" and tab.bounding_boxes(css(".guide button")) == buttons
+  for _ in 0..2 {
+    for _ in 0..11 { tab.press("right") }
+    wait(1500ms)
+  }
+
+  expect caption_of(tab) == "" and tab.bounding_boxes(css(".guide button")) == buttons
+}
+
+// Where the picture has the woman, and the band that has the dots and the print.
+fn parts_to_keep_clear(tab: BrowserTab) -> List<BoundingBox> {
+  box = tab.bounding_box(css("canvas"))
+  scale = min(box.width / 104.0, box.height / 112.0)
+  (x, y) = (box.width / 2.0, box.height * 0.65 + 112.0 * scale * 0.11)
+  [
+    BoundingBox {
+      x: x - 18.0 * scale,
+      y: y - 55.0 * scale,
+      width: 26.0 * scale,
+      height: 55.0 * scale,
+    },
+    BoundingBox { x: 0.0, y: y - 7.0 * scale, width: box.width, height: 26.0 * scale },
+  ]
+}
+
+fn caption_of(tab: BrowserTab) -> Text { tab.texts(css("#caption[role=status]")).join("") }
+
+fn guide_to(tab: BrowserTab, text: Str) {
+  tab.click("Guide her hand")
+  hand_over(tab, text)
+  wait(4s)
+}
+
+// Lets her come to rest after each press, even if a pothole holds her up. Returns the last caption.
+fn press_slowly(tab: BrowserTab, button: Str, times: Int = 1) -> Text {
+  for _ in 0..times {
+    tab.click(button)
+    wait(4s)
+  }
+
+  caption_of(tab)
+}
+
+test "guided, she waits, explains each cell that she's asked for, and goes back over them" {
+  tab = open_tab("/")
+  tab.set_frame_rate(4)
+  guide_to(tab, "Bus 42a")
+  wait(22s)
+  expect transcript(tab) == "" and caption_of(tab) == ""
+  expect tab.texts(css("#stop")) == ["Next stop The Fairground"]
+  for expected in [
+    "Dot 6: capital indicator", "Dots 1-2: capital B", "Dots 1-3-6: letter u",
+    "Dots 2-3-4: letter s", "No dots: space", "Dots 3-4-5-6: numeric indicator",
+    "Dots 1-4-5: digit 4", "Dots 1-2: digit 2", "Dots 5-6: grade 1 indicator", "Dot 1: letter a",
+  ] {
+    expect press_slowly(tab, "Next cell") == expected
+  }
+
+  wait(10s)
+  expect transcript(tab) == "Bus 42a"
+  expect press_slowly(tab, "Back a cell", times: 3) == "Dots 1-4-5: digit 4"
+  expect press_slowly(tab, "Next cell", times: 3) == "Dot 1: letter a"
+  for _ in 0..20 { tab.press("left") }
+  wait(4s)
+  expect transcript(tab) == "Bus 42a" and caption_of(tab) == ""
+  expect press_slowly(tab, "Next cell") == "Dot 6: capital indicator"
+}
+
+test "a two-cell mark is named and printed by its second press, with or without WebGPU" {
+  set_time_limit(600s)
+  tab = if each(true, false) { open_with_gpu() } else { open_tab("/") }
+  tab.set_frame_rate(4)
+  guide_to(tab, "OKs $5")
+  expect press_slowly(tab, "Next cell", times: 9) == "Dot 4: first half of a sign"
+  expect transcript(tab).trim() == "OKs"
+  expect press_slowly(tab, "Next cell") == "Dots 2-3-4: dollar sign" and transcript(tab) == "OKs $"
+}
+
+test "potholes cost a guided hand nothing, and switched off she reads on" {
+  tab = open_tab("/")
+  set_sliders(tab, 55, 12, 0)
+  guide_to(tab, "abcdef")
+  for _ in 0..3 { tab.click("Next cell") }
+  expect becomes_true(4s, () => transcript(tab) == "a")
+  tab.click("Hit a pothole")
+  wait(10s)
+  expect transcript(tab) == "abc" and caption_of(tab) == "Dots 1-4: letter c"
+  _ = press_slowly(tab, "Back a cell", times: 2)
+  expect press_slowly(tab, "Hit a pothole") == "Dot 1: letter a" and transcript(tab) == "abc"
+  tab.click("Guide her hand")
+  expect caption_of(tab) == "" and becomes_true(12s, () => transcript(tab) == "abcdef")
+}
+
+test "guided, messages break off the story and queue, and she returns to its first unread cell" {
+  tab = open_tab("/")
+  tab.set_frame_rate(4)
+  tab.click("Guide her hand")
+  expect press_slowly(tab, "Next cell", times: 6) == "Dots 1-2-5: letter h"
+  expect press_slowly(tab, "Back a cell", times: 3) == "Dots 1-5: letter e"
+  for text in ["hi", "yo"] { hand_over(tab, text) }
+  wait(4s)
+  expect transcript(tab) == "" and tab.texts(css("#waiting")) == ["1 message waiting"]
+  for _ in 0..5 { tab.click("Next cell") }
+  wait(10s)
+  expect transcript(tab) == "hi"
+  expect press_slowly(tab, "Next cell") == "" and transcript(tab) == ""
+  expect press_slowly(tab, "Next cell", times: 2) == "Dots 1-3-5: letter o"
+    and transcript(tab) == "yo"
+  expect press_slowly(tab, "Next cell") == "Dots 1-2-5: letter h" and transcript(tab) == "Once th"
+  expect press_slowly(tab, "Next cell") == "Dots 1-5: letter e" and transcript(tab) == "Once the"
+}
+
+test "the switch is off at first, and then neither the buttons nor the arrows do anything" {
+  tab = open_tab("/")
+  expect not tab.is_checked("Guide her hand") and tab.is_disabled("Next cell")
+  set_sliders(tab, 0, 100, 100)
+  for _ in 0..2 { tab.press_in("Hit a pothole", "left") }
+  wait(1s)
+  expect transcript(tab).trim() == "Once there" and caption_of(tab) == ""
+}
+
+test "the arrows guide her, except in the message field or on a slider" {
+  set_time_limit(600s)
+  tab = open_tab("/")
+  set_sliders(tab, 0, 30, 100)
+  tab.click("Guide her hand")
+  tab.type("Your message", "ac")
+  for key in ["left", "left", "right", "b"] { tab.press(key) }
+  tab.press_in("Road roughness", "right")
+  tab.press_in("Reading speed", "right")
+  tab.press_in("Hand anchor", "left")
+  wait(2s)
+  expect caption_of(tab) == "Dots 1-3-5: capital O"
+  expect ["Your message", "Road roughness", "Reading speed", "Hand anchor"].map(
+    name => tab.value(name)
+  ) == ["abc", "1", "31", "99"]
+
+  // After a touch on the picture, nothing has the focus. A key that's held repeats.
+  tab.click(css("canvas"))
+  tab.key_down("right")
+  tab.key_repeat("right")
+  tab.key_up("right")
+  wait(2s)
+  expect caption_of(tab) == "Dots 1-4: letter c"
 }
