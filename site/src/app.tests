@@ -547,3 +547,46 @@ test "the arrows guide her, except in the message field or on a slider" {
   wait(2s)
   expect caption_of(tab) == "Dots 1-4: letter c"
 }
+
+// She has been guided over all of the line, and then back to just past the 4.
+fn draw_after_going_back() -> BrowserTab {
+  tab = open_with_gpu()
+  set_sliders(tab, 0, 120, 100)
+  guide_to(tab, "Bus 42a")
+  for (key, times) in [("right", 10), ("left", 3)] {
+    for _ in 0..times { tab.press(key) }
+    wait(1500ms)
+  }
+
+  draw(tab)
+  tab
+}
+
+fn is_mint(seen: TestColor) -> Bool { seen.g > 120 and seen.g > seen.r + 30 }
+
+// Looks for the frame's lower side, under the cell whose middle is at x.
+fn is_framed(tab: BrowserTab, x: F64) -> Bool {
+  [5.6, 5.8, 6.0].any(y => is_mint(color(tab, x, y)))
+}
+
+// Counts the dim, hollow rings in the cell whose middle is at x.
+fn rings_at(tab: BrowserTab, x: F64) -> Int {
+  [0, 1, 2, 3, 4, 5].count(dot => {
+    (column, row) = (if dot < 3 { x - 1.7 } else { x + 1.7 }, F64(dot % 3 - 1) * 3.4)
+    rim = brightness(brightest([0.4, 0.55, 0.7].map(radius => color(tab, column, row + radius))))
+    brightness(color(tab, column, row)) + 20 < rim < 150
+  })
+}
+
+test "guided, a space shows its positions and the captioned cell is framed, until it's switched off" {
+  set_time_limit(600s)
+  tab = draw_after_going_back()
+  expect dots_at(tab, -21.5) == "" and rings_at(tab, -21.5) == 6
+  expect dots_at(tab, -4.3) == "145" and rings_at(tab, -4.3) == 3
+  expect [-12.9, -4.3, 4.3].map(x => is_framed(tab, x)) == [false, true, false]
+
+  tab.type("Reading speed", "12")
+  tab.click("Guide her hand")
+  draw(tab)
+  expect dots_at(tab, -4.6) == "145" and rings_at(tab, -21.8) == 0 and not is_framed(tab, -4.6)
+}

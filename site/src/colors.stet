@@ -12,3 +12,6 @@ pub const blue = rgb(0.12, 0.32, 1.4)
 pub const ice = rgb(0.45, 0.85, 1.4)
 pub const teal = rgb(0.05, 0.7, 0.8)
 pub const green = rgb(0.14, 0.9, 0.4)
+
+// This one is kept for the captioned cell's frame and its letter.
+pub const mint = rgb(0.2, 1.2, 0.65)

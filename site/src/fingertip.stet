@@ -76,7 +76,7 @@ fn Ripple.height_at(self, at: Vec2) -> F32 {
   exp(-ahead * ahead * 0.9) * smoothstep(0, 0.3, @age) * smoothstep(touch_seconds, 0.3, @age)
 }
 
-fn pressed(grain: Spark, dots: [Vec2], ripples: [Ripple]) -> Spark {
+fn pressed(grain: Spark, dots: [Vec2], ripples: [Ripple], is_guided: Bool) -> Spark {
   var at = grain.at, light = grain.light, crest: F32 = 0
 
   // The ridges part around each dot that's under them, which also leaves it clear to see.
@@ -92,16 +92,19 @@ fn pressed(grain: Spark, dots: [Vec2], ripples: [Ripple]) -> Spark {
     crest = max(crest, height)
   }
 
-  Spark { at, light: light + ripple_light * (crest * light.r * 4), radius: grain.radius }
+  // Over the line, the ridges would hide the faint markings that show while she's guided.
+  shown = if is_guided { mix(0.15, 1, smoothstep(5.5, 8, grain.at.y.abs())) } else { 1 }
+  Spark { at, light: light * shown + ripple_light * (crest * light.r * 4), radius: grain.radius }
 }
 
 pub fn draw(edit pass: RenderPass, view: View, skin: gpu.Buffer<Spark>, ride: Ride) {
   (dots, ripples) =
     (gpu.Buffer.of(line.dots_within(ride, half_width + 5)), gpu.Buffer.of(ripples_of(ride)))
+  is_guided = ride.book.is_guided
   streaks.draw_still(
     edit pass,
     view,
     skin.size,
-    grain => pressed(skin.items()[grain], dots.items(), ripples.items()),
+    grain => pressed(skin.items()[grain], dots.items(), ripples.items(), is_guided),
   )
 }

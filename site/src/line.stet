@@ -7,7 +7,7 @@ import ./signs
 import ./streaks { Spark, View }
 
 // These have the proportions of real braille.
-const cell_pitch = 8.6
+pub const cell_pitch = 8.6
 const dot_pitch = 3.4
 pub const dot_radius = 1.1
 
@@ -24,8 +24,12 @@ const read_light = rgb(1.25, 0.7, 0.22)
 
 data Dot { at: Vec2, light: Rgb }
 
+// A cell that's in view, with its middle at `x`. `shine` fades it toward the edges, and as it
+// slides.
+pub data Shown { index: Size, x: F32, shine: F32 }
+
 // Where each raised dot is, from the middle of its cell.
-fn dot_offsets(dots: u32) -> List<Vec2> {
+pub fn dot_offsets(dots: u32) -> List<Vec2> {
   raised = [0, 1, 2, 3, 4, 5].filter(bit => (dots >> bit) & 1 == 1)
   raised.map(bit => vec2(F32(bit / 3) - 0.5, F32(bit % 3) - 1) * dot_pitch)
 }
@@ -49,16 +53,25 @@ pub fn dots_within(ride: Ride, distance: F32) -> List<Vec2> {
     .filter(at => at.length() < distance)
 }
 
+pub fn visible_cells(ride: Ride) -> List<Shown> {
+  var cells = List<Shown>()
+  for index in 0..ride.book.reader().cells.size {
+    x = (F32(index) + 0.5 - ride.under_finger()) * cell_pitch
+    if x.abs() > reach { continue }
+    shine = smoothstep(reach, reach - 22, x.abs()) * (1 - ride.book.slide().powi(2))
+    cells.push(Shown { index, x, shine })
+  }
+
+  cells
+}
+
 fn visible_dots(ride: Ride) -> List<Dot> {
   reader = ride.book.reader()
   var dots = List<Dot>()
-  for index, cell in reader.cells {
-    x = (F32(index) + 0.5 - ride.under_finger()) * cell_pitch
-    if x.abs() > reach { continue }
-    tint = if index < reader.crossed { read_light } else { unread_light }
-    light = tint * (smoothstep(reach, reach - 22, x.abs()) * (1 - ride.book.slide().powi(2)))
-    for offset in dot_offsets(signs.bits(cell.dots)) {
-      dots.push(Dot { at: vec2(x, 0) + offset, light })
+  for cell in visible_cells(ride) {
+    tint = if cell.index < reader.crossed { read_light } else { unread_light }
+    for offset in dot_offsets(signs.bits(reader.cells[cell.index].dots)) {
+      dots.push(Dot { at: vec2(cell.x, 0) + offset, light: tint * cell.shine })
     }
   }
 
@@ -66,7 +79,7 @@ fn visible_dots(ride: Ride) -> List<Dot> {
 }
 
 // Where a point that's on the page now was seen at this instant.
-fn seen_at(point: Vec2, instant: Instant) -> Vec2 {
+pub fn seen_at(point: Vec2, instant: Instant) -> Vec2 {
   shifted = point + vec2(instant.cells_since * cell_pitch, -instant.slip.y * slip_scale)
   shifted.rotate(direction(-instant.slip.turn * 2))
 }

@@ -7,6 +7,7 @@ import ./bus
 import ./fingertip
 import ./letters
 import ./line
+import ./markings
 import ./passengers
 import ./ride { Ride }
 import ./scenery
@@ -88,6 +89,7 @@ fn Picture.draw_grains(self, edit pass: RenderPass, view: View, ride: Ride) {
   @outside.draw(edit pass, view, ride.progress().legs, exposure)
   scenery.draw(edit pass, view, @aboard, scenery.aboard, exposure)
   fingertip.draw(edit pass, view, @skin, ride)
+  markings.draw(edit pass, view, ride, exposure)
   line.draw(edit pass, view, ride, exposure)
   letters.draw(edit pass, view, @face, ride)
 }
