@@ -578,15 +578,25 @@ fn rings_at(tab: BrowserTab, x: F64) -> Int {
   })
 }
 
-test "guided, a space shows its positions and the captioned cell is framed, until it's switched off" {
+// Whether a letter stands out in this stretch of the print.
+fn stands_out(tab: BrowserTab, from: F64, to: F64) -> Bool {
+  colors_along(tab, (from, 15.3), (to, 15.3)).any(is_mint)
+}
+
+test "the faint positions, the frame and the captioned letter show until she's switched off" {
   set_time_limit(600s)
   tab = draw_after_going_back()
   expect dots_at(tab, -21.5) == "" and rings_at(tab, -21.5) == 6
   expect dots_at(tab, -4.3) == "145" and rings_at(tab, -4.3) == 3
   expect [-12.9, -4.3, 4.3].map(x => is_framed(tab, x)) == [false, true, false]
 
+  // Of "Bus 42a", it's the 4.
+  expect stands_out(tab, -21.0, -18.0)
+  expect not stands_out(tab, -34.0, -23.5) and not stands_out(tab, -16.0, -11.0)
+
   tab.type("Reading speed", "12")
   tab.click("Guide her hand")
   draw(tab)
   expect dots_at(tab, -4.6) == "145" and rings_at(tab, -21.8) == 0 and not is_framed(tab, -4.6)
+  expect not stands_out(tab, -21.0, -18.0)
 }

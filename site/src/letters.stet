@@ -2,7 +2,8 @@
 import gpu
 import graphics { RenderPass }
 import math { pi }
-import shading { Vec2, mix, rgb, saturate, sin, smoothstep, vec2 }
+import shading { Rgb, Vec2, mix, rgb, saturate, sin, smoothstep, vec2 }
+import ./colors
 import ./line
 import ./ride { Ride, touch_seconds }
 import ./signs
@@ -15,16 +16,22 @@ const em = 6.4
 // The newest letter ends here, and pushes the others to the left.
 const line_end = vec2(-11, 16.5)
 
+// The print fades out over this distance at each side.
+const fade_width = 16
+
 const settled_light = rgb(1.1, 0.72, 0.36)
+const captioned_light = colors.mint * 2
 const falling_light = rgb(1.3, 0.62, 0.14)
 
-// `sources` are the dots that its grains pour from.
-data Letter { character: u8, at: Vec2, sources: [Vec2; 6], age: F32, shine: F32 }
+// `sources` are the dots that its grains pour from, and `light` is its color once they've settled.
+data Letter { character: u8, at: Vec2, sources: [Vec2; 6], age: F32, light: Rgb, shine: F32 }
 
 // Lays out the letters of the cells that she has crossed, newest first, until they reach `left`.
 fn set_in_type(ride: Ride, metrics: [Metrics], left: F32) -> List<Letter> {
   (reader, pouring) = (ride.book.reader(), ride.touches.filter(touch => touch.pours))
-  var letters = List<Letter>(), x = line_end.x - ride.book.slide().powi(2) * 8
+  usual_light = if ride.book.is_guided { settled_light * 0.4 } else { settled_light }
+  var letters = List<Letter>()
+  var x = end_of_print(ride, metrics, left) - ride.book.slide().powi(2) * 8
   for newness, cell in reader.cells[..reader.crossed].reversed() {
     character = cell.print else continue
     age = pouring.get(newness)?.age else touch_seconds
@@ -32,19 +39,35 @@ fn set_in_type(ride: Ride, metrics: [Metrics], left: F32) -> List<Letter> {
     at = vec2(x - width, line_end.y)
     if at.x < left { break }
     x -= width * smoothstep(0, 0.35, age)
+    if at.x > -left { continue }
 
-    presence = smoothstep(left, left + 16, at.x) * (1 - ride.book.slide().abs())
+    is_captioned = ride.book.captioned() == reader.crossed - 1 - newness
+    presence = smoothstep(left, left + fade_width, -at.x.abs()) * (1 - ride.book.slide().abs())
     shine = metrics[character].ink * 8 * presence
     letters.push(Letter {
       character,
       at,
       sources: line.just_crossed(signs.bits(cell.dots)),
       age,
+      light: if is_captioned { captioned_light } else { usual_light },
       shine,
     })
   }
 
   letters
+}
+
+// If she has gone far back, the print moves right until the letter behind her place is in full
+// view.
+fn end_of_print(ride: Ride, metrics: [Metrics], left: F32) -> F32 {
+  reader = ride.book.reader()
+  var x = left + fade_width
+  for newness, cell in reader.cells[..reader.crossed].reversed() {
+    character = cell.print else continue
+    x += metrics[character].width * em * saturate(ride.cells_back + 1 - F32(newness))
+  }
+
+  max(x, line_end.x)
 }
 
 // `home` is the grain's place in the letter's shape.
@@ -56,7 +79,7 @@ fn Letter.spark(self, seed: u32, home: Vec2, steps_ago: Age) -> Spark {
   swerve = vec2(mix(-1, 2.5, chance(seed, 10)), 1.5) * sin(fallen * pi)
   Spark {
     at: source.mix(@at + home * em, fallen) + swerve,
-    light: falling_light.mix(settled_light, fallen.powi(4)) * (@shine * saturate(fallen * 4)),
+    light: falling_light.mix(@light, fallen.powi(4)) * (@shine * saturate(fallen * 4)),
     radius: 0.13,
   }
 }

@@ -1,3 +1,4 @@
+import ./message { emboss }
 import ./ride { Settings }
 import ./sample_ride { at_every_step }
 
@@ -32,4 +33,37 @@ test "across messages and lines, each letter is drawn once it's read, and falls 
       if ride.book.slide() == 0 { expect letter.shine > 0.5 }
     }
   })
+}
+
+test "at every step, the captioned cell's letter stands out if it has one, and no other does" {
+  metrics = List.filled(128, Metrics { width: 0.5, ink: 0.1 })
+  at_every_step(ride => {
+    reader = ride.book.reader()
+    behind = reader.cells[..reader.current]
+    has_letter = ride.book.caption() != "" and behind.last()?.print is not none
+    for k, letter in set_in_type(ride, metrics, -1000).reversed() {
+      expect (letter.light.g > 2)
+        == (has_letter and k + 1 == behind.count(cell => cell.print is not none))
+    }
+  })
+}
+
+test "however far she goes back on the longest line, the captioned letter is in full view" {
+  settings = Settings { roughness: 0, speed: 120 }
+  metrics = List.filled(128, Metrics { width: 1, ink: 0.1 })
+  left: F32 = each(-52, -82)
+  var ride = Ride(settings)
+  ride.hand_over(emboss("@W".repeat(100)))
+  while ride.book.reader().printed.size < 200 { ride.step(settings) }
+  ride.set_guided(true)
+  for back in 0..200 {
+    for _ in 0..40 { ride.step(settings) }
+    drawn = set_in_type(ride, metrics, left)
+    letter = drawn.first_where(one => one.light.g > 2) else panic("no letter stands out")
+    expect letter.character == "W@"[back % 2] and letter.shine > 0.79
+
+    // The print only moves once it has to.
+    expect (letter.at.x - max(-11 - 6.4 * F32(back + 1), left + 16)).abs() < 0.1
+    for _ in 0..2 { ride.go_back() }
+  }
 }

@@ -51,12 +51,14 @@ pub data Instant {
   cells_since: F32 = 0,
 }
 
-// `touches` and `exposure` both have the newest first.
+// `touches` and `exposure` both have the newest first. `cells_back` eases toward how many cells she
+// is behind the first unread one, for the print to follow.
 pub type Ride {
   pub readonly book: Book,
   pub readonly seconds: F64,
   pub readonly touches: List<Touch> = [],
   pub readonly exposure: List<Instant> = [],
+  pub readonly cells_back: F32 = 0,
   sway: Sway,
   roughness: F32 = 0,
   looseness: F32 = 0,
@@ -165,8 +167,10 @@ fn Ride.move_finger(edit self, pace: Pace) -> F32 {
     @touches.insert(0, Touch { dots: signs.bits(cell.dots), pours: is_unread })
   }
 
+  @cells_back = mix(@cells_back, F32(@book.reader().crossed - @book.reader().current), 0.2)
   is_new_line = @book.slide() > slide
   if is_new_line {
+    @cells_back = 0
     for edit touch in @touches { touch.pours = false }
   }
 
