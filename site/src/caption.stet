@@ -1,5 +1,6 @@
 // Explains one cell of a line: its dots, and what they mean there.
 import ./braille { Cell }
+import ./proofreader { Context }
 import ./signs { Dots }
 
 // An indicator that has several cells numbers them from 1.
@@ -14,11 +15,25 @@ type Meaning =
   | terminator(part: Int)
 
 pub fn explain(cells: [Cell], index: Size) -> Text {
+  proved require proofreader.approves(cells) and index < cells.size
+  claim never panics
+
   dots = cells[index].dots
   "{numbers_of(dots)}: {meaning_at(cells, index).in_words(dots)}"
 }
 
 fn meaning_at(cells: [Cell], index: Size) -> Meaning {
+  proved require proofreader.approves(cells) and index < cells.size
+  claim result.is_true_of(cells, index)
+
+  // No indicator has more than three cells, so only those nearby matter.
+  proof reads_on(cells, index - 3)
+  proof reads_on(cells, index - 2)
+  proof reads_on(cells, index - 1)
+  proof reads_on(cells, index)
+  proof reads_on(cells, index + 1)
+  proof reads_on(cells, index + 2)
+  proof reads_on(cells, index + 3)
   cell = cells[index]
   if cell.print is some(character) { return :character(character) }
   match cell.dots {
@@ -102,4 +117,83 @@ table name_of(mark: u8, dots: Char) -> Str? {
   '#'  | _   => "hash sign"
   '%'  | _   => "percent sign"
   _    | _   => none
+}
+
+// Whether the proofreader, reading the whole line from its start, takes this cell to mean that.
+spec fn Meaning.is_true_of(self, cells: [Cell], index: Int) -> Bool {
+  cell = cells.get(index) else return false
+  after = context_at(cells, index + 1)
+  match self {
+    :character(character) => cell.print == character
+    :first_half => is_unprinted(cells, index, 1)
+      and cells.get(index + 1)?.print
+        is some('"' | '\'' | '(' | ')' | '+' | '=' | '*' | '@' | '&' | '$' | '/' | '#' | '%')
+    :numeric => is_unprinted(cells, index, 1) and after.is_in_number and after.promise == :number
+    :grade_one => is_unprinted(cells, index, 1) and after.promise is :a_to_j | :question_mark
+    :capital => marks_capitals(cells, index, 1, :lower)
+    :capital_word(part) =>
+      1 <= part <= 2 and marks_capitals(cells, index + 1 - part, 2, :upper_word)
+    :capital_passage(part) =>
+      1 <= part <= 3 and marks_capitals(cells, index + 1 - part, 3, :upper_passage)
+    :terminator(part) => 1 <= part <= 2 and ends_capitals(cells, index + 1 - part)
+  }
+}
+
+// A sign begins at `start`, and has at least `size` cells that print nothing.
+spec fn is_unprinted(cells: [Cell], start: Int, size: Int) -> Bool {
+  0 <= start <= cells.size - size
+    and context_at(cells, start).prefix == ' '
+    and every k in start..start + size { cells[k].print is none }
+}
+
+// These cells make a capital of the next letter, and leave the line in that `case`.
+spec fn marks_capitals(cells: [Cell], start: Int, size: Int, case: proofreader.Case) -> Bool {
+  is_unprinted(cells, start, size)
+    and context_at(cells, start).case == :lower
+    and context_at(cells, start + size).case == case
+    and cells.get(start + size)?.print is some('A'..='Z')
+}
+
+spec fn ends_capitals(cells: [Cell], start: Int) -> Bool {
+  is_unprinted(cells, start, 2)
+    and context_at(cells, start).case != :lower
+    and context_at(cells, start + 2).case == :lower
+}
+
+// What the proofreader remembers on reaching this cell.
+spec fn context_at(cells: [Cell], index: Int) -> Context {
+  proofreader.context_after(cells[..min(max(index, 0), cells.size)])
+}
+
+// An indicator for a word or a passage is only ever unfinished straight after a dot 6.
+spec fn is_sound(context: Context) -> Bool {
+  not context.has_found_mistake
+    and (context.promise != :two_capitals
+      or (context.prefix == '⠠' and context.case == :upper_word))
+    and ((context.case, context.promise) is not (:upper_passage, :capital) or context.prefix == '⠠')
+}
+
+// In a line that's approved, each cell takes the proofreader from one sound context to the next.
+proof fn reads_on(cells: [Cell], index: Int) {
+  require proofreader.approves(cells)
+  claim if 0 <= index < cells.size {
+    is_sound(context_at(cells, index))
+      and is_sound(context_at(cells, index + 1))
+      and context_at(cells, index + 1) == context_at(cells, index).after(cells[index])
+  }
+
+  if 0 <= index < cells.size {
+    is_sound_throughout(cells, index)
+    is_sound_throughout(cells, index + 1)
+  }
+}
+
+proof fn is_sound_throughout(cells: [Cell], index: Int) {
+  require 0 <= index <= cells.size and not proofreader.context_after(cells).has_found_mistake
+  decreases cells.size
+  claim is_sound(context_at(cells, index))
+
+  if cells.size > 0 {
+    is_sound_throughout(cells[..cells.size - 1], min(index, cells.size - 1))
+  }
 }

@@ -3,7 +3,8 @@ import ./message { emboss }
 import ./ride { Ride, Settings }
 
 // On the worst road, a message interrupts the first line, and another waits for that. She then
-// reads on, well into the second line. On some of the rides, a restless visitor guides her at first.
+// reads on, well into the second line. On some of the rides, a restless visitor guides her at
+// first.
 pub fn at_every_step(check: fn(Ride)) {
   settings = Settings { roughness: 100, speed: 110, anchor: each(0, 100) }
   var ride = Ride(settings)
