@@ -182,10 +182,7 @@ proof fn reads_on(cells: [Cell], index: Int) {
       and context_at(cells, index + 1) == context_at(cells, index).after(cells[index])
   }
 
-  if 0 <= index < cells.size {
-    is_sound_throughout(cells, index)
-    is_sound_throughout(cells, index + 1)
-  }
+  if 0 <= index < cells.size { is_sound_throughout(cells, index) }
 }
 
 proof fn is_sound_throughout(cells: [Cell], index: Int) {
