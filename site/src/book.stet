@@ -178,7 +178,13 @@ fn Book.is_reading(self) -> Bool {
   @stage == :reading and not @is_interrupted() and not @reader().is_at_end() and not @awaits_press()
 }
 
-fn Book.takes_presses(self) -> Bool { @is_guided and @stage == :reading and not @is_interrupted() }
+fn Book.takes_presses(self) -> Bool {
+  // A press does nothing while a line slides, and always counts while she reads or waits.
+  claim if @slide() != 0 or not @is_guided { not result }
+  claim if @is_guided and @pause() == 0 { result }
+
+  @is_guided and @stage == :reading and not @is_interrupted()
+}
 
 fn Book.awaits_press(self) -> Bool { @is_guided and @asked == 0 }
 
