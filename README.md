@@ -8,7 +8,7 @@ A woman is reading braille on the night bus home. The bus and the town are about
 - **Write her a message,** and she reads it, and then goes back to her place in the story.
 - **Guide her hand** to take the line a cell at a time, with a caption that explains each one.
 
-It's written in Stet, and needs a browser that has WebGPU. Without that, or to a screen reader, the page gives what she has read as text.
+It's written in Stet, and needs a browser that has WebGPU. Without that, or to a screen reader, the page gives what she has read as text. The caption is always text.
 
     stet run      # serves it at http://127.0.0.1:8080
     stet prove
@@ -32,29 +32,32 @@ The switch is off at first. Once it's on, she goes to the near edge of her cell 
 - **A jolt** neither loses a press nor adds one, and she finds the cell that she was on.
 - **A message** breaks off the story at once, which drops any presses. She returns to the story's first unread cell.
 - **The caption** gives the dots of the cell just behind her place, and what they mean in this line. It's empty at a line's start, and from when she leaves one line until the next lies still. A mark goes by its plain name, so `.` is a period even in `3.5`. A quote says which way it was embossed to face, and the one in `5"` faces neither way.
-- **The picture** shows each cell's six positions faintly, frames the captioned cell, and picks out its letter. If she goes so far back that the letter would be out of sight, the print moves along to show it. The positions and the frame streak with the line, and the letter stays with the rest of the print.
+- **The picture** shows each cell's six positions faintly, frames the captioned cell, and picks out its letter. The other letters are dimmed, and so are her ridges where they lie over the line. If she goes so far back that the letter would be out of sight, the print moves along to show it. The positions and the frame streak with the line, and the letter stays with the rest of the print.
+- **The switch, the buttons and the caption** have a row below the picture. In a narrow window they go in the sky, if it has room.
 
 ### How they're checked
 
-**Proved,** for every text, and any mix of steps, jolts, slider settings and messages:
+**Proved,** for every text, and any mix of steps, jolts, slider settings, messages, presses and switching:
 
 - **The dots match the text.** A proofreader who sees only the dots reads back exactly the text, capitals and all. Every text whose characters have signs is accepted. The proofreader has its own chart and rules, in proofreader.stet.
 - **Every indicator has a job.** None is left dangling, a passage of capitals is always closed, a numeric indicator begins a number, and a terminator ends capitals that would have gone on. In `.5` or `$.50`, the point is inside the number. A closing quote closes one that's open, and never comes between a space and a letter or a digit.
 - **A message's line is what was typed,** made plain as above, with all of its letters and digits. It's refused only if it's then empty, too long or has a character with no sign.
-- **A letter is printed only when her finger has crossed its whole cell,** and always is then. After a jolt or a message, she begins that cell again from its near edge. She reads nothing while a line is sliding.
-- **No letter is skipped or doubled.** What's printed is always how the line begins, and in the end it's the whole line. The story's lines come in order, and it starts over only once she has read it all. After a message, she's where she was in the story. No message is dropped or cut short, and she reads them in the order that they came.
+- **A letter is printed only when her finger has crossed its whole cell,** and always is the first time. After a jolt she begins her cell again from its near edge, and after a message, the story's first unread one. She reads nothing while a line is sliding.
+- **No letter is skipped or doubled.** What's printed is always how the line begins, and in the end it's the whole line. The story's lines come in order, and it starts over only once she has read it all. After a message, the story's print is as she left it. No message is dropped or cut short, and she reads them in the order that they came.
 - **She finds her place.** Once a jolt is over, every step takes her finger back to her place, or at least a twentieth of a cell nearer, even while a line rests or slides.
-- **She gets on.** A pause between lines is over within two and a half seconds of its start, or of the last message to come during it. That doesn't count any time that a jolt has her hand off the page.
+- **She gets on.** A pause between lines is over within two and a half seconds of its start, or of the last message to come during it. That doesn't count any time that a jolt has her hand off the page, and it's for a hand that isn't guided. A guided one glides at her reading speed, as far as it was asked to.
+- **Guided, she crosses no cell that wasn't asked for.** Each cell uses up one press, and so does leaving a line, unless a message breaks off the story. A jolt neither loses a press nor adds one. With none left, she's at the near edge of her cell or on her way there.
+- **A caption is of the cell just behind her place,** which she has wholly crossed. The meaning that's found for it is the one that the proofreader gives it in that line: which character, which part of which indicator, or the first half of a mark. Putting that and its dots into words is only tested.
 
 The proofs stop at the state of the ride. They don't cover the page or the picture, nor when a jolt throws her hand or how soon it's over. A few things are checked as it runs, and panic if they're wrong, such as that each line of the story has signs. A test reads them all.
 
 **Only tested:**
 
 - That the chart and the proofreader's rules are those of real braille. So are the choices that the proofreader leaves open: whether capitals are marked by the letter, the word or the passage, where a passage begins and ends, which way a quote faces where both could be read, and whether a single mark is a quote or an apostrophe. The examples, both good and bad, were written by hand, and no transcriber or other program has checked them.
-- That the dots and letters that are sent to the GPU are the line's, in their places. They're compared at every step of a ride that has jolts, two messages and a change of line.
-- That the picture shows those dots and letters, and the ripples, comets, bus, people and town. The tests read a sample of each from its pixels.
-- That the page steps the ride, passes on the sliders and the message, and names the character that a message is refused for.
-- That the keyboard reaches every control, and that nothing is covered or off the screen, in five sizes of window.
+- That the dots, letters, faint positions and frame that are sent to the GPU are the line's, in their places, and that a letter pours only once. They're compared at every step of a ride that has jolts, two messages and a change of line, both guided and not.
+- That the picture shows those, and the captioned letter, ripples, comets, bus, people and town. The tests read a sample of each from its pixels.
+- That the page steps the ride, passes on the sliders, the switch, the presses and the message, shows the caption, and names the character that a message is refused for.
+- That the keyboard reaches every control, and that nothing is covered or off the screen, in seven sizes of window. The caption is marked as a status, but no real screen reader has been tried.
 - That a hand that has been anchored for half a second is never thrown, that a loose one is back within two seconds of a pothole, and that she still gets on at her slowest on the worst road.
 
 The tests use a software GPU, so the frame rate on a real one hasn't been measured.
@@ -67,12 +70,12 @@ It's all in site/src.
 
 | Part | Files |
 |-|-|
-| The proved rules | signs, braille, proofreader, reader, message, book |
+| The proved rules | signs, braille, proofreader, reader, message, caption, book |
 | The guess at which way a quote faces | quotes |
 | The ride, which needs no GPU | **ride**, story, route, sway |
 | The exposure | **picture**, streaks, scenery, street |
-| The enlargement | line, fingertip, letters, typeface |
+| The enlargement | line, markings, fingertip, letters, typeface |
 | The drawings | outlines, sketch, colors, bus, passengers, woman, buildings, town |
 | The page | app, controls |
 
-The controls are the browser's own, with Stet's look. Stet's toasts aren't used for a refused message, since the reason should stay by the field until the message is mended.
+The controls are the browser's own, with Stet's look, and the arrow keys go through Stet's shortcuts. Stet's toasts aren't used for a refused message, since the reason should stay by the field until the message is mended.
