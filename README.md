@@ -7,6 +7,7 @@ A woman is reading braille on the night bus home. The bus and the town are about
 - **Touch the picture,** or press the button, to hit a pothole.
 - **Write her a message,** and she reads it, and then goes back to her place in the story.
 - **Guide her hand** to take the line a cell at a time, with a caption that explains each one.
+- **Touch a cell** while you guide her, to take her there and learn what it is.
 
 It's written in Stet, and needs a browser that has WebGPU. Without that, or to a screen reader, the page gives what she has read as text. The caption is always text.
 
@@ -28,11 +29,14 @@ The switch is off at first. Once it's on, she goes to the near edge of her cell 
 
 - **Next cell,** or the right arrow, glides her over one cell. Quick presses add up as far as the line's end, and one that's made once she's there turns to the line that's due.
 - **Back a cell,** or the left arrow, drops the presses that she hasn't carried out, and lifts her finger to the cell before the one that she's on. It stops at the line's start. Print stays, and a cell that's crossed again ripples but prints nothing.
+- **A touch or a click on a cell** drops the presses that she hasn't carried out, and lifts her finger to that cell's far edge, without a ripple. Unless a jolt holds her up, she's there within a second, at any reading speed. It hits no pothole, never turns the line, and does nothing while a line slides or once a message has broken off the story.
+- **If she hasn't read that cell yet,** she lifts her finger only as far as she has read, and hurries over the rest within the same second. Each of those cells ripples and prints, since lifting over them would skip their letters, or print ones that she hadn't crossed. Until she's there, the buttons and the switch treat them as presses that she hasn't carried out.
+- **A cell can be touched** if it shows, however faintly, and that goes for spaces and indicators too. It covers what its frame would enclose, wherever a jolt or a slide has put it, and not its streaks. Any other touch in the picture hits a pothole, as does every touch while the switch is off or there's no WebGPU.
 - The message field and the sliders keep the arrows for themselves. Presses do nothing while a line slides.
-- **A jolt** neither loses a press nor adds one, and she finds the cell that she was on.
+- **A jolt** neither loses a press nor adds one, and she finds the cell that she was on. It doesn't change which cell a touch has sent her to.
 - **A message** breaks off the story at once, which drops any presses. She returns to the story's first unread cell.
 - **The caption** gives the dots of the cell just behind her place, and what they mean in this line. It's empty at a line's start, and from when she leaves one line until the next lies still. A mark goes by its plain name, so `.` is a period even in `3.5`. A quote says which way it was embossed to face, and the one in `5"` faces neither way.
-- **The picture** shows each cell's six positions faintly, frames the captioned cell, and picks out its letter. The other letters are dimmed, and so are her ridges where they lie over the line. If she goes so far back that the letter would be out of sight, the print moves along to show it. The positions and the frame streak with the line, and the letter stays with the rest of the print.
+- **The picture** shows each cell's six positions faintly, frames the captioned cell, and picks out its letter. The other letters are dimmed, and so are her ridges where they lie over the line. If she goes so far back that the letter would be out of sight, the print moves along to show it. Her ridges are then dimmed behind the print too, until it's back in its place, even if she's switched off meanwhile. The positions and the frame streak with the line, and the letter stays with the rest of the print.
 - **The switch, the buttons and the caption** have a row below the picture. In a narrow window they go in the sky, if it has room.
 
 ### How they're checked
