@@ -33,7 +33,7 @@ pub type Reader {
   // She has crossed every cell that's behind hers, and unless she's lost, her finger is on it.
   claim @current <= @crossed
   claim @is_lost or 0 <= @finger - @current * cell_width < cell_width
-  claim @current * cell_width - farthest_skid <= @finger <= @crossed * cell_width + farthest_skid
+  claim -farthest_skid <= @finger <= @crossed * cell_width + farthest_skid
   // The line never changes under her finger.
   claim every method { @text == old @text and @cells == old @cells }
 
@@ -60,9 +60,9 @@ pub fn Reader.skid(edit self, distance: i32) {
   claim @is_lost and @stray() <= max(old @stray(), farthest_skid)
   claim @current == old @current and @crossed == old @crossed and @printed == old @printed
 
-  // On her way back over several cells, she may be farther ahead than a jolt could throw her.
-  limit = max(@finger, @place() + farthest_skid)
-  @finger = (@finger + distance).clamp(@place() - farthest_skid, limit)
+  // On her way over several cells, she may be farther off than a jolt could throw her.
+  (least, most) = (min(@finger, @place() - farthest_skid), max(@finger, @place() + farthest_skid))
+  @finger = (@finger + distance).clamp(least, most)
   @is_lost = true
 }
 
@@ -72,6 +72,14 @@ pub fn Reader.go_back(edit self) {
   claim @finger == old @finger and @crossed == old @crossed and @printed == old @printed
 
   (@current, @is_lost) = (max(@current - 1, 0), true)
+}
+
+// She lifts her finger toward the near edge of a cell, but never over one that she hasn't read.
+pub fn Reader.lift_to(edit self, index: Size) {
+  proved require index <= @crossed
+  claim self == Reader { ..old self, current: index, is_lost: true }
+
+  (@current, @is_lost) = (index, true)
 }
 
 // When she returns to this line, she'll begin its first unread cell from the near edge.

@@ -62,6 +62,19 @@ test "going back stops at the line's start, and her finger doesn't jump on the w
   expect reader.finger == 0 and reader.is_finished() and not reader.is_at_end()
 }
 
+test "she lifts her finger on over cells that she has read, and it doesn't jump on the way" {
+  var reader = reader_of("abcdefg")
+  read_for(edit reader, 6, 1000)
+  reader.lift_to(1)
+  find_place(edit reader)
+  reader.lift_to(6)
+  reader.skid(100)
+  expect reader.finger == 1100
+  find_place(edit reader)
+  expect reader.finger == 6000 and reader.printed == "abcdef"
+  expect reader.step(1000)?.print == 'g' and reader.printed == "abcdefg"
+}
+
 test "a line that was set aside goes on from its first unread cell" {
   var reader = reader_of("abcdef")
   read_for(edit reader, 45, 100)
@@ -72,7 +85,7 @@ test "a line that was set aside goes on from its first unread cell" {
   expect reader.finger == 4000 and reader.printed == "abcd"
 }
 
-type Event = glide(Pace) | jolt(i32) | back
+type Event = glide(Pace) | jolt(i32) | back | lift(u8)
 
 test "whatever the road does, she ends up with the whole text" (events: List<Event>) {
   text = "All 22 bells"
@@ -82,6 +95,7 @@ test "whatever the road does, she ends up with the whole text" (events: List<Eve
       :glide(pace) => read_for(edit reader, 8, pace)
       :jolt(distance) => reader.skid(distance)
       :back => reader.go_back()
+      :lift(index) => reader.lift_to(index % (reader.crossed + 1))
     }
 
     expect text.bytes.starts_with(reader.printed)
