@@ -17,7 +17,8 @@ type Stage = arriving(Int) | reading | resting(Int) | leaving(Int)
 
 // The story keeps its own Reader while she reads a message, so she doesn't lose her place in it.
 // `waiting` has the messages that she has yet to turn to, oldest first. `asked` counts the
-// presses of Next cell that she has yet to carry out.
+// presses of Next cell that she has yet to carry out. A touch on an unread cell is a press for each
+// unread one up to it, and those are the first `hurried` of them.
 pub type Book {
   story_line: Int = 0,
   in_story: Reader,
@@ -26,6 +27,7 @@ pub type Book {
   stage: Stage = :reading,
   pub readonly is_guided: Bool = false,
   asked: Size = 0,
+  hurried: Size = 0,
 }
   claim 0 <= @story_line < story.lines.size and @in_story.text == story.lines[@story_line]
   // A line is only put away once she has finished it, unless it's the story's and a message waits.
@@ -37,6 +39,7 @@ pub type Book {
   }
   // Presses add up only to the line's end. There, a single one turns the line.
   claim @asked <= max(@cells_ahead(), 1) and (@asked == 0 or (@is_guided and @stage == :reading))
+  claim @hurried <= min(@asked, @cells_ahead())
   // She waits at the near edge of her cell, or is on her way there.
   claim if @is_guided and @asked == 0 and @stage is not :leaving(_) {
     @reader().is_lost or @reader().finger == @reader().place()
@@ -96,7 +99,7 @@ pub fn Book.set_guided(edit self, is_on: Bool) {
     if @stage is :resting(_) { @stage = :reading }
   }
 
-  (@is_guided, @asked) = (is_on, 0)
+  (@is_guided, @asked, @hurried) = (is_on, 0, 0)
 }
 
 pub fn Book.ask_next(edit self) {
@@ -118,9 +121,37 @@ pub fn Book.go_back(edit self) {
   }
 
   if not @takes_presses() { return }
-  @asked = 0
+  (@asked, @hurried) = (0, 0)
   if edit @in_message is some(message) { message.go_back() } else { @in_story.go_back() }
 }
+
+// Sends her to the far edge of a cell. She lifts her finger over those that she has read, but has
+// to feel any others, or their letters would be skipped.
+pub fn Book.go_to(edit self, index: Size) {
+  require index < @reader().cells.size
+  claim if old @takes_presses() { @bound_for() == index } else { self == old self }
+  claim if old @takes_presses() {
+    @asked == @hurried and @hurried == max(index + 1 - @reader().crossed, 0)
+  }
+
+  // The touch itself prints nothing, and doesn't make the line jump.
+  claim @reader().printed == old @reader().printed and @reader().finger == old @reader().finger
+
+  if not @takes_presses() { return }
+  landing = min(index + 1, @reader().crossed)
+  unread = index + 1 - landing
+  is_on_her_way = unread > 0 and @reader().current == landing
+  (@asked, @hurried) = (unread, unread)
+  if is_on_her_way { return }
+  if edit @in_message is some(message) {
+    message.lift_to(landing)
+  } else {
+    @in_story.lift_to(landing)
+  }
+}
+
+// She has unread cells to cross on her way to one that was touched.
+pub fn Book.is_hurried(self) -> Bool { @hurried > 0 }
 
 // She breaks off the story for a message, but finishes any earlier ones first.
 pub fn Book.hand_over(edit self, take message: Message) {
@@ -164,7 +195,9 @@ pub fn Book.step(edit self, pace: Pace) -> Cell? {
   if @reader().is_lost { _ = @move_finger(pace) }
   match @stage {
     :arriving(steps) => @stage = if steps < slide_steps { :arriving(steps + 1) } else { :reading }
-    :reading | :resting(_) if @is_interrupted() or @asked > 0 => (@stage, @asked) = (:leaving(0), 0)
+    :reading | :resting(_) if @is_interrupted() or @asked > 0 => {
+      (@stage, @asked, @hurried) = (:leaving(0), 0, 0)
+    }
     :reading => if not @is_guided { @stage = :resting(0) }
     :resting(steps) => @stage = if steps < rest_steps { :resting(steps + 1) } else { :leaving(0) }
     :leaving(steps) if steps < slide_steps => @stage = :leaving(steps + 1)
@@ -208,7 +241,7 @@ fn Book.move_finger(edit self, pace: Pace) -> Cell? {
     @in_story.step(stride)
   }
 
-  if @is_guided and cell is not none { @asked -= 1 }
+  if @is_guided and cell is not none { (@asked, @hurried) = (@asked - 1, max(@hurried - 1, 0)) }
   cell
 }
 
@@ -280,6 +313,12 @@ pub spec fn Book.obeys(self, before: Book) -> Bool {
   }
 
   0 <= moved <= 1 and @asked == before.asked - moved
+}
+
+// The cell at whose far edge she'll come to rest, if she's guided and isn't leaving this line.
+pub spec fn Book.bound_for(self) -> Int? {
+  index = @reader().current + @asked - 1
+  if @takes_presses() and 0 <= index < @reader().cells.size { index } else { none }
 }
 
 // Each letter that was unread is still there, in its order, unless she has just read it.

@@ -125,7 +125,7 @@ test "switched on as she rests she stays on that line, but one that's sliding fi
   expect settle(edit book) == "" and book.reader().text == story.lines[line]
 }
 
-test "presses do nothing while a line slides, and there's no caption" {
+test "presses and touches do nothing while a line slides, and there's no caption" {
   var book = Book()
   _ = read_out(edit book, 2)
   book.hand_over(message("a"))
@@ -135,6 +135,7 @@ test "presses do nothing while a line slides, and there's no caption" {
   _ = book.step(130)
   for _ in 0..62 {
     book.go_back()
+    book.go_to(0)
     book.ask_next()
     expect book.caption() == "" and book.step(130) is none
   }
@@ -169,6 +170,45 @@ test "switched off on a line that she has finished, she feels her way to its end
   for _ in 0..2 { book.go_back() }
   book.set_guided(false)
   expect read_out(edit book, 6) == "bcOnce"
+}
+
+test "a touch on the last cell never turns the line, and drops a press that would have" {
+  var book = guided_to("ab")
+  for presses in [each(0, 5), 0, 1] {
+    ask(edit book, presses)
+    for _ in 0..2 { book.go_to(1) }
+    _ = settle(edit book)
+    expect book.reader().printed == "ab" and book.caption() == "Dots 1-2: letter b"
+  }
+}
+
+test "sent to an unread cell, she lifts over those that she has read, and feels each of the rest" {
+  var book = guided_to("abcdef")
+  ask(edit book, 3)
+  _ = settle(edit book)
+  book.go_to(0)
+  expect settle(edit book) == "" and book.caption() == "Dot 1: letter a"
+  book.go_to(4)
+  expect book.reader().printed == "abc"
+  expect settle(edit book) == "de" and book.caption() == "Dots 1-5: letter e"
+}
+
+test "a touch on the unread cell that she's crossing doesn't make her begin it again" {
+  var book = guided_to("abc")
+  ask(edit book, 3)
+  _ = book.step(400)
+  book.go_to(0)
+  _ = book.step(400)
+  expect book.reader().finger == 800 and settle(edit book) == "a"
+}
+
+test "a message that breaks off the story overrides a touch, before it or after it" {
+  var book = Book()
+  book.set_guided(true)
+  if each(false, true) { book.go_to(3) }
+  book.hand_over(message("hi"))
+  book.go_to(4)
+  expect settle(edit book) == "" and book.is_on_message() and not book.is_hurried()
 }
 
 // The ticket's rules, with no time in them. A message is known by its size, and `read` and
@@ -207,7 +247,7 @@ fn Model.settle(edit self) {
 }
 
 type Few = Int where 1 <= it <= 4
-type Move = next(Few) | many | back | jolt(i32) | write(Few) | off_and_on | wait
+type Move = next(Few) | many | back | touch(u8) | jolt(i32) | write(Few) | off_and_on | wait
 
 test "whatever is done at once, she comes to rest where the ticket's rules put her" (
   moves: List<Move>,
@@ -227,6 +267,12 @@ test "whatever is done at once, she comes to rest where the ticket's rules put h
       :back => {
         book.go_back()
         (model.at, model.presses) = (max(model.at - 1, 0), 0)
+      }
+      :touch(number) => {
+        index = number % model.line().cells.size
+        book.go_to(index)
+        model.at = min(index + 1, model.read)
+        model.presses = index + 1 - model.at
       }
       :jolt(distance) => book.skid(distance)
       :write(size) => {
