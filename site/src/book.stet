@@ -211,7 +211,7 @@ fn Book.is_reading(self) -> Bool {
   @stage == :reading and not @is_interrupted() and not @reader().is_at_end() and not @awaits_press()
 }
 
-fn Book.takes_presses(self) -> Bool {
+pub fn Book.takes_presses(self) -> Bool {
   // A press does nothing while a line slides, and always counts while she reads or waits.
   claim if @slide() != 0 or not @is_guided { not result }
   claim if @is_guided and @pause() == 0 { result }

@@ -20,6 +20,9 @@ const most_slip = 4.0
 // How far along the line her finger skids when the book slips by a centimeter.
 const skid_per_centimeter = 90
 
+// At this pace she reaches the farthest cell that shows in about half a second.
+const hurried_pace = cell_width / 4
+
 // A line slides in from this many cells away.
 const slide_cells = 7
 
@@ -67,8 +70,8 @@ pub type Ride {
 }
   // Whatever the road and the controls do, no letter is skipped, doubled or lost.
   claim every method { @book.follows(old @book) and @book.keeps_messages(old @book) }
-  // While she's guided, she only goes where the switch and the two buttons send her.
-  claim every pub method except [set_guided, ask_next, go_back] { @book.obeys(old @book) }
+  // While she's guided, she only goes where the switch, the two buttons and the pointer send her.
+  claim every pub method except [set_guided, ask_next, go_back, point_at] { @book.obeys(old @book) }
 
 // The ride is already under way, so that the first picture has a whole exposure.
 pub fn Ride.new(settings: Settings) -> Ride {
@@ -96,6 +99,20 @@ pub fn Ride.ask_next(edit self) { @book.ask_next() }
 
 pub fn Ride.go_back(edit self) { @book.go_back() }
 
+// A visitor touches the picture, on the cell that has this index, or on none.
+pub fn Ride.point_at(edit self, cell: Size?) {
+  // One touch never both sends her to a cell and hits a pothole.
+  claim @book == old @book or (@potholes == old @potholes and identical(@sway, old @sway))
+  claim @potholes == old @potholes + (if cell is none or not (old @book).is_guided { 1 } else { 0 })
+  claim if cell is some(index) and (old @book).takes_presses() {
+    @book.bound_for() == index
+  } else {
+    @book == old @book
+  }
+
+  if @book.is_guided and cell is some(index) { @book.go_to(index) } else { @hit_pothole(1) }
+}
+
 pub fn Ride.hit_pothole(edit self, depth: F32) {
   @potholes += 1
   slant = mix(0.5, 1, random(@potholes))
@@ -111,19 +128,24 @@ pub fn Ride.step(edit self, settings: Settings) {
   }
 
   // Only a jolt that has her hand off the page holds her up.
-  claim @is_thrown() or @book.gets_on_from(old @book, pace_of(settings.speed))
+  claim @is_thrown() or @book.gets_on_from(old @book, pace_of(old @book, settings.speed))
+
+  // Not even a jolt changes which cell she's bound for, or turns the line while there is one.
+  claim if (old @book).bound_for() is some(index) { @book.bound_for() == index }
 
   // The sliders take hold smoothly. Even at its loosest, her hand partly follows the book.
   @roughness = mix(@roughness, F32(settings.roughness) / 100, 0.1)
   @looseness = mix(@looseness, F32(100 - settings.anchor) / 100 * 0.75, 0.15)
 
   legs = @drive()
-  cells = @move_finger(pace_of(settings.speed))
+  cells = @move_finger(pace_of(@book, settings.speed))
   @expose(legs, cells)
 }
 
 // A word is taken to be six cells, and there are 3,600 steps in a minute.
-fn pace_of(speed: WordsPerMinute) -> Pace { speed * 6 * cell_width / 3600 }
+fn pace_of(book: Book, speed: WordsPerMinute) -> Pace {
+  if book.is_hurried() { hurried_pace } else { speed * 6 * cell_width / 3600 }
+}
 
 // Returns how far the bus went, in legs.
 fn Ride.drive(edit self) -> F32 {

@@ -148,3 +148,96 @@ test "a press at a line's end turns it, even if a jolt has her hand off the page
   for _ in 0..3 { ride.ask_next() }
   expect ripples_while_settling(edit ride, settings) == [] and ride.book.reader().printed == "O"
 }
+
+const slow_and_steady = Settings { roughness: 0, speed: 12, anchor: 100 }
+
+// She has been guided over this many cells of a message, and has come to rest.
+fn guided_over(text: Str, cells: Int, settings: Settings) -> Ride {
+  var ride = Ride(settings)
+  ride.set_guided(true)
+  ride.hand_over(Reader.of(text) else panic("the test's text has signs"))
+  run_for(edit ride, 100, settings)
+  for _ in 0..cells { ride.ask_next() }
+  expect ripples_while_settling(edit ride, settings).size == cells
+  ride
+}
+
+test "she's at any cell that's touched within a second, and only unread ones ripple on the way" {
+  // No cell that shows is more than seven from her finger, or nine from her place after a jolt.
+  (text, read) = ("abcdefghi", each(0..=9))
+  var start = guided_over(text, read, slow_and_steady)
+  for _ in 0..each(0, 3, 9) { start.go_back() }
+  run_for(edit start, 30, slow_and_steady)
+  for index in 0..9 {
+    var ride = copy start
+    ride.point_at(index)
+    run_for(edit ride, 59, slow_and_steady)
+    expect ride.book.reader().finger == (index + 1) * 1000 and ride.book.captioned() == index
+    expect ride.book.reader().printed == text[..max(read, index + 1)]
+    expect ride.touches.size == max(index + 1 - read, 0) and ride.potholes == 0
+  }
+}
+
+test "after hurrying to a cell, she takes the next at her reading speed" {
+  var ride = guided_over("abcdef", 0, slow_and_steady)
+  ride.point_at(2)
+  ride.ask_next()
+  while ride.book.captioned() != 2 { ride.step(slow_and_steady) }
+  run_for(edit ride, 25, slow_and_steady)
+  expect ride.book.reader().finger == 3500
+}
+
+test "switching off or going back ends her hurry" {
+  var ride = guided_over("abcdef", 0, slow_and_steady)
+  ride.point_at(5)
+  if each(false, true) { ride.set_guided(false) } else { ride.go_back() }
+  ride.ask_next()
+  run_for(edit ride, 25, slow_and_steady)
+  expect 480 <= ride.book.reader().finger <= 500
+}
+
+test "a touch drops her presses, and switched off she reads on from its cell" {
+  var ride = guided_over("abcdef", 6, slow_and_steady)
+  ride.point_at(1)
+  expect ripples_while_settling(edit ride, slow_and_steady) == []
+  for _ in 0..4 { ride.ask_next() }
+  ride.point_at(2)
+  expect ripples_while_settling(edit ride, slow_and_steady) == []
+  expect ride.book.caption() == "Dots 1-4: letter c"
+  ride.set_guided(false)
+  for dots in [25, 17, 11] {
+    run_for(edit ride, 50, slow_and_steady)
+    expect ride.touches[0].dots == dots and ride.book.reader().printed == "abcdef"
+  }
+}
+
+test "whenever a pothole comes, she ends up at the cell that was touched" {
+  settings = Settings { roughness: 0, anchor: 0 }
+  var ride = guided_over("abcdefghi", 6, settings)
+  (index, caption, unread) = each((1, "Dots 1-2: letter b", 0), (7, "Dots 1-2-5: letter h", 2))
+  pothole_step = each(0, 20, 23, 26, 40)
+  for step in 0..=40 {
+    if step == 20 { ride.point_at(index) }
+    if step == pothole_step { ride.hit_pothole(1) }
+    ride.step(settings)
+  }
+
+  so_far = ride.touches.size
+  expect so_far + ripples_while_settling(edit ride, settings).size == unread
+  expect ride.book.caption() == caption and ride.book.reader().finger == (index + 1) * 1000
+}
+
+test "a touch hits a pothole unless it's on a cell while she's guided, even one that's sliding" {
+  var ride = guided_over("hi", 2, slow_and_steady)
+  ride.point_at(none)
+  expect ripples_while_settling(edit ride, slow_and_steady) == []
+  expect ride.potholes == 1 and ride.book.caption() == "Dots 2-4: letter i"
+  ride.ask_next()
+  run_for(edit ride, 10, slow_and_steady)
+  ride.point_at(0)
+  expect ripples_while_settling(edit ride, slow_and_steady) == []
+  expect ride.potholes == 1 and not ride.book.is_on_message()
+  ride.set_guided(false)
+  ride.point_at(0)
+  expect ride.potholes == 2
+}
