@@ -84,6 +84,11 @@ pub fn seen_at(point: Vec2, instant: Instant) -> Vec2 {
   shifted.rotate(direction(-instant.slip.turn * 2))
 }
 
+// The reverse of `seen_at`: the point on the page that was seen there.
+pub fn on_page(seen: Vec2, instant: Instant) -> Vec2 {
+  (seen - seen_at(Vec2.zero(), instant)).rotate(direction(instant.slip.turn * 2))
+}
+
 // A dot's grains lie like the seeds of a sunflower, on a dome that's lit from the upper left.
 fn Dot.spark(self, seed: u32, instant: Instant) -> Spark {
   offset = direction(F32(seed) * 2.39996) * ((F32(seed) + 0.5) / grains_per_dot).sqrt()

@@ -36,6 +36,16 @@ fn frames_of(ride: Ride) -> List<Marking> {
     .map(cell => Marking { at: vec2(cell.x, 0), light: colors.mint * (cell.shine * 0.3) })
 }
 
+// The cell that shows at this place in the picture, which is the one whose frame would enclose it.
+pub fn cell_at(ride: Ride, place: Vec2) -> Size? {
+  point = line.on_page(place, ride.exposure[0])
+  if point.y.abs() > frame_corner.y { return none }
+
+  // Counting cells, unlike trying each frame, leaves no crack between two for a touch to fall in.
+  index = try (point.x / line.cell_pitch + ride.under_finger()).floor().to_int()
+  line.visible_cells(ride).first_where(cell => cell.index == index and cell.shine > 0)?.index
+}
+
 fn on_ring(seed: u32) -> Vec2 { direction(F32(seed) / grains_per_ring * tau) * ring_radius }
 
 fn on_frame(seed: u32) -> Vec2 {

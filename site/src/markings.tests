@@ -34,3 +34,30 @@ test "at every step, the cell behind her place is framed if there's a caption, a
     }
   })
 }
+
+test "at every step, a cell that shows covers just what its frame would enclose" {
+  at_every_step(ride => {
+    (count, is_faded) = (ride.book.reader().cells.size, ride.book.slide().abs() == 1)
+    for cell in -1..=count {
+      frame = Marking { at: middle_of(ride, cell), light: ring_light }
+      shows = 0 <= cell < count and frame.at.x.abs() < 60 and not is_faded
+      for corner in [vec2(-1, -1), vec2(-1, 1), vec2(1, -1), vec2(1, 1)] {
+        inside = frame.spark(corner * vec2(4.29, 5.79), ride.exposure[0]).at
+        outside = frame.spark(corner * vec2(4.29, 5.81), ride.exposure[0]).at
+        expect cell_at(ride, inside) == (if shows { Size.of(cell) } else { none })
+        expect cell_at(ride, outside) is none
+      }
+    }
+  })
+}
+
+test "at every step, a touch on the edge between two cells is on one of them" {
+  at_every_step(ride => {
+    for cell in 1..ride.book.reader().cells.size {
+      edge = middle_of(ride, cell) - vec2(4.3, 0)
+      if edge.x.abs() > 55 or ride.book.slide().abs() == 1 { continue }
+      touched = cell_at(ride, line.seen_at(edge, ride.exposure[0]))
+      expect touched == cell - 1 or touched == cell
+    }
+  })
+}

@@ -33,6 +33,12 @@ fn view_of(width: F32, height: F32) -> View {
   View { camera: Camera2d { top_left, size }, pixel }
 }
 
+// The place in the picture that shows this far from the top left of a canvas of this size.
+pub fn place_at(offset: Vec2, size: Vec2) -> Vec2 {
+  view = view_of(size.x, size.y)
+  view.camera.top_left + offset * view.pixel
+}
+
 // The grains that stay on the GPU from one frame to the next.
 pub type Picture {
   skin: gpu.Buffer<Spark>,

@@ -20,3 +20,13 @@ test "her fingertip and the letters are in view, and nothing is stretched, in an
     and (camera.top_left + camera.size).y > 25
   expect (camera.size.x / camera.size.y * height / width - 1).abs() < 0.001
 }
+
+test "in any window, a touch is on the place that's drawn under it" {
+  size = vec2(each(1, 390, 3440), each(1, 700, 1300))
+  view = view_of(size.x, size.y)
+  for place in [vec2(0, 0), vec2(-50, 5.8), vec2(43, -80)] {
+    drawn = view.camera.project(place)
+    offset = vec2(1 + drawn.x, 1 - drawn.y) / 2 * size
+    expect (place_at(offset, size) - place).length() < view.pixel / 100
+  }
+}
