@@ -2,8 +2,10 @@
 import browser
 import gpu
 import graphics
+import shading { Vec2, vec2 }
 import widgets/shortcuts
 import ./controls { Guide, MessageForm, Press, Sliders }
+import ./markings
 import ./picture { Picture }
 import ./ride { Ride, Settings }
 import ./sway { step_seconds }
@@ -73,6 +75,13 @@ fn pass_on(press: Press) {
   }
 }
 
+// Without a GPU, there's no cell to see, and so none to touch.
+fn touch_picture(offset: Vec2, size: Vec2) {
+  place = picture.place_at(offset, size)
+  cell = if @has_gpu == true { markings.cell_at(@journey, place) } else { none }
+  @journey.point_at(cell)
+}
+
 view Page() {
   <main
     class="dark"
@@ -80,12 +89,18 @@ view Page() {
       if @is_guided and @keys.press(event, controls.presses) is some(press) { pass_on(press) }
     }
   >
-    <div class="scene">
+    // The canvas fills this. Without WebGPU, the text lies over it and would take its touches.
+    <div
+      class="scene"
+      on.pointerdown={touch_picture(
+        vec2(F32(event.x), F32(event.y)),
+        vec2(F32(event.width), F32(event.height)),
+      )}
+    >
       <canvas
         role="img"
         aria-label="A night bus made of glowing grains arches over the fingertip of a woman who is reading braille. What moves with her finger is sharp, and the rest streaks."
         on.mount={@screen = element}
-        on.pointerdown={@journey.hit_pothole(1)}
       ></canvas>
       // What she has read is on the page as text too, for anyone who can't see the picture.
       <div class={if @has_gpu == false { "no-gpu" } else { "sr-only" }}>

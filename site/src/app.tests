@@ -600,3 +600,138 @@ test "the faint positions, the frame and the captioned letter show until she's s
   expect dots_at(tab, -4.6) == "145" and rings_at(tab, -21.8) == 0 and not is_framed(tab, -4.6)
   expect not stands_out(tab, -21.0, -18.0)
 }
+
+// Where a place in the picture is on the canvas, in a window of any shape.
+fn pixel_of(tab: BrowserTab, x: F64, y: F64) -> (F64, F64) {
+  box = tab.bounding_box(css("canvas"))
+  scale = min(box.width / 104.0, box.height / 112.0)
+  (box.width / 2.0 + x * scale, box.height * 0.65 + (112.0 * 0.11 + y) * scale)
+}
+
+fn click_at(tab: BrowserTab, x: F64, y: F64) {
+  (across, down) = pixel_of(tab, x, y)
+  tab.point_at(css(".scene"), across, down)
+  tab.pointer_down()
+  tab.pointer_up()
+}
+
+// Clicks on the line, this many cells ahead of her finger, and returns the caption a second later.
+fn ask_about(tab: BrowserTab, cells: F64) -> Text {
+  click_at(tab, cells * 8.6, 0.0)
+  wait(1s)
+  caption_of(tab)
+}
+
+fn guide_over(tab: BrowserTab, text: Str, cells: Int, anchor: Int = 100) {
+  tab.set_frame_rate(4)
+  set_sliders(tab, 0, 120, anchor)
+  guide_to(tab, text)
+  for _ in 0..cells { tab.press("right") }
+  wait(3s)
+  tab.type("Reading speed", "12")
+  tab.set_frame_rate(60)
+  wait(250ms)
+}
+
+test "a touch on a cell frames and explains it, with no pothole, and she goes on from there" {
+  set_time_limit(600s)
+  tab = open_with_gpu()
+  guide_over(tab, "Bus 42a", 10)
+  expect ask_about(tab, -4.5) == "Dots 3-4-5-6: numeric indicator" and transcript(tab) == "Bus 42a"
+  draw(tab)
+  expect dots_at(tab, -4.3) == "3456" and is_framed(tab, -4.3) and is_ceiling_light_sharp(tab)
+  tab.set_gpu_drawing(false)
+  expect press_slowly(tab, "Next cell") == "Dots 1-4-5: digit 4"
+
+  expect ask_about(tab, -4.5) == "Dots 1-3-6: letter u"
+  draw(tab)
+  expect stands_out(tab, -27.5, -25.0) and not stands_out(tab, -23.0, -11.0)
+  tab.set_gpu_drawing(false)
+  expect ask_about(tab, 1.5) == "No dots: space"
+  expect ask_about(tab, 2.5) == "Dots 1-2: digit 2"
+  expect ask_about(tab, 1.5) == "Dot 1: letter a"
+  expect ask_about(tab, -0.5) == "Dot 1: letter a"
+  wait(10s)
+  expect transcript(tab) == "Bus 42a" and caption_of(tab) == "Dot 1: letter a"
+}
+
+test "a finger just inside a cell's edge is on that cell, in any window, with or without a refusal" {
+  set_time_limit(600s)
+  (width, height, pixel_ratio) = each((1280, 760, 1.0), (390, 800, 3.0))
+  tab = open_blank_tab()
+  tab.add_gpu()
+  tab.add_touch_screen()
+  tab.resize(width, height, pixel_ratio: pixel_ratio)
+  tab.set_gpu_drawing(false)
+  tab.visit("/")
+  guide_over(tab, "OKs $5", 12)
+  if each(false, true) {
+    hand_over(tab, "€")
+    expect tab.is_visible(css(".alert"))
+  }
+
+  // The line has twelve cells. These are the right edge of the ninth, and the left of the sixth.
+  for (cells, expected) in [
+    (-3.05, "Dot 4: first half of a sign"),
+    (-3.95, "Dot 3: capital terminator, 2 of 2"),
+  ] {
+    (across, down) = pixel_of(tab, cells * 8.6, 5.3)
+    tab.finger_down(css("canvas"), across, down)
+    tab.finger_up()
+    wait(1s)
+    expect caption_of(tab) == expected
+  }
+}
+
+test "a touch on a cell that she hasn't read takes her there too, and no letter is skipped" {
+  set_time_limit(600s)
+  tab = open_with_gpu()
+  guide_over(tab, "Bus 42a", 0)
+  expect ask_about(tab, 6.5) == "Dots 1-4-5: digit 4" and transcript(tab) == "Bus 4"
+}
+
+// Only a pothole keeps a loose hand from crossing its next cell in under a second.
+fn is_held_up(tab: BrowserTab) -> Bool {
+  before = transcript(tab)
+  if tab.is_checked("Guide her hand") { tab.click("Next cell") }
+  wait(950ms)
+  transcript(tab) == before
+}
+
+test "a touch on the bus, on the print or just past the line hits a pothole, and keeps the caption" {
+  set_time_limit(600s)
+  tab = open_with_gpu()
+  guide_over(tab, "hi", 2)
+  (x, y) = each((0.0, -40.0), (-14.5, 15.0), (0.5, 0.0))
+  click_at(tab, x, y)
+  wait(1s)
+  draw(tab)
+  expect not is_ceiling_light_sharp(tab) and caption_of(tab) == "Dots 2-4: letter i"
+}
+
+test "a touch on a cell that's sliding away does nothing" {
+  set_time_limit(600s)
+  tab = open_with_gpu()
+  guide_over(tab, "hi", 2, anchor: 0)
+  tab.click("Next cell")
+  wait(100ms)
+  click_at(tab, -12.9, 0.0)
+
+  // A pothole would have held up the slide.
+  wait(1100ms)
+  expect transcript(tab) == "O" and caption_of(tab) == "Dots 1-3-5: capital O"
+}
+
+type Lack = nothing | switch | web_gpu | lost_gpu
+
+test "a touch on a cell hits a pothole only if the switch is off or there's no GPU" {
+  set_time_limit(600s)
+  lack: Lack = each(:nothing, :switch, :web_gpu, :lost_gpu)
+  tab = if lack == :web_gpu { open_tab("/") } else { open_with_gpu() }
+  guide_over(tab, "abcdef", 2, anchor: 0)
+  if lack == :switch { tab.click("Guide her hand") }
+  if lack == :lost_gpu { tab.lose_gpu() }
+  wait(50ms)
+  click_at(tab, -4.3, 0.0)
+  expect is_held_up(tab) == (lack != :nothing)
+}
