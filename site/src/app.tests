@@ -735,3 +735,21 @@ test "a touch on a cell hits a pothole only if the switch is off or there's no G
   click_at(tab, -4.3, 0.0)
   expect is_held_up(tab) == (lack != :nothing)
 }
+
+// Counts the samples along this height of her finger that have a ridge's full, rosy light.
+fn ridges_at(tab: BrowserTab, y: F64) -> Int {
+  colors_along(tab, (-4.0, y), (12.0, y)).count(seen => seen.r > seen.g + 40)
+}
+
+test "when she's far back in a long line, no bright ridge runs through the print" {
+  set_time_limit(600s)
+  tab = open_with_gpu()
+  set_sliders(tab, 0, 120, 100)
+  wait(4500ms)
+  tab.click("Guide her hand")
+  for _ in 0..40 { tab.press("left") }
+  wait(1500ms)
+  draw(tab)
+  expect caption_of(tab) == "Dots 1-5: letter e"
+  expect ridges_at(tab, 8.5) > 3 and ridges_at(tab, 12.5) == 0
+}

@@ -3,6 +3,7 @@ import gpu
 import graphics { RenderPass }
 import math { tau }
 import shading { Vec2, cos, direction, exp, mix, noise, random, rgb, smoothstep, vec2 }
+import ./letters { Overhang }
 import ./line
 import ./ride { Ride, touch_seconds }
 import ./streaks { Spark, View }
@@ -76,7 +77,13 @@ fn Ripple.height_at(self, at: Vec2) -> F32 {
   exp(-ahead * ahead * 0.9) * smoothstep(0, 0.3, @age) * smoothstep(touch_seconds, 0.3, @age)
 }
 
-fn pressed(grain: Spark, dots: [Vec2], ripples: [Ripple], is_guided: Bool) -> Spark {
+fn pressed(
+  grain: Spark,
+  dots: [Vec2],
+  ripples: [Ripple],
+  is_guided: Bool,
+  print: Overhang,
+) -> Spark {
   var at = grain.at, light = grain.light, crest: F32 = 0
 
   // The ridges part around each dot that's under them, which also leaves it clear to see.
@@ -92,12 +99,20 @@ fn pressed(grain: Spark, dots: [Vec2], ripples: [Ripple], is_guided: Bool) -> Sp
     crest = max(crest, height)
   }
 
-  // Over the line, the ridges would hide the faint markings that show while she's guided.
-  shown = if is_guided { mix(0.15, 1, smoothstep(5.5, 8, grain.at.y.abs())) } else { 1 }
+  // Over the line, the ridges would hide the faint markings that show while she's guided. Behind
+  // the print, they'd run through its letters.
+  over_line = if is_guided { smoothstep(8, 5.5, grain.at.y.abs()) } else { 0 }
+  shown = mix(1, 0.15, max(over_line, print.cover_at(grain.at)))
   Spark { at, light: light * shown + ripple_light * (crest * light.r * 4), radius: grain.radius }
 }
 
-pub fn draw(edit pass: RenderPass, view: View, skin: gpu.Buffer<Spark>, ride: Ride) {
+pub fn draw(
+  edit pass: RenderPass,
+  view: View,
+  skin: gpu.Buffer<Spark>,
+  ride: Ride,
+  print: Overhang,
+) {
   (dots, ripples) =
     (gpu.Buffer.of(line.dots_within(ride, half_width + 5)), gpu.Buffer.of(ripples_of(ride)))
   is_guided = ride.book.is_guided
@@ -105,6 +120,6 @@ pub fn draw(edit pass: RenderPass, view: View, skin: gpu.Buffer<Spark>, ride: Ri
     edit pass,
     view,
     skin.size,
-    grain => pressed(skin.items()[grain], dots.items(), ripples.items(), is_guided),
+    grain => pressed(skin.items()[grain], dots.items(), ripples.items(), is_guided, print),
   )
 }

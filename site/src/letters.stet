@@ -70,6 +70,24 @@ fn end_of_print(ride: Ride, metrics: [Metrics], left: F32) -> F32 {
   max(x, line_end.x)
 }
 
+// The print, where it has moved out over her finger. `strength` is 0.0 while it's in its usual
+// place, and fades with it as a line slides.
+pub type Overhang { end: F32, strength: F32 }
+
+pub fn overhang_of(ride: Ride, metrics: [Metrics], view: View) -> Overhang {
+  end = end_of_print(ride, metrics, left_of(view))
+  Overhang { end, strength: saturate(end - line_end.x) * (1 - ride.book.slide().abs()) }
+}
+
+// This is 1.0 behind the letters, from their tops to their tails, and falls to 0.0 around them.
+pub fn Overhang.cover_at(self, at: Vec2) -> F32 {
+  (top, bottom) = (line_end.y - em * 0.75, line_end.y + em * 0.25)
+  outside = max(at.x - @end, max(top - at.y, at.y - bottom))
+  smoothstep(2, 0, outside) * @strength
+}
+
+fn left_of(view: View) -> F32 { max(view.camera.top_left.x, -82) }
+
 // `home` is the grain's place in the letter's shape.
 fn Letter.spark(self, seed: u32, home: Vec2, steps_ago: Age) -> Spark {
   // The streaks are kept short, so that a letter can be read as soon as it lands.
@@ -85,7 +103,7 @@ fn Letter.spark(self, seed: u32, home: Vec2, steps_ago: Age) -> Spark {
 }
 
 pub fn draw(edit pass: RenderPass, view: View, face: Typeface, ride: Ride) {
-  letters = gpu.Buffer.of(set_in_type(ride, face.metrics, max(view.camera.top_left.x, -82)))
+  letters = gpu.Buffer.of(set_in_type(ride, face.metrics, left_of(view)))
   streaks.draw(edit pass, view, letters.size * grains_per_letter, (grain, age) => {
     (letter, seed) = (letters.items()[grain / grains_per_letter], grain % grains_per_letter)
     letter.spark(seed, face.grains.items()[Int(letter.character) * grains_per_letter + seed], age)

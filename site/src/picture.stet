@@ -94,7 +94,7 @@ fn Picture.draw_grains(self, edit pass: RenderPass, view: View, ride: Ride) {
   exposure = gpu.Buffer.of(ride.exposure)
   @outside.draw(edit pass, view, ride.progress().legs, exposure)
   scenery.draw(edit pass, view, @aboard, scenery.aboard, exposure)
-  fingertip.draw(edit pass, view, @skin, ride)
+  fingertip.draw(edit pass, view, @skin, ride, letters.overhang_of(ride, @face.metrics, view))
   markings.draw(edit pass, view, ride, exposure)
   line.draw(edit pass, view, ride, exposure)
   letters.draw(edit pass, view, @face, ride)
