@@ -151,7 +151,11 @@ pub fn Book.go_to(edit self, index: Size) {
 }
 
 // She has unread cells to cross on her way to one that was touched.
-pub fn Book.is_hurried(self) -> Bool { @hurried > 0 }
+pub fn Book.is_hurried(self) -> Bool {
+  claim if result { @is_guided and @asked > 0 }
+
+  @hurried > 0
+}
 
 // She breaks off the story for a message, but finishes any earlier ones first.
 pub fn Book.hand_over(edit self, take message: Message) {
@@ -302,7 +306,8 @@ pub spec fn Book.gets_on_from(self, before: Book, pace: Int) -> Bool {
 }
 
 // While she's guided, each cell that she crosses and each line that she leaves uses up one press.
-// No press is added, and none is lost unless a message breaks off the story.
+// No press is added, and none is lost unless a message breaks off the story. She hurries only as
+// far as the cell that was touched.
 pub spec fn Book.obeys(self, before: Book) -> Bool {
   if @is_guided != before.is_guided { return false }
   if not @is_guided or @has_turned(before) { return @asked == before.asked }
@@ -312,7 +317,7 @@ pub spec fn Book.obeys(self, before: Book) -> Bool {
     return moved == 0 and @asked == 0 and (was_asked_to or before.is_interrupted())
   }
 
-  0 <= moved <= 1 and @asked == before.asked - moved
+  0 <= moved <= 1 and @asked == before.asked - moved and @hurried == max(before.hurried - moved, 0)
 }
 
 // The cell at whose far edge she'll come to rest, if she's guided and isn't leaving this line.
