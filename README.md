@@ -15,6 +15,10 @@ It's written in Stet, and needs a browser that has WebGPU. Without that, or to a
     stet prove
     stet test     # takes a few minutes, since it draws in software
 
+## A question for the owner
+
+What should a touch do on a cell that she hasn't read yet? The ticket has her lift straight to any cell without a ripple, but SPEC.md says that she skips no letter, and that one appears only once she has crossed its whole cell. SPEC.md's rules are kept, so she hurries over the unread cells, and they ripple.
+
 ## Its rules
 
 The braille is uncontracted Unified English Braille, with its indicators for capitals, numbers and grade 1. A message can have up to 200 English letters, digits, spaces and `. , ; : ! ? ' " - ( ) + = * @ & $ / # %`. Curly quotes, dashes, ellipses and runs of spaces are made plain. A message with any other character is refused whole, so that the dots never say something other than the text.
@@ -41,7 +45,7 @@ The switch is off at first. Once it's on, she goes to the near edge of her cell 
 
 ### How they're checked
 
-**Proved,** for every text, and any mix of steps, jolts, slider settings, messages, presses and switching:
+**Proved,** for every text, and any mix of steps, jolts, slider settings, messages, presses, touches and switching:
 
 - **The dots match the text.** A proofreader who sees only the dots reads back exactly the text, capitals and all. Every text whose characters have signs is accepted. The proofreader has its own chart and rules, in proofreader.stet.
 - **Every indicator has a job.** None is left dangling, a passage of capitals is always closed, a numeric indicator begins a number, and a terminator ends capitals that would have gone on. In `.5` or `$.50`, the point is inside the number. A closing quote closes one that's open, and never comes between a space and a letter or a digit.
@@ -49,8 +53,9 @@ The switch is off at first. Once it's on, she goes to the near edge of her cell 
 - **A letter is printed only when her finger has crossed its whole cell,** and always is the first time. After a jolt she begins her cell again from its near edge, and after a message, the story's first unread one. She reads nothing while a line is sliding.
 - **No letter is skipped or doubled.** What's printed is always how the line begins, and in the end it's the whole line. The story's lines come in order, and it starts over only once she has read it all. After a message, the story's print is as she left it. No message is dropped or cut short, and she reads them in the order that they came.
 - **She finds her place.** Once a jolt is over, every step takes her finger back to her place, or at least a twentieth of a cell nearer, even while a line rests or slides.
-- **She gets on.** A pause between lines is over within two and a half seconds of its start, or of the last message to come during it. That doesn't count any time that a jolt has her hand off the page, and it's for a hand that isn't guided. A guided one glides at her reading speed, as far as it was asked to.
-- **Guided, she crosses no cell that wasn't asked for.** Each cell uses up one press, and so does leaving a line, unless a message breaks off the story. A jolt neither loses a press nor adds one. With none left, she's at the near edge of her cell or on her way there.
+- **She gets on.** A pause between lines is over within two and a half seconds of its start, or of the last message to come during it. That doesn't count any time that a jolt has her hand off the page, and it's for a hand that isn't guided. A guided one glides as far as it was asked to, at her reading speed, or at a fixed, quicker one over unread cells up to one that was touched.
+- **Guided, she crosses no cell that wasn't asked for.** Each cell uses up one press, and so does leaving a line, unless a message breaks off the story. A touch on an unread cell counts as a press for each unread one up to it. A jolt neither loses a press nor adds one. With none left, she's at the near edge of her cell or on her way there.
+- **One touch never both sends her to a cell and hits a pothole.** It hits one just when the switch is off or no cell was found under it. Otherwise, on a line that she's reading or waiting on, she's sent to the cell that was found. No step or jolt then changes which, or turns the line. Finding the cell is only tested.
 - **A caption is of the cell just behind her place,** which she has wholly crossed. The meaning that's found for it is the one that the proofreader gives it in that line: which character, which part of which indicator, or the first half of a mark. Putting that and its dots into words is only tested.
 
 The proofs stop at the state of the ride. They don't cover the page or the picture, nor when a jolt throws her hand or how soon it's over. A few things are checked as it runs, and panic if they're wrong, such as that each line of the story has signs. A test reads them all.
@@ -59,8 +64,9 @@ The proofs stop at the state of the ride. They don't cover the page or the pictu
 
 - That the chart and the proofreader's rules are those of real braille. So are the choices that the proofreader leaves open: whether capitals are marked by the letter, the word or the passage, where a passage begins and ends, which way a quote faces where both could be read, and whether a single mark is a quote or an apostrophe. The examples, both good and bad, were written by hand, and no transcriber or other program has checked them.
 - That the dots, letters, faint positions and frame that are sent to the GPU are the line's, in their places, and that a letter pours only once. They're compared at every step of a ride that has jolts, two messages and a change of line, both guided and not.
-- That the picture shows those, and the captioned letter, ripples, comets, bus, people and town. The tests read a sample of each from its pixels.
-- That the page steps the ride, passes on the sliders, the switch, the presses and the message, shows the caption, and names the character that a message is refused for.
+- That a touch finds the cell that's drawn under it. Every cell's corners are tried at every step of those rides, and real touches in three sizes of window. That she's there within a second is tested at her slowest, for each cell of a line of nine.
+- That the picture shows the dots, the markings and the print, and the captioned letter, dimmed ridges, ripples, comets, bus, people and town. The tests read a sample of each from its pixels.
+- That the page steps the ride, passes on the sliders, the switch, the presses, the touches and the message, shows the caption, and names the character that a message is refused for.
 - That the keyboard reaches every control, and that nothing is covered or off the screen, in seven sizes of window. The caption is marked as a status, but no real screen reader has been tried.
 - That a hand that has been anchored for half a second is never thrown, that a loose one is back within two seconds of a pothole, and that she still gets on at her slowest on the worst road.
 
