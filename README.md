@@ -45,20 +45,20 @@ The switch is off at first. Once it's on, she goes to the near edge of her cell 
 
 ### How they're checked
 
-**Proved,** for every text, and any mix of steps, jolts, slider settings, messages, presses, touches and switching:
+The ride moves in steps, sixty to a second. These rules are **proved** for every text, and any mix of steps, jolts, slider settings, messages, presses, touches and switching:
 
-- **The dots match the text.** A proofreader who sees only the dots reads back exactly the text, capitals and all. Every text whose characters have signs is accepted. The proofreader has its own chart and rules, in proofreader.stet.
+- **The dots match the text.** A proofreader who sees only the dots reads back exactly the text, capitals and all. Every text whose characters have signs is accepted. The proofreader is a second piece of code with its own chart and rules, in proofreader.stet.
 - **Every indicator has a job.** None is left dangling, a passage of capitals is always closed, a numeric indicator begins a number, and a terminator ends capitals that would have gone on. In `.5` or `$.50`, the point is inside the number. A closing quote closes one that's open, and never comes between a space and a letter or a digit.
 - **A message's line is what was typed,** made plain as above, with all of its letters and digits. It's refused only if it's then empty, too long or has a character with no sign.
-- **A letter is printed only when her finger has crossed its whole cell,** and always is the first time. After a jolt she begins her cell again from its near edge, and after a message, the story's first unread one. She reads nothing while a line is sliding.
+- **A letter is printed just when her finger first crosses its whole cell.** After a jolt she begins her cell again from its near edge. After a message she begins the story's first unread cell in the same way. She reads nothing while a line is sliding.
 - **No letter is skipped or doubled.** What's printed is always how the line begins, and in the end it's the whole line. The story's lines come in order, and it starts over only once she has read it all. After a message, the story's print is as she left it. No message is dropped or cut short, and she reads them in the order that they came.
 - **She finds her place.** Once a jolt is over, every step takes her finger back to her place, or at least a twentieth of a cell nearer, even while a line rests or slides.
-- **She gets on.** A pause between lines is over within two and a half seconds of its start, or of the last message to come during it. That doesn't count any time that a jolt has her hand off the page, and it's for a hand that isn't guided. A guided one glides as far as it was asked to, at her reading speed, or at a fixed, quicker one over unread cells up to one that was touched.
+- **She gets on.** Unless a jolt has her hand off the page, she glides along her line, as far as she was asked to if she's guided. Unguided, she pauses between lines for at most two and a half seconds, not counting jolts, though a message that comes meanwhile may start that time again. How fast she glides is only tested, whether at her reading speed or hurrying to a touched cell.
 - **Guided, she crosses no cell that wasn't asked for.** Each cell uses up one press, and so does leaving a line, unless a message breaks off the story. A touch on an unread cell counts as a press for each unread one up to it. A jolt neither loses a press nor adds one. With none left, she's at the near edge of her cell or on her way there.
-- **One touch never both sends her to a cell and hits a pothole.** It hits one just when the switch is off or no cell was found under it. Otherwise, on a line that she's reading or waiting on, she's sent to the cell that was found. No step or jolt then changes which, or turns the line. Finding the cell is only tested.
-- **A caption is of the cell just behind her place,** which she has wholly crossed. The meaning that's found for it is the one that the proofreader gives it in that line: which character, which part of which indicator, or the first half of a mark. Putting that and its dots into words is only tested.
+- **One touch never both sends her to a cell and hits a pothole.** It hits one just when the switch is off or no cell was found under it. Otherwise she's sent to the cell that was found, unless the line is sliding or a message has broken off the story. No jolt changes which cell that is, and the touch never turns the line. Finding the cell is only tested.
+- **The captioned cell is the one just behind her place,** which she has wholly crossed. The meaning that's worked out for a cell is the one that the proofreader gives it in that line: which character, which part of which indicator, or the first half of a mark. That the caption's words give that cell's dots and meaning is only tested.
 
-The proofs stop at the state of the ride. They don't cover the page or the picture, nor when a jolt throws her hand or how soon it's over. A few things are checked as it runs, and panic if they're wrong, such as that each line of the story has signs. A test reads them all.
+The proofs stop at the state of the ride. They don't cover the page or the picture, nor when a jolt throws her hand or how soon it's over. Nor do they show that each press, and each flip of the switch, reaches her exactly once. A few things are checked as it runs, and panic if they're wrong, such as that each line of the story has signs. A test reads them all.
 
 **Only tested:**
 
@@ -66,6 +66,7 @@ The proofs stop at the state of the ride. They don't cover the page or the pictu
 - That the dots, letters, faint positions and frame that are sent to the GPU are the line's, in their places, and that a letter pours only once. They're compared at every step of a ride that has jolts, two messages and a change of line, both guided and not.
 - That a touch finds the cell that's drawn under it. Every cell's corners are tried at every step of those rides, and real touches in three sizes of window. That she's there within a second is tested at her slowest, for each cell of a line of nine.
 - That the picture shows the dots, the markings and the print, and the captioned letter, dimmed ridges, ripples, comets, bus, people and town. The tests read a sample of each from its pixels.
+- That she reads at the speed that's set, and goes back to it after hurrying.
 - That the page steps the ride, passes on the sliders, the switch, the presses, the touches and the message, shows the caption, and names the character that a message is refused for.
 - That the keyboard reaches every control, and that nothing is covered or off the screen, in seven sizes of window. The caption is marked as a status, but no real screen reader has been tried.
 - That a hand that has been anchored for half a second is never thrown, that a loose one is back within two seconds of a pothole, and that she still gets on at her slowest on the worst road.
