@@ -30,3 +30,31 @@ README.md names each of these gaps, so they aren't counted as bugs.
 ### What's called proved
 
 In a scratch copy, I made her pace ignore the Reading slider and crawl to a touched cell, made each Next cell count twice, and made the caption always explain the line's first cell. The claims of the ride and the book were all still proved, so README.md now says that those three jobs are only tested.
+
+## 2027-01-08, a second look at the same code
+
+One more small bug in the layout, for people who use large text. I found no letter that was lost or misread, and no panic. The review above still stands.
+
+### What I tried
+
+- 13,527 random messages on the built page, guided a cell at a time. A decoder that I wrote for this read each back from the captions' dot numbers alone. All 292,963 cells matched the text and their captions' words. I also read about sixty awkward messages by hand.
+- The built page in plain Chromium: leaving and coming back, with and without its page cache, reloading, arrows with modifier keys, forced colors, the accessibility tree, and larger default fonts.
+- Forty queued messages, each text sent twice, on the worst road with a loose hand. All were read, in order. Also potholes at eighteen steady rhythms, which never built up.
+- Eight losses of the GPU in a row, four of them in a hidden tab, and the memory before and after. A touch on a scrolled page of 320 by 256, and a pinch.
+- Pictures of every printed mark, of a loose and an anchored hand on the worst road, and of the four stops that no test looks at.
+
+The GPU was drawn in software, and I had no real phone or screen reader. The decoder follows my own knowledge of braille, so no transcriber has checked the dots yet.
+
+### Bugs
+
+1. **With the browser's font set large, a message can't be seen as it's typed, and the sliders' labels run together.**
+   - Input: set Chromium's default font size to 24, which is its "Very large". Open the page in a window of 820 by 700, and type `Dear Oda` in the message field.
+   - Right answer: the message and the three labels can be read. SPEC.md has the visitor type a message and set the sliders, and a page about braille is likely to have visitors with low vision.
+   - What it did: the field is 31 pixels wide, and shows none of the text. "Road potholed", "Reading 30 wpm" and "Hand resting" are written over each other, so the speed can't be read. It's the same at widths of 761, 768 and 800. At 390 wide the field is fine, but "Hand" covers "wpm". With a font of 20, which is "Large", the field is 49 pixels wide in a window of 768, and the last two labels overlap.
+
+### For the owner to decide
+
+README.md allows both of these, so they aren't counted as bugs.
+
+1. **Pinching to enlarge the dots counts as two touches.** At 390 by 800, guide her over three cells of `abcdefgh`, and spread two fingers from the b and the f. The caption changes from the c to the f, and the d, e and f are printed. Should a pinch leave her where she is?
+2. **A passage of capitals runs out of a quotation to take in an ordinary "I".** `"GO HOME," I said` is embossed as `⠦⠠⠠⠠⠛⠕ ⠓⠕⠍⠑⠂⠴ ⠊⠠⠄ ⠎⠁⠊⠙`, so the passage opens inside the quotes and ends outside them. It reads back correctly, but I'd expect a transcriber to mark GO and HOME as words, and give the I its own indicator. The captions teach whichever is chosen.
