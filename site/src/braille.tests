@@ -62,6 +62,18 @@ test "a passage ends inside the marks that opened before it, and outside those t
   expect dots_of(`"A" B "C"`) == "⠦⠠⠠⠠⠁⠴ ⠃ ⠦⠉⠴⠠⠄"
 }
 
+test "a passage doesn't run out of a quote or a bracket to end on an ordinary I or A" {
+  expect dots_of(`"GO HOME," I said`) == "⠦⠠⠠⠛⠕ ⠠⠠⠓⠕⠍⠑⠂⠴ ⠠⠊ ⠎⠁⠊⠙"
+  expect dots_of(`"GO HOME NOW," I said`) == "⠦⠠⠠⠠⠛⠕ ⠓⠕⠍⠑ ⠝⠕⠺⠂⠠⠄⠴ ⠠⠊ ⠎⠁⠊⠙"
+  expect dots_of("(GO HOME) I said") == "⠐⠣⠠⠠⠛⠕ ⠠⠠⠓⠕⠍⠑⠐⠜ ⠠⠊ ⠎⠁⠊⠙"
+  expect dots_of(`"GO HOME." A man sang`) == "⠦⠠⠠⠛⠕ ⠠⠠⠓⠕⠍⠑⠲⠴ ⠠⠁ ⠍⠁⠝ ⠎⠁⠝⠛"
+}
+
+test "an I is still in a passage if more capitals follow, or if no quote or bracket has closed" {
+  expect dots_of(`"NO," I SAID`) == "⠦⠠⠠⠠⠝⠕⠂⠴ ⠊ ⠎⠁⠊⠙⠠⠄"
+  expect dots_of("I LOVE YOU, I said") == "⠠⠠⠠⠊ ⠇⠕⠧⠑ ⠽⠕⠥⠂ ⠊⠠⠄ ⠎⠁⠊⠙"
+}
+
 test "a number can't be mistaken for letters" {
   expect dots_of("4b 4k 4B") == "⠼⠙⠰⠃ ⠼⠙⠅ ⠼⠙⠠⠃"
   expect dots_of("ON THE 4B") == "⠠⠠⠠⠕⠝ ⠞⠓⠑ ⠼⠙⠰⠃⠠⠄"
@@ -170,6 +182,11 @@ test "single quotes have signs of their own, and apostrophes don't" {
   expect dots_of("'A B 'C''") == "⠠⠦⠠⠠⠠⠁ ⠃ ⠠⠦⠉⠠⠴⠠⠄⠠⠴"
   expect dots_of("I AM GOIN'") == "⠠⠠⠠⠊ ⠁⠍ ⠛⠕⠊⠝⠄⠠⠄"
   expect dots_of("a 'n' b") == "⠁ ⠄⠝⠄ ⠃"
+}
+
+test "a single mark before a two-digit number or a lone D is taken for an apostrophe" {
+  expect dots_of("'D-Day'") == "⠄⠠⠙⠤⠠⠙⠁⠽⠄"
+  expect sides_of("'20 minutes,' she said", '\'') == "||"
 }
 
 test "text with a character that has no sign is refused whole" {
