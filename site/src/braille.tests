@@ -175,6 +175,44 @@ test "single quotes come in whole pairs, whatever is typed" (pieces: List<Piece>
   expect sides.bytes.count(side => side == '<') == sides.bytes.count(side => side == '>')
 }
 
+// Ways to begin a word in capitals, and to end it.
+table Opening | text: Str {
+  bare        | ""
+  double      | `"`
+  single      | "'"
+  bracket     | "("
+  colon       | `:"`
+}
+
+table Ending | text: Str {
+  bare       | ""
+  double     | `"`
+  single     | "'"
+  bracket    | ")"
+  comma      | `,"`
+  inches     | ` 5"`
+  apart      | ` "`
+  stray      | ") A"
+}
+
+test "a lone I or A can end a passage, unless a quote or a bracket closes just before it" (
+  words: List<(Opening, Ending)>,
+) {
+  lead = words.map(((opening, ending)) => "{opening.text}GO{ending.text} ").join("")
+  (letter, trail) = each(("I", ""), ("I", " said'"), ("A", " 5 man"), ("I", `, too" GO ON`))
+  dots = dots_of("{lead}{letter}{trail}")
+  printed = (transcribe("{lead}{letter}{trail}") else []).filter(cell => cell.print is not none)
+  has_closed = printed.get(lead.size - 2) is some(mark) and (mark.dots == '⠴' or mark.print == ')')
+
+  // A small x is never in a passage, and a capital X always can be. No other cell has its dots.
+  own = if letter == "I" { "⠊" } else { "⠁" }
+  if has_closed {
+    expect dots == dots_of("{lead}x{trail}").replace("⠭", "⠠{own}")
+  } else {
+    expect dots == dots_of("{lead}X{trail}").replace("⠭", own)
+  }
+}
+
 test "single quotes have signs of their own, and apostrophes don't" {
   expect dots_of("say 'hi'") == "⠎⠁⠽ ⠠⠦⠓⠊⠠⠴"
   expect dots_of(`"a 'it's "b"'"`) == "⠦⠁ ⠠⠦⠊⠞⠄⠎ ⠦⠃⠴⠠⠴⠴"
