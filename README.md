@@ -23,7 +23,9 @@ What should a touch do on a cell that she hasn't read yet? The ticket has her li
 
 The braille is uncontracted Unified English Braille, with its indicators for capitals, numbers and grade 1. A message can have up to 200 English letters, digits, spaces and `. , ; : ! ? ' " - ( ) + = * @ & $ / # %`. Curly quotes, dashes, ellipses and runs of spaces are made plain. A message with any other character is refused whole, so that the dots never say something other than the text.
 
-Quotes may be nested. Which way one faces is judged from the print around it. Single marks are quotes where they pair up in just one way, not counting common words such as 'tis, and otherwise they're apostrophes. Those are guesses, and they're wrong for `'twere the dogs' dinner` or `"a 5" nail"`, though the dots still read back as the marks that were typed.
+Quotes may be nested. Which way one faces is judged from the print around it. Single marks are quotes where they pair up in just one way, not counting common words such as 'tis, and otherwise they're apostrophes. Those are guesses, and they're wrong for `'twere the dogs' dinner` or `"a 5" nail"`, though the dots still read back as the marks that were typed. Curly marks are guessed at in the same way, since keyboards curl those by guessing too. A single mark before a two-digit number or a lone letter such as D may be taken for an apostrophe, as in `‘20 minutes,’ she said` and `‘D-Day’`.
+
+Three or more words in capitals are marked as a passage. A lone I or A that follows a closing quote or bracket and a space is never a passage's last word, and the words before it are then marked as if it were a word in small letters. So in `"GO HOME," I said`, GO and HOME are marked as words, and the I as a letter. It's lone if its word has no other letter or digit, and an apostrophe or a mark for inches isn't a closing quote. The rule has a limit: `I LOVE YOU, I said` still takes in the second I.
 
 A message that comes while she's reading another waits its turn, and the page says how many are waiting.
 

@@ -166,8 +166,7 @@ fn Writer.begin_capitals(edit self, rest: [u8]) {
 
   claim print_of(@cells) == print_of(old @cells)
 
-  if @last is not 'a'..='z'
-      and passage_length(rest, is_in_single: @open_singles > 0) is some(length) {
+  if @last is not 'a'..='z' and @passage_length(rest) is some(length) {
     (@capitals, @after_passage) = (:passage, rest.size - length)
   } else if rest.first() is some('A'..='Z') {
     @capitals = :word
@@ -240,21 +239,29 @@ fn Writer.opens_quote(self, rest: [u8]) -> Bool {
   seems_to and quotes.spare_closings('"', rest) > @open_quotes
 }
 
-// Single marks are quotes only if they pair up in just one way. In any doubt they're apostrophes,
-// whose sign also serves for a single quote that has no direction.
 fn Writer.write_single(edit self, rest: [u8]) {
   proved require @is_ready_for('\'')
   claim @has_added('\'', old self, rest.first())
 
-  role = quotes.likely_role('\'', @last, rest)
+  role = @role_of_single(rest)
   match role {
-    :opening if quotes.spare_closings('\'', rest) - 1 == @open_singles => @open_singles += 1
-    :closing if @open_singles > 0 => @open_singles -= 1
-    else => return @write_symbol('\'', rest)
+    :opening => @open_singles += 1
+    :closing => @open_singles -= 1
+    :apostrophe => return @write_symbol('\'', rest)
   }
 
   put(edit @cells, signs.single_quote)
   @finish_quote('\'', opens: role == :opening)
+}
+
+// Single marks are quotes only if they pair up in just one way. In any doubt they're apostrophes,
+// whose sign also serves for a single quote that has no direction.
+fn Writer.role_of_single(self, rest: [u8]) -> quotes.Role {
+  match quotes.likely_role('\'', @last, rest) {
+    :opening if quotes.spare_closings('\'', rest) - 1 == @open_singles => :opening
+    :closing if @open_singles > 0 => :closing
+    else => :apostrophe
+  }
 }
 
 fn Writer.finish_quote(edit self, mark: u8, opens: Bool) {
@@ -294,25 +301,67 @@ fn put(edit cells: List<Cell>, dots: Dots, print: u8? = none) {
 
 // A passage is three or more words in capitals. Given the text after a word's first capital, this
 // returns how much of it belongs to the passage, if one starts there.
-fn passage_length(rest: [u8], is_in_single: Bool) -> Size? {
+fn Writer.passage_length(self, rest: [u8]) -> Size? {
   claim if result is some(size) {
     size == rest.size or rest.get(size) is some(' ' | ')' | '"' | '\'')
   }
 
-  var words = 0, length = 0, start = 0
+  var words = 0, words_within = 0, length = 0, start = 0
   for word in rest.split(' ') {
     invariant _rest.remaining() == if start > rest.size { [] } else { rest[start..].parts(' ') }
 
     if word.any(letter => letter is 'a'..='z') { break }
     if start == 0 or word.any(letter => letter is 'A'..='Z') {
-      (words, length) = (words + 1, start + word.size)
+      words += 1
+      if not @is_stray(word, rest, start) { (words_within, length) = (words, start + word.size) }
     }
 
     start += word.size + 1
   }
 
-  if words < 3 { return none }
-  find_outer_closing(rest[..length], is_in_single) else length
+  if words_within < 3 { return none }
+  find_outer_closing(rest[..length], is_in_single: @open_singles > 0) else length
+}
+
+// A lone I or A after a closing quote or bracket is likely an ordinary one, as in `"GO," I said`,
+// so it's never a passage's last word. `word` begins at `start` in `rest`.
+fn Writer.is_stray(self, word: [u8], rest: [u8], start: Size) -> Bool {
+  is_lone = word.first() is some('I' | 'A') and word.count(quotes.is_in_word) == 1
+  is_lone and start >= 2 and @will_close(rest, start - 2)
+}
+
+// Whether the mark at `at`, in the text after a capital, will be written as a closing quote or
+// bracket. It might instead be an apostrophe or stand for inches, as the quotes before it decide.
+fn Writer.will_close(self, rest: [u8], at: Size) -> Bool {
+  var ahead = Writer {
+    last: 'A',
+    open_quotes: @open_quotes,
+    open_singles: @open_singles,
+    is_at_word_start: false,
+  }
+
+  for k in 0..at { _ = ahead.pass_over(rest[k], rest[k + 1..]) }
+  rest[at] == ')' or ahead.pass_over(rest[at], rest[at + 1..]) == :closing
+}
+
+// Keeps track of quotes as `write` does, but writes nothing. Returns which way a quote faces.
+fn Writer.pass_over(edit self, character: u8, rest: [u8]) -> quotes.Role? {
+  role: quotes.Role? = match character {
+    '\'' => @role_of_single(rest)
+    '"' if @opens_quote(rest) => :opening
+    '"' if @open_quotes > 0 => :closing
+    else => none
+  }
+
+  edit open = if character == '"' { @open_quotes } else { @open_singles }
+  if role == :opening { open += 1 }
+  if role == :closing { open -= 1 }
+  if role != :apostrophe {
+    @is_at_word_start = role == :opening or character is ' ' | '-' | '('
+  }
+
+  @last = character
+  role
 }
 
 // A quote or a bracket that opened before a passage closes after it. This finds the first such mark
