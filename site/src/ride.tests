@@ -187,6 +187,41 @@ test "after hurrying to a cell, she takes the next at her reading speed" {
   expect ride.book.reader().finger == 3500
 }
 
+// She has read the a, and is a tenth of a second into hurrying to the f.
+fn hurrying_to_f() -> Ride {
+  var ride = guided_over("abcdefgh", 1, slow_and_steady)
+  ride.point_at(5)
+  run_for(edit ride, 6, slow_and_steady)
+  ride
+}
+
+test "a press that comes while she hurries counts from the touched cell" {
+  var ride = hurrying_to_f()
+  (backs, nexts, caption, printed) = each(
+    (1, 0, "Dots 1-5: letter e", "abcdef"),
+    (2, 0, "Dots 1-4-5: letter d", "abcdef"),
+    (0, 1, "Dots 1-2-4-5: letter g", "abcdefg"),
+  )
+
+  for _ in 0..backs { ride.go_back() }
+  for _ in 0..nexts { ride.ask_next() }
+  run_for(edit ride, 300, slow_and_steady)
+  expect ride.book.caption() == caption and ride.book.reader().printed == printed
+}
+
+test "switched off while she hurries, she gets there in time, and reads on at her speed" {
+  var ride = hurrying_to_f()
+  ride.set_guided(false)
+  run_for(edit ride, 54, slow_and_steady)
+  expect ride.book.reader().printed == "abcdef"
+
+  // She got there 20 steps after the touch, and a cell takes 50.
+  for (steps, printed) in [(9, "abcdef"), (1, "abcdefg"), (49, "abcdefg"), (1, "abcdefgh")] {
+    run_for(edit ride, steps, slow_and_steady)
+    expect ride.book.reader().printed == printed
+  }
+}
+
 test "switching off or going back ends her hurry" {
   var ride = guided_over("abcdef", 0, slow_and_steady)
   ride.point_at(5)
