@@ -48,6 +48,8 @@ pub type Book {
   claim every pub method { @follows(old self) }
   // Nor does it lose a letter that someone has written to her.
   claim every pub method { @keeps_messages(old self) }
+  // Nor a touch, unless it's another touch.
+  claim every pub method except [go_to] { @keeps_touch(old self) }
 
 pub fn Book.new() -> Book {
   claim result.story_read() == "" and not result.is_on_message() and result.waiting.is_empty()
@@ -324,6 +326,14 @@ pub spec fn Book.obeys(self, before: Book) -> Bool {
 pub spec fn Book.bound_for(self) -> Int? {
   index = @reader().current + @asked - 1
   if @takes_presses() and 0 <= index < @reader().cells.size { index } else { none }
+}
+
+// If she was hurrying to a cell, she has just got there or is still hurrying to that same one. Only
+// a message that breaks off the story calls her away.
+pub spec fn Book.keeps_touch(self, before: Book) -> Bool {
+  before.hurried == 0
+    or before.is_interrupted()
+    or @reader().crossed + @hurried == before.reader().crossed + before.hurried
 }
 
 // Each letter that was unread is still there, in its order, unless she has just read it.

@@ -211,6 +211,40 @@ test "a message that breaks off the story overrides a touch, before it or after 
   expect settle(edit book) == "" and book.is_on_message() and not book.is_hurried()
 }
 
+type Control = next | back | switch
+
+fn use(edit book: Book, control: Control) {
+  match control {
+    :next => book.ask_next()
+    :back => book.go_back()
+    :switch => book.set_guided(not book.is_guided)
+  }
+}
+
+// Each control may be used after a step of its own, for as long as she isn't there yet.
+test "whatever is pressed while she hurries, she goes on as if it came just after she got there" (
+  presses: List<(Control, Bool)>,
+) {
+  index = each(0, 2, 3)
+  var hasty = guided_to("abcd")
+  hasty.go_to(index)
+  var patient = copy hasty
+  while patient.reader().crossed <= index { _ = patient.step(130) }
+  for (control, waits) in presses {
+    if waits and hasty.reader().finger + 130 < (index + 1) * 1000 { _ = hasty.step(130) }
+    use(edit hasty, control)
+    use(edit patient, control)
+  }
+
+  for _ in 0..50 {
+    if hasty.reader().crossed <= index { _ = hasty.step(130) }
+  }
+
+  expect hasty.reader().crossed == index + 1 and hasty.is_guided == patient.is_guided
+  expect settle(edit hasty) == settle(edit patient)
+  expect hasty.reader().printed == patient.reader().printed and hasty.caption() == patient.caption()
+}
+
 // The ticket's rules, with no time in them. A message is known by its size, and `read` and
 // `story_read` count cells.
 data Model {
