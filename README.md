@@ -15,10 +15,6 @@ It's written in Stet, and needs a browser that has WebGPU. Without that, or to a
     stet prove
     stet test     # takes a few minutes, since it draws in software
 
-## A question for the owner
-
-What should a touch do on a cell that she hasn't read yet? The ticket has her lift straight to any cell without a ripple, but SPEC.md says that she skips no letter, and that one appears only once she has crossed its whole cell. SPEC.md's rules are kept, so she hurries over the unread cells, and they ripple.
-
 ## Its rules
 
 The braille is uncontracted Unified English Braille, with its indicators for capitals, numbers and grade 1. A message can have up to 200 English letters, digits, spaces and `. , ; : ! ? ' " - ( ) + = * @ & $ / # %`. Curly quotes, dashes, ellipses and runs of spaces are made plain. A message with any other character is refused whole, so that the dots never say something other than the text.
@@ -36,7 +32,8 @@ The switch is off at first. Once it's on, she goes to the near edge of her cell 
 - **Next cell,** or the right arrow, glides her over one cell. Quick presses add up as far as the line's end, and one that's made once she's there turns to the line that's due.
 - **Back a cell,** or the left arrow, drops the presses that she hasn't carried out, and lifts her finger to the cell before the one that she's on. It stops at the line's start. Print stays, and a cell that's crossed again ripples but prints nothing.
 - **A touch or a click on a cell** drops the presses that she hasn't carried out, and lifts her finger to that cell's far edge, without a ripple. Unless a jolt holds her up, she's there within a second, at any reading speed. It hits no pothole, never turns the line, and does nothing while a line slides or once a message has broken off the story.
-- **If she hasn't read that cell yet,** she lifts her finger only as far as she has read, and hurries over the rest within the same second. Each of those cells ripples and prints, since lifting over them would skip their letters, or print ones that she hadn't crossed. Until she's there, the buttons and the switch treat them as presses that she hasn't carried out.
+- **If she hasn't read that cell yet,** she lifts her finger only as far as she has read, and hurries over the rest within the same second. Each of those cells ripples and prints, since lifting over them would skip their letters, or print ones that she hadn't crossed.
+- **A press or the switch doesn't stop her hurrying.** She finishes, and ends up as if it had come just after she got there. So Back a cell counts from the touched cell, and if that's the line's last, Next cell turns the line. The switch itself changes at once, and so do the buttons, the caption and the markings. Another touch takes over at once, and so does a message that breaks off the story.
 - **A cell can be touched** if it shows, however faintly, and that goes for spaces and indicators too. It covers what its frame would enclose, wherever a jolt or a slide has put it, and not its streaks. Any other touch in the picture hits a pothole, as does every touch while the switch is off or there's no WebGPU.
 - The message field and the sliders keep the arrows for themselves. Presses do nothing while a line slides.
 - **A jolt** neither loses a press nor adds one, and she finds the cell that she was on. It doesn't change which cell a touch has sent her to.

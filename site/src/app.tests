@@ -690,6 +690,32 @@ test "a touch on a cell that she hasn't read takes her there too, and no letter 
   expect ask_about(tab, 6.5) == "Dots 1-4-5: digit 4" and transcript(tab) == "Bus 4"
 }
 
+// She has read the a, and is a tenth of a second into hurrying to the f.
+fn hurrying_to_f() -> BrowserTab {
+  tab = open_with_gpu()
+  guide_over(tab, "abcdefgh", 1)
+  click_at(tab, 4.5 * 8.6, 0.0)
+  wait(100ms)
+  tab
+}
+
+test "Back a cell, just after a touch, counts from the touched cell" {
+  set_time_limit(600s)
+  tab = hurrying_to_f()
+  tab.click("Back a cell")
+  wait(1s)
+  expect caption_of(tab) == "Dots 1-5: letter e" and transcript(tab) == "abcdef"
+}
+
+test "the switch goes off at once just after a touch, and she still gets there" {
+  set_time_limit(600s)
+  tab = hurrying_to_f()
+  tab.click("Guide her hand")
+  expect not tab.is_checked("Guide her hand") and caption_of(tab) == ""
+  wait(900ms)
+  expect transcript(tab) == "abcdef"
+}
+
 // Only a pothole keeps a loose hand from crossing its next cell in under a second.
 fn is_held_up(tab: BrowserTab) -> Bool {
   before = transcript(tab)

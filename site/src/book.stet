@@ -16,9 +16,9 @@ const rest_steps = 80
 type Stage = arriving(Int) | reading | resting(Int) | leaving(Int)
 
 // The story keeps its own Reader while she reads a message, so she doesn't lose her place in it.
-// `waiting` has the messages that she has yet to turn to, oldest first. `asked` counts the
-// presses of Next cell that she has yet to carry out. A touch on an unread cell is a press for each
-// unread one up to it, and those are the first `hurried` of them.
+// `waiting` has the messages that she has yet to turn to, oldest first. What she has yet to carry
+// out comes in this order: she hurries over `hurried` unread cells to one that was touched, goes
+// back by `backs` cells, and then answers `asked` presses of Next cell.
 pub type Book {
   story_line: Int = 0,
   in_story: Reader,
@@ -26,8 +26,9 @@ pub type Book {
   pub readonly waiting: List<Message> = [],
   stage: Stage = :reading,
   pub readonly is_guided: Bool = false,
-  asked: Size = 0,
   hurried: Size = 0,
+  backs: Size = 0,
+  asked: Size = 0,
 }
   claim 0 <= @story_line < story.lines.size and @in_story.text == story.lines[@story_line]
   // A line is only put away once she has finished it, unless it's the story's and a message waits.
@@ -39,9 +40,14 @@ pub type Book {
   }
   // Presses add up only to the line's end. There, a single one turns the line.
   claim @asked <= max(@cells_ahead(), 1) and (@asked == 0 or (@is_guided and @stage == :reading))
-  claim @hurried <= min(@asked, @cells_ahead())
+  // She hurries only over unread cells of this line, and only then does going back have to wait.
+  claim if @hurried > 0 {
+    @stage == :reading and @reader().current == @reader().crossed
+  }
+  claim @backs <= @reader().current + @hurried <= @reader().cells.size
+  claim @hurried > 0 or @backs == 0
   // She waits at the near edge of her cell, or is on her way there.
-  claim if @is_guided and @asked == 0 and @stage is not :leaving(_) {
+  claim if @awaits_press() and @stage is not :leaving(_) {
     @reader().is_lost or @reader().finger == @reader().place()
   }
   // Nothing that's done to the book skips or doubles a letter.
@@ -93,15 +99,16 @@ pub fn Book.caption(self) -> Text {
 
 pub fn Book.set_guided(edit self, is_on: Bool) {
   claim @is_guided == is_on and @asked == 0 and @slide() == old @slide()
-  claim @reader().current == old @reader().current
-  claim is_on or @reader() == old @reader()
+  claim @reader().current == old @reader().current and @landing() == old @landing()
+  claim if not is_on or old @is_hurried() { @reader() == old @reader() }
 
-  if is_on {
+  // A hurry ends at a cell's edge anyway.
+  if is_on and not @is_hurried() {
     @skid(0)
     if @stage is :resting(_) { @stage = :reading }
   }
 
-  (@is_guided, @asked, @hurried) = (is_on, 0, 0)
+  (@is_guided, @asked) = (is_on, 0)
 }
 
 pub fn Book.ask_next(edit self) {
@@ -117,14 +124,21 @@ pub fn Book.ask_next(edit self) {
 
 pub fn Book.go_back(edit self) {
   claim if old @takes_presses() {
-    @asked == 0 and @reader().current == max(old @reader().current - 1, 0)
+    @asked == 0 and @landing() == max(old @landing() - 1, 0)
   } else {
     self == old self
   }
 
   if not @takes_presses() { return }
-  (@asked, @hurried) = (0, 0)
-  if edit @in_message is some(message) { message.go_back() } else { @in_story.go_back() }
+  if @is_hurried() {
+    if @landing() > 0 { @backs += 1 }
+  } else if edit @in_message is some(message) {
+    message.go_back()
+  } else {
+    @in_story.go_back()
+  }
+
+  @asked = 0
 }
 
 // Sends her to the far edge of a cell. She lifts her finger over those that she has read, but has
@@ -133,31 +147,23 @@ pub fn Book.go_to(edit self, index: Size) {
   require index < @reader().cells.size
   claim if old @takes_presses() { @bound_for() == index } else { self == old self }
   claim if old @takes_presses() {
-    @asked == @hurried and @hurried == max(index + 1 - @reader().crossed, 0)
+    @asked == 0 and @backs == 0 and @hurried == max(index + 1 - @reader().crossed, 0)
   }
 
   // The touch itself prints nothing, and doesn't make the line jump.
   claim @reader().printed == old @reader().printed and @reader().finger == old @reader().finger
 
   if not @takes_presses() { return }
-  landing = min(index + 1, @reader().crossed)
-  unread = index + 1 - landing
-  is_on_her_way = unread > 0 and @reader().current == landing
-  (@asked, @hurried) = (unread, unread)
+  start = min(index + 1, @reader().crossed)
+  unread = index + 1 - start
+  is_on_her_way = unread > 0 and @reader().current == start
+  (@hurried, @backs, @asked) = (unread, 0, 0)
   if is_on_her_way { return }
-  if edit @in_message is some(message) {
-    message.lift_to(landing)
-  } else {
-    @in_story.lift_to(landing)
-  }
+  if edit @in_message is some(message) { message.lift_to(start) } else { @in_story.lift_to(start) }
 }
 
 // She has unread cells to cross on her way to one that was touched.
-pub fn Book.is_hurried(self) -> Bool {
-  claim if result { @is_guided and @asked > 0 }
-
-  @hurried > 0
-}
+pub fn Book.is_hurried(self) -> Bool { @hurried > 0 }
 
 // She breaks off the story for a message, but finishes any earlier ones first.
 pub fn Book.hand_over(edit self, take message: Message) {
@@ -202,7 +208,7 @@ pub fn Book.step(edit self, pace: Pace) -> Cell? {
   match @stage {
     :arriving(steps) => @stage = if steps < slide_steps { :arriving(steps + 1) } else { :reading }
     :reading | :resting(_) if @is_interrupted() or @asked > 0 => {
-      (@stage, @asked, @hurried) = (:leaving(0), 0, 0)
+      (@stage, @hurried, @backs, @asked) = (:leaving(0), 0, 0, 0)
     }
     :reading => if not @is_guided { @stage = :resting(0) }
     :resting(steps) => @stage = if steps < rest_steps { :resting(steps + 1) } else { :leaving(0) }
@@ -225,29 +231,34 @@ pub fn Book.takes_presses(self) -> Bool {
   @is_guided and @stage == :reading and not @is_interrupted()
 }
 
-fn Book.awaits_press(self) -> Bool { @is_guided and @asked == 0 }
+fn Book.awaits_press(self) -> Bool { @is_guided and @asked == 0 and @hurried == 0 }
 
-fn Book.cells_ahead(self) -> Int { @reader().cells.size - @reader().current }
+// The cell that she'll be on once any hurry is over. Presses count from there.
+fn Book.landing(self) -> Int { @reader().current + @hurried - @backs }
+
+fn Book.cells_ahead(self) -> Int { @reader().cells.size - @landing() }
 
 fn Book.is_interrupted(self) -> Bool { not @is_on_message() and not @waiting.is_empty() }
 
-// Each cell uses up a press, and she stops right at the far edge of the last that was asked for.
+// She stops right at the far edge of a touched cell, and of the last that was asked for.
 fn Book.move_finger(edit self, pace: Pace) -> Cell? {
   proved require @is_reading() or @reader().is_lost
 
-  stride = if @asked == 1 and not @reader().is_lost {
+  (landing, cells_to_go) = (@landing(), if @hurried > 0 { @hurried } else { @asked })
+  stride = if cells_to_go == 1 and not @reader().is_lost {
     min(pace, @reader().place() + cell_width - @reader().finger)
   } else {
     pace
   }
 
-  cell = if edit @in_message is some(message) {
-    message.step(stride)
-  } else {
-    @in_story.step(stride)
+  edit reader = if edit @in_message is some(message) { message } else { @in_story }
+  cell = try reader.step(stride)
+  if @hurried > 0 { @hurried -= 1 } else if @is_guided { @asked -= 1 }
+  if @hurried == 0 and @backs > 0 {
+    reader.lift_to(landing)
+    @backs = 0
   }
 
-  if @is_guided and cell is not none { (@asked, @hurried) = (@asked - 1, max(@hurried - 1, 0)) }
   cell
 }
 
@@ -288,7 +299,7 @@ spec fn Book.is_due_after(self, before: Book) -> Bool {
 }
 
 // She's never held up: a pause runs out, a lost finger comes back, and otherwise she glides on,
-// as far as she has been asked to if she's guided.
+// as far as a cell that was touched, or as she has been asked to if she's guided.
 pub spec fn Book.gets_on_from(self, before: Book, pace: Int) -> Bool {
   (was, now) = (before.reader(), @reader())
   if before.pause() > 0 and @pause() != before.pause() - 1 { return false }
@@ -296,6 +307,10 @@ pub spec fn Book.gets_on_from(self, before: Book, pace: Int) -> Bool {
   place = was.current * cell_width
   if not was.is_lost {
     if before.pause() > 0 { return now.finger == was.finger }
+    if before.hurried > 0 {
+      return now.finger == min(was.finger + pace, place + before.hurried * cell_width)
+    }
+
     if not before.is_guided { return now.finger == was.finger + pace }
     return now.finger == min(was.finger + pace, place + before.asked * cell_width)
   }
@@ -308,10 +323,14 @@ pub spec fn Book.gets_on_from(self, before: Book, pace: Int) -> Bool {
 }
 
 // While she's guided, each cell that she crosses and each line that she leaves uses up one press.
-// No press is added, and none is lost unless a message breaks off the story. She hurries only as
-// far as the cell that was touched.
+// No press is added, and none is lost unless a message breaks off the story. While she hurries to
+// a touched cell, the presses wait.
 pub spec fn Book.obeys(self, before: Book) -> Bool {
   if @is_guided != before.is_guided { return false }
+  if before.hurried > 0 and not before.is_interrupted() {
+    return @landing() == before.landing() and @asked == before.asked
+  }
+
   if not @is_guided or @has_turned(before) { return @asked == before.asked }
   moved = @reader().current - before.reader().current
   if @stage is :leaving(_) and before.stage is not :leaving(_) {
@@ -319,21 +338,21 @@ pub spec fn Book.obeys(self, before: Book) -> Bool {
     return moved == 0 and @asked == 0 and (was_asked_to or before.is_interrupted())
   }
 
-  0 <= moved <= 1 and @asked == before.asked - moved and @hurried == max(before.hurried - moved, 0)
+  0 <= moved <= 1 and @asked == before.asked - moved
 }
 
 // The cell at whose far edge she'll come to rest, if she's guided and isn't leaving this line.
 pub spec fn Book.bound_for(self) -> Int? {
-  index = @reader().current + @asked - 1
+  index = @landing() + @asked - 1
   if @takes_presses() and 0 <= index < @reader().cells.size { index } else { none }
 }
 
 // If she was hurrying to a cell, she has just got there or is still hurrying to that same one. Only
-// a message that breaks off the story calls her away.
+// a message that breaks off the story calls her away. If she wasn't hurrying, she still isn't.
 pub spec fn Book.keeps_touch(self, before: Book) -> Bool {
-  before.hurried == 0
-    or before.is_interrupted()
-    or @reader().crossed + @hurried == before.reader().crossed + before.hurried
+  if before.hurried == 0 { return @hurried == 0 }
+  if before.is_interrupted() and @hurried == 0 { return true }
+  @reader().crossed + @hurried == before.reader().crossed + before.hurried
 }
 
 // Each letter that was unread is still there, in its order, unless she has just read it.
@@ -352,8 +371,13 @@ spec fn Book.has_turned(self, before: Book) -> Bool {
 }
 
 pub spec fn Book.crossed_since(self, before: Book) -> Cell? {
-  if @has_turned(before) or @reader().current <= before.reader().current { return none }
-  before.reader().cells.get(before.reader().current)
+  // She may lift her finger back as soon as she has crossed a touched cell.
+  (was, now) = (before.reader(), @reader())
+  if @has_turned(before) or (now.current <= was.current and now.crossed == was.crossed) {
+    return none
+  }
+
+  was.cells.get(was.current)
 }
 
 // A cell only gives its letter the first time that she crosses it.

@@ -206,6 +206,7 @@ test "a message that breaks off the story overrides a touch, before it or after 
   var book = Book()
   book.set_guided(true)
   if each(false, true) { book.go_to(3) }
+  if each(false, true) { book.go_back() }
   book.hand_over(message("hi"))
   book.go_to(4)
   expect settle(edit book) == "" and book.is_on_message() and not book.is_hurried()
@@ -246,10 +247,11 @@ test "whatever is pressed while she hurries, she goes on as if it came just afte
 }
 
 // The ticket's rules, with no time in them. A message is known by its size, and `read` and
-// `story_read` count cells.
+// `story_read` count cells. She'll have read at least `touched` once she has finished hurrying.
 data Model {
   at: Int = 0,
   read: Int = 0,
+  touched: Int = 0,
   presses: Int = 0,
   story_line: Int = 0,
   story_read: Int = 0,
@@ -263,7 +265,9 @@ fn Model.line(self) -> Reader {
 
 fn Model.settle(edit self) {
   size = @line().cells.size
-  if (@message is none and not @queue.is_empty()) or (@at == size and @presses > 0) {
+  is_broken_off = @message is none and not @queue.is_empty()
+  if not is_broken_off { @read = max(@read, @touched) }
+  if is_broken_off or (@at == size and @presses > 0) {
     if @message is none {
       if @read == size { @story_line = (@story_line + 1) % story.lines.size }
       @story_read = @read % size
@@ -277,7 +281,7 @@ fn Model.settle(edit self) {
     @read = max(@read, @at)
   }
 
-  @presses = 0
+  (@touched, @presses) = (0, 0)
 }
 
 type Few = Int where 1 <= it <= 4
@@ -305,8 +309,7 @@ test "whatever is done at once, she comes to rest where the ticket's rules put h
       :touch(number) => {
         index = number % model.line().cells.size
         book.go_to(index)
-        model.at = min(index + 1, model.read)
-        model.presses = index + 1 - model.at
+        (model.at, model.touched, model.presses) = (index + 1, index + 1, 0)
       }
       :jolt(distance) => book.skid(distance)
       :write(size) => {

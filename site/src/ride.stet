@@ -72,6 +72,8 @@ pub type Ride {
   claim every method { @book.follows(old @book) and @book.keeps_messages(old @book) }
   // While she's guided, she only goes where the switch, the two buttons and the pointer send her.
   claim every pub method except [set_guided, ask_next, go_back, point_at] { @book.obeys(old @book) }
+  // No jolt, press or flip of the switch calls her away from a cell that was touched.
+  claim every pub method except [point_at] { @book.keeps_touch(old @book) }
 
 // The ride is already under way, so that the first picture has a whole exposure.
 pub fn Ride.new(settings: Settings) -> Ride {

@@ -222,13 +222,15 @@ test "switched off while she hurries, she gets there in time, and reads on at he
   }
 }
 
-test "switching off or going back ends her hurry" {
-  var ride = guided_over("abcdef", 0, slow_and_steady)
-  ride.point_at(5)
-  if each(false, true) { ride.set_guided(false) } else { ride.go_back() }
+test "another touch takes over at once, and drops the presses that were waiting" {
+  var ride = hurrying_to_f()
+  for _ in 0..2 { ride.go_back() }
   ride.ask_next()
-  run_for(edit ride, 25, slow_and_steady)
-  expect 480 <= ride.book.reader().finger <= 500
+  (index, caption, printed) =
+    each((0, "Dot 1: letter a", "ab"), (3, "Dots 1-4-5: letter d", "abcd"))
+  ride.point_at(index)
+  run_for(edit ride, 300, slow_and_steady)
+  expect ride.book.caption() == caption and ride.book.reader().printed == printed
 }
 
 test "a touch drops her presses, and switched off she reads on from its cell" {
