@@ -655,15 +655,30 @@ test "a touch on a cell frames and explains it, with no pothole, and she goes on
   expect transcript(tab) == "Bus 42a" and caption_of(tab) == "Dot 1: letter a"
 }
 
-test "a finger just inside a cell's edge is on that cell, in any window, with or without a refusal" {
-  set_time_limit(600s)
-  (width, height, pixel_ratio) = each((1280, 760, 1.0), (390, 800, 3.0))
+fn open_touch_screen(width: Int, height: Int, pixel_ratio: F64 = 1.0) -> BrowserTab {
   tab = open_blank_tab()
   tab.add_gpu()
   tab.add_touch_screen()
   tab.resize(width, height, pixel_ratio: pixel_ratio)
   tab.set_gpu_drawing(false)
   tab.visit("/")
+  tab
+}
+
+fn finger_down_at(tab: BrowserTab, x: F64, y: F64, finger: Int = 1) {
+  (across, down) = pixel_of(tab, x, y)
+  tab.finger_down(css("canvas"), across, down, finger: finger)
+}
+
+fn finger_move_to(tab: BrowserTab, x: F64, y: F64, finger: Int = 1) {
+  (across, down) = pixel_of(tab, x, y)
+  tab.finger_move(css("canvas"), across, down, finger: finger)
+}
+
+test "a finger just inside a cell's edge is on that cell, in any window, with or without a refusal" {
+  set_time_limit(600s)
+  (width, height, pixel_ratio) = each((1280, 760, 1.0), (390, 800, 3.0))
+  tab = open_touch_screen(width, height, pixel_ratio: pixel_ratio)
   guide_over(tab, "OKs $5", 12)
   if each(false, true) {
     hand_over(tab, "€")
@@ -675,8 +690,7 @@ test "a finger just inside a cell's edge is on that cell, in any window, with or
     (-3.05, "Dot 4: first half of a sign"),
     (-3.95, "Dot 3: capital terminator, 2 of 2"),
   ] {
-    (across, down) = pixel_of(tab, cells * 8.6, 5.3)
-    tab.finger_down(css("canvas"), across, down)
+    finger_down_at(tab, cells * 8.6, 5.3)
     tab.finger_up()
     wait(1s)
     expect caption_of(tab) == expected
@@ -760,6 +774,48 @@ test "a touch on a cell hits a pothole only if the switch is off or there's no G
   wait(50ms)
   click_at(tab, -4.3, 0.0)
   expect is_held_up(tab) == (lack != :nothing)
+}
+
+// Puts one finger at `left` and then another at `right`, spreads them, and lifts them.
+fn pinch(tab: BrowserTab, left: F64, right: F64, y: F64) {
+  finger_down_at(tab, left, y)
+  wait(100ms)
+  finger_down_at(tab, right, y, finger: 2)
+  finger_move_to(tab, left - 15.0, y)
+  finger_move_to(tab, right + 15.0, y, finger: 2)
+  for finger in [1, 2] { tab.finger_up(finger: finger) }
+}
+
+test "a pinch or a drag from the b to the f leaves her at the c, and a tap takes her to the b" {
+  set_time_limit(600s)
+  tab = open_touch_screen(390, 800)
+  guide_over(tab, "abcdefgh", 3)
+  (b, f) = (-1.5 * 8.6, 2.5 * 8.6)
+  pinch(tab, b, f, 0.0)
+  wait(1s)
+  expect caption_of(tab) == "Dots 1-4: letter c" and transcript(tab) == "abc"
+
+  finger_down_at(tab, b, 0.0)
+  finger_move_to(tab, f, 0.0)
+  tab.finger_up()
+  wait(1s)
+  expect caption_of(tab) == "Dots 1-4: letter c" and transcript(tab) == "abc"
+
+  finger_down_at(tab, b, 0.0)
+  tab.finger_up()
+  expect caption_of(tab) == "Dots 1-2: letter b"
+}
+
+test "a pinch on the bus hits no pothole, and a tap does" {
+  set_time_limit(600s)
+  tab = open_touch_screen(390, 800)
+  guide_over(tab, "abcdefgh", 1, anchor: 0)
+  tab.click("Guide her hand")
+  pinch(tab, -15.0, 15.0, -40.0)
+  expect not is_held_up(tab)
+  finger_down_at(tab, 0.0, -40.0)
+  tab.finger_up()
+  expect is_held_up(tab)
 }
 
 // Counts the samples along this height of her finger that have a ridge's full, rosy light.
