@@ -818,6 +818,43 @@ test "a pinch on the bus hits no pothole, and a tap does" {
   expect is_held_up(tab)
 }
 
+type Slide = still | away | away_and_back
+type Release = in_order | in_reverse | cut_off
+
+// Without WebGPU every touch that counts hits a pothole, so that's the one thing to look for.
+test "only one finger that lifts where it landed changes the ride, wherever a second one lands" {
+  set_time_limit(600s)
+  tab = open_blank_tab()
+  tab.add_touch_screen()
+  tab.resize(390, 800)
+  tab.visit("/")
+  guide_over(tab, "a".repeat(40), 1, anchor: 0)
+  tab.set_frame_rate(20)
+  second: Text? = each(none, ".scene", ".controls")
+  fingers: List<Int> = if second is none { [1] } else { [1, 2] }
+  for slide in Slide.all {
+    for release in Release.all {
+      tab.finger_down(css(".scene"), 150.0, 400.0)
+      if second is some(target) { tab.finger_down(css(target), 200.0, 3.0, finger: 2) }
+      if slide != :still { tab.finger_move(css(".scene"), 100.0, 450.0) }
+      if slide == :away_and_back { tab.finger_move(css(".scene"), 150.0, 400.0) }
+      match release {
+        :in_order => for finger in fingers { tab.finger_up(finger: finger) }
+        :in_reverse => for finger in reverse fingers { tab.finger_up(finger: finger) }
+        :cut_off => tab.cancel_touch()
+      }
+
+      is_tap = second is none and slide == :still and release != :cut_off
+      expect is_held_up(tab) == is_tap
+      if is_tap { wait(4s) }
+    }
+  }
+
+  // None of that has left a finger counted as down.
+  tab.tap(css(".scene"))
+  expect is_held_up(tab)
+}
+
 // Counts the samples along this height of her finger that have a ridge's full, rosy light.
 fn ridges_at(tab: BrowserTab, y: F64) -> Int {
   colors_along(tab, (-4.0, y), (12.0, y)).count(seen => seen.r > seen.g + 40)
