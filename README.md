@@ -25,6 +25,8 @@ Three or more words in capitals are marked as a passage. A lone I or A that foll
 
 A message that comes while she's reading another waits its turn, and the page says how many are waiting.
 
+A mouse touches the picture as its button goes down. A finger or a pen does so as it lifts, and only if it was a tap: it stayed where it landed, and no other finger was on the page meanwhile. A pinch or a drag only zooms or pans as the browser does, and never changes the ride. A tap asks about the cell that it landed on, even if the line has moved since, and does nothing if that line has slid away.
+
 ### While her hand is guided
 
 The switch is off at first. Once it's on, she goes to the near edge of her cell and waits, even at a line's end. A sliding line finishes its change first. Switched off, she forgets any presses, and reads on from where her finger is.
@@ -88,4 +90,4 @@ It's all in site/src.
 | The drawings | outlines, sketch, colors, bus, passengers, woman, buildings, town |
 | The page | app, controls |
 
-The controls are the browser's own, with Stet's look, and the arrow keys go through Stet's shortcuts. Stet's toasts aren't used for a refused message, since the reason should stay by the field until the message is mended.
+The controls are the browser's own, with Stet's look, and the arrow keys go through Stet's shortcuts. Stet's toasts aren't used for a refused message, since the reason should stay by the field until the message is mended. Stet's gestures tell a tap from a pinch or a drag. Its zoomable isn't used, since zooming is left to the browser.

@@ -6,6 +6,7 @@ main { display: grid; grid-template: minmax(10rem, 1fr) auto / minmax(0, 1fr); h
 b { font-weight: 500; color: #f5c783; }
 
 .scene { position: relative; }
+.picture { position: absolute; inset: 0; }
 canvas { position: absolute; inset: 0; width: 100%; height: 100%; cursor: pointer; touch-action: manipulation; }
 .no-gpu { position: absolute; inset: 3rem 1rem; display: grid; align-content: safe center; overflow-y: auto; overflow-wrap: anywhere; text-align: center; }
 #waiting { position: absolute; top: 1rem; left: 1.5rem; margin: 0; pointer-events: none; }

@@ -2,7 +2,8 @@
 import browser
 import gpu
 import graphics
-import shading { Vec2, vec2 }
+import shading { vec2 }
+import extra/gestures
 import widgets/shortcuts
 import ./controls { Guide, MessageForm, Press, Sliders }
 import ./markings
@@ -13,11 +14,16 @@ import ./sway { step_seconds }
 // A hidden tab gets no frames, so no more than this many seconds are made up at once.
 const longest_gap = 0.26
 
+// Where a finger came down in the picture: on this cell of the ride's `line`, or on none.
+data Landing { cell: Size?, line: Int }
+
 var screen: HTMLCanvasElement? = none
 var has_gpu: Bool? = none
 var settings = first_settings()
 var journey = Ride(first_settings())
 var keys = shortcuts.Listener()
+var pointers = gestures.Pointers()
+var landing: Landing? = none
 live progress = @journey.progress()
 live printed = @journey.book.reader().printed.utf8_lossy()
 live waiting = if @journey.book.is_on_message() { @journey.book.waiting.size } else { 0 }
@@ -75,11 +81,40 @@ fn pass_on(press: Press) {
   }
 }
 
-// Without a GPU, there's no cell to see, and so none to touch.
-fn touch_picture(offset: Vec2, size: Vec2) {
-  place = picture.place_at(offset, size)
+// A pen pans the page as a finger does.
+fn is_finger(event: PointerEvent) -> Bool { event.touch or event.pen }
+
+// A mouse acts at once. A finger may be starting a pinch or a drag, so it waits until it lifts.
+fn touch_picture(event: PointerEvent) {
+  place =
+    picture.place_at(vec2(F32(event.x), F32(event.y)), vec2(F32(event.width), F32(event.height)))
+
+  // Without a GPU, there's no cell to see, and so none to touch.
   cell = if @has_gpu == true { markings.cell_at(@journey, place) } else { none }
-  @journey.point_at(cell)
+  if is_finger(event) {
+    @landing = Landing { cell, line: @journey.line }
+  } else {
+    @journey.point_at(cell)
+  }
+}
+
+fn press_finger(event: PointerEvent) {
+  // A first finger starts the count afresh, in case the last one's lifting was never reported.
+  is_first = browser.event_of(event.handle)?.as<browser.PointerEvent>()?.is_primary == true
+  if is_first { @pointers = gestures.Pointers() }
+  @pointers.press(event)
+}
+
+fn lift_finger(event: PointerEvent) {
+  is_tap = @pointers.lift(event)
+  Landing { cell, line } = @landing.take() else return
+  has_slid_away = @is_guided and cell is not none and line != @journey.line
+  if is_tap and not has_slid_away { @journey.point_at(cell) }
+}
+
+fn cancel_finger(event: PointerEvent) {
+  @pointers.cancel(event)
+  @landing = none
 }
 
 view Page() {
@@ -88,24 +123,25 @@ view Page() {
     on.keydown={
       if @is_guided and @keys.press(event, controls.presses) is some(press) { pass_on(press) }
     }
+    // Fingers are counted all over the page, since a pinch may have only one in the picture.
+    on.pointerdown={if is_finger(event) { press_finger(event) }}
+    on.pointerup={if is_finger(event) { lift_finger(event) }}
+    on.pointercancel={if is_finger(event) { cancel_finger(event) }}
   >
-    // The canvas fills this. Without WebGPU, the text lies over it and would take its touches.
-    <div
-      class="scene"
-      on.pointerdown={touch_picture(
-        vec2(F32(event.x), F32(event.y)),
-        vec2(F32(event.width), F32(event.height)),
-      )}
-    >
-      <canvas
-        role="img"
-        aria-label="A night bus made of glowing grains arches over the fingertip of a woman who is reading braille. What moves with her finger is sharp, and the rest streaks."
-        on.mount={@screen = element}
-      ></canvas>
-      // What she has read is on the page as text too, for anyone who can't see the picture.
-      <div class={if @has_gpu == false { "no-gpu" } else { "sr-only" }}>
-        if @has_gpu == false { <p>"The picture needs a browser that has WebGPU."</p> }
-        <p>"She has read: " <b id="printed">{@printed}</b></p>
+    // An element that heard both presses and moves would capture the mouse.
+    <div class="scene" on.pointermove={_ = @pointers.move(event)}>
+      // The canvas fills this. Without WebGPU, the text lies over it and would take its touches.
+      <div class="picture" on.pointerdown={touch_picture(event)}>
+        <canvas
+          role="img"
+          aria-label="A night bus made of glowing grains arches over the fingertip of a woman who is reading braille. What moves with her finger is sharp, and the rest streaks."
+          on.mount={@screen = element}
+        ></canvas>
+        // What she has read is on the page as text too, for anyone who can't see the picture.
+        <div class={if @has_gpu == false { "no-gpu" } else { "sr-only" }}>
+          if @has_gpu == false { <p>"The picture needs a browser that has WebGPU."</p> }
+          <p>"She has read: " <b id="printed">{@printed}</b></p>
+        </div>
       </div>
       <p id="waiting" role="status">
         if @waiting > 0 {

@@ -818,6 +818,32 @@ test "a pinch on the bus hits no pothole, and a tap does" {
   expect is_held_up(tab)
 }
 
+test "a slow tap asks about the cell that it landed on, unless that line has gone" {
+  set_time_limit(600s)
+  tab = open_touch_screen(390, 800)
+  guide_over(tab, "abc", 1)
+  tab.set_frame_rate(4)
+
+  // She glides on, and takes the a out from under the finger.
+  finger_down_at(tab, -4.3, 0.0)
+  for _ in 0..2 { tab.press_in("Next cell", "right") }
+  wait(2s)
+  expect caption_of(tab) == "Dots 1-4: letter c"
+  tab.finger_up()
+  expect caption_of(tab) == "Dot 1: letter a"
+
+  // The next line is too short to have a third cell.
+  hand_over(tab, "x")
+  for _ in 0..2 { tab.press_in("Next cell", "right") }
+  wait(3s)
+  finger_down_at(tab, -4.3, 0.0)
+  tab.press_in("Next cell", "right")
+  wait(2s)
+  tab.finger_up()
+  wait(1s)
+  expect transcript(tab) == "" and press_slowly(tab, "Next cell") == "Dots 1-3-4-6: letter x"
+}
+
 type Slide = still | away | away_and_back
 type Release = in_order | in_reverse | cut_off
 

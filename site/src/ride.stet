@@ -55,13 +55,15 @@ pub data Instant {
 }
 
 // `touches` and `exposure` both have the newest first. `cells_back` eases toward how many cells she
-// is behind the first unread one, for the print to follow.
+// is behind the first unread one, for the print to follow. `line` counts the lines that she has
+// turned to.
 pub type Ride {
   pub readonly book: Book,
   pub readonly seconds: F64,
   pub readonly touches: List<Touch> = [],
   pub readonly exposure: List<Instant> = [],
   pub readonly cells_back: F32 = 0,
+  pub readonly line: Int = 0,
   sway: Sway,
   roughness: F32 = 0,
   looseness: F32 = 0,
@@ -194,7 +196,7 @@ fn Ride.move_finger(edit self, pace: Pace) -> F32 {
   @cells_back = mix(@cells_back, F32(@book.reader().crossed - @book.reader().current), 0.2)
   is_new_line = @book.slide() > slide
   if is_new_line {
-    @cells_back = 0
+    (@cells_back, @line) = (0, @line + 1)
     for edit touch in @touches { touch.pours = false }
   }
 
