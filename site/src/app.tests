@@ -898,3 +898,54 @@ test "when she's far back in a long line, no bright ridge runs through the print
   expect caption_of(tab) == "Dots 1-5: letter e"
   expect ridges_at(tab, 8.5) > 3 and ridges_at(tab, 12.5) == 0
 }
+
+fn expect_print_clear(tab: BrowserTab) {
+  band = parts_to_keep_clear(tab)[1]
+  boxes = tab.bounding_boxes(css("#caption, h1, #stop, label, button, form input, .alert"))
+  expect boxes.filter(box => box.overlaps(band)) == []
+}
+
+test "in a small window, nothing is written over her print, with or without a refusal" {
+  set_time_limit(600s)
+  tab = open_with_gpu()
+  (width, height) = each((320, 480), (568, 320))
+  tab.resize(width, height)
+  tab.set_frame_rate(4)
+  set_sliders(tab, 0, 120, 100)
+  tab.click("Guide her hand")
+  for _ in 0..47 { tab.press("right") }
+  wait(5s)
+  expect transcript(tab) == "Once there was a town that would not keep still."
+  expect_print_clear(tab)
+  hand_over(tab, "café")
+  expect tab.is_visible(css(".alert"))
+  expect_print_clear(tab)
+  for _ in 0..41 { tab.press_in("Back a cell", "enter") }
+  wait(2s)
+  expect caption_of(tab) == "Dots 1-2-5: letter h"
+  expect_print_clear(tab)
+
+  tab.set_frame_rate(60)
+  wait(250ms)
+  draw(tab)
+  (_, y) = pixel_of(tab, 0.0, 15.3)
+  expect List.filled_by(width / 2, x => tab.color_at(css("canvas"), F64(x), y)).any(is_mint)
+}
+
+test "on a narrow phone, the speed stops short of the next label" {
+  tab = open_tab("/")
+  tab.resize(320, 480)
+  set_sliders(tab, 0, 120, 100)
+  speed = tab.bounding_box(css("b", text: "120 wpm"))
+  expect speed.x + speed.width + 8.0 <= tab.bounding_box(css("label", showing: "Hand ")).x
+}
+
+test "on a touch screen, the caption and its backing are clear of both buttons" {
+  set_time_limit(600s)
+  tab = open_touch_screen(390, 800)
+  guide_over(tab, "abc", 1)
+
+  // Its dark backing spreads beyond its box.
+  top = tab.bounding_box(css("#caption b")).y - 8.0
+  expect tab.bounding_boxes(css(".guide button")).filter(box => box.y + box.height > top) == []
+}
