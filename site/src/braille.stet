@@ -1,6 +1,6 @@
 // Turns print into uncontracted Unified English Braille.
 import ./proofreader
-import ./quotes
+import ./quotes { Nesting }
 import ./signs { Dots }
 
 // `print` is the character that this cell completes. Indicators and prefixes have none.
@@ -210,7 +210,7 @@ fn Writer.write_quote(edit self, rest: [u8]) {
   proved require @is_ready_for('"')
   claim @has_added('"', old self, rest.first())
 
-  if @opens_quote(rest) {
+  if @nesting().opens_double(rest) {
     // Partway through a word, the one cell would be read as a question mark.
     if not @is_at_word_start or @two_cell_quotes > 0 {
       put(edit @cells, signs.double_quote)
@@ -232,18 +232,20 @@ fn Writer.write_quote(edit self, rest: [u8]) {
   }
 }
 
-// Partway through a word, a mark only opens a quote if there's one to spare for closing it.
-fn Writer.opens_quote(self, rest: [u8]) -> Bool {
-  seems_to = quotes.likely_role('"', @last, rest) == :opening
-  if @is_at_word_start { return @open_quotes == 0 or seems_to }
-  seems_to and quotes.spare_closings('"', rest) > @open_quotes
+fn Writer.nesting(self) -> Nesting {
+  Nesting {
+    last: @last,
+    is_at_word_start: @is_at_word_start,
+    doubles: @open_quotes,
+    singles: @open_singles,
+  }
 }
 
 fn Writer.write_single(edit self, rest: [u8]) {
   proved require @is_ready_for('\'')
   claim @has_added('\'', old self, rest.first())
 
-  role = @role_of_single(rest)
+  role = @nesting().role_of_single(rest)
   match role {
     :opening => @open_singles += 1
     :closing => @open_singles -= 1
@@ -252,16 +254,6 @@ fn Writer.write_single(edit self, rest: [u8]) {
 
   put(edit @cells, signs.single_quote)
   @finish_quote('\'', opens: role == :opening)
-}
-
-// Single marks are quotes only if they pair up in just one way. In any doubt they're apostrophes,
-// whose sign also serves for a single quote that has no direction.
-fn Writer.role_of_single(self, rest: [u8]) -> quotes.Role {
-  match quotes.likely_role('\'', @last, rest) {
-    :opening if quotes.spare_closings('\'', rest) - 1 == @open_singles => :opening
-    :closing if @open_singles > 0 => :closing
-    else => :apostrophe
-  }
 }
 
 fn Writer.finish_quote(edit self, mark: u8, opens: Bool) {
@@ -326,42 +318,12 @@ fn Writer.passage_length(self, rest: [u8]) -> Size? {
 // A lone I or A after a closing quote or bracket is likely an ordinary one, as in `"GO," I said`,
 // so it's never a passage's last word. `word` begins at `start` in `rest`.
 fn Writer.is_stray(self, word: [u8], rest: [u8], start: Size) -> Bool {
+  proved require start <= rest.size
+
   is_lone = word.first() is some('I' | 'A') and word.count(quotes.is_in_word) == 1
-  is_lone and start >= 2 and @will_close(rest, start - 2)
-}
-
-// Whether the mark at `at`, in the text after a capital, will be written as a closing quote or
-// bracket. It might instead be an apostrophe or stand for inches, as the quotes before it decide.
-fn Writer.will_close(self, rest: [u8], at: Size) -> Bool {
-  var ahead = Writer {
-    last: 'A',
-    open_quotes: @open_quotes,
-    open_singles: @open_singles,
-    is_at_word_start: false,
-  }
-
-  for k in 0..at { _ = ahead.pass_over(rest[k], rest[k + 1..]) }
-  rest[at] == ')' or ahead.pass_over(rest[at], rest[at + 1..]) == :closing
-}
-
-// Keeps track of quotes as `write` does, but writes nothing. Returns which way a quote faces.
-fn Writer.pass_over(edit self, character: u8, rest: [u8]) -> quotes.Role? {
-  role: quotes.Role? = match character {
-    '\'' => @role_of_single(rest)
-    '"' if @opens_quote(rest) => :opening
-    '"' if @open_quotes > 0 => :closing
-    else => none
-  }
-
-  edit open = if character == '"' { @open_quotes } else { @open_singles }
-  if role == :opening { open += 1 }
-  if role == :closing { open -= 1 }
-  if role != :apostrophe {
-    @is_at_word_start = role == :opening or character is ' ' | '-' | '('
-  }
-
-  @last = character
-  role
+  if not is_lone or start < 2 { return false }
+  after_capital = Nesting { ..@nesting(), last: 'A', is_at_word_start: false }
+  rest[start - 2] == ')' or after_capital.closes_at(rest, start - 2)
 }
 
 // A quote or a bracket that opened before a passage closes after it. This finds the first such mark

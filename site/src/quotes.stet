@@ -10,6 +10,61 @@ const elided: List<Text> = [
   "twas", "ve",
 ]
 
+// A place in a text, with how many double and single quotes are open there.
+pub data Nesting { last: u8, is_at_word_start: Bool, doubles: Int, singles: Int }
+
+// Partway through a word, a mark only opens a quote if there's one to spare for closing it.
+pub fn Nesting.opens_double(self, rest: [u8]) -> Bool {
+  seems_to = likely_role('"', @last, rest) == :opening
+  if @is_at_word_start { return @doubles == 0 or seems_to }
+  seems_to and spare_closings('"', rest) > @doubles
+}
+
+// Single marks are quotes only if they pair up in just one way. In any doubt they're apostrophes,
+// whose sign also serves for a single quote that has no direction.
+pub fn Nesting.role_of_single(self, rest: [u8]) -> Role {
+  match likely_role('\'', @last, rest) {
+    :opening if spare_closings('\'', rest) - 1 == @singles => :opening
+    :closing if @singles > 0 => :closing
+    else => :apostrophe
+  }
+}
+
+// Whether `rest[at]` will close a quote. It might instead be an apostrophe or stand for inches, as
+// the marks on the way to it decide.
+pub fn Nesting.closes_at(self, rest: [u8], at: Size) -> Bool {
+  proved require at < rest.size and Size.of(@doubles) is not none and Size.of(@singles) is not none
+
+  if rest[at] is not '"' | '\'' { return false }
+  var ahead = copy self
+  for k in 0..at {
+    invariant 0 <= ahead.doubles <= @doubles + k and 0 <= ahead.singles <= @singles + k
+
+    _ = ahead.pass_over(rest[k], rest[k + 1..])
+  }
+
+  ahead.pass_over(rest[at], rest[at + 1..]) == :closing
+}
+
+// Goes on by one character, as braille.stet does in writing it. Returns which way a quote faces.
+fn Nesting.pass_over(edit self, character: u8, rest: [u8]) -> Role? {
+  role: Role? = match character {
+    '\'' => @role_of_single(rest)
+    '"' if @opens_double(rest) => :opening
+    '"' if @doubles > 0 => :closing
+    else => none
+  }
+
+  change = if role == :opening { 1 } else if role == :closing { -1 } else { 0 }
+  if character == '"' { @doubles += change } else { @singles += change }
+  if role != :apostrophe {
+    @is_at_word_start = role == :opening or character is ' ' | '-' | '('
+  }
+
+  @last = character
+  role
+}
+
 // What the mark would be taken for, by someone who looked only at its neighbors.
 pub fn likely_role(mark: u8, last: u8, rest: [u8]) -> Role {
   if last is ' ' | '(' and encloses_punctuation(mark, rest) { return :opening }
@@ -22,7 +77,7 @@ pub fn likely_role(mark: u8, last: u8, rest: [u8]) -> Role {
 }
 
 // How many of the marks that follow this one seem to close a quote that doesn't open after it.
-pub fn spare_closings(mark: u8, rest: [u8]) -> Size {
+fn spare_closings(mark: u8, rest: [u8]) -> Size {
   var open: Size = 0, spare: Size = 0
   for at, character in rest {
     if character != mark { continue }
