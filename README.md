@@ -27,6 +27,8 @@ A message that comes while she's reading another waits its turn, and the page sa
 
 A mouse touches the picture as its button goes down. A finger or a pen does so as it lifts, and only if it was a tap: it stayed where it landed, and no other finger was on the page meanwhile. A pinch or a drag only zooms or pans as the browser does, and never changes the ride. A tap asks about the cell that it landed on, even if the line has moved since, and does nothing if that line has slid away.
 
+With the browser's font at 16 to 24, in any window of at least 320 by 320, the message field shows ten letters or more, every label can be read, and each control can be reached. No text or control covers another, or her dots or print. The page scrolls down if it must, but never sideways.
+
 ### While her hand is guided
 
 The switch is off at first. Once it's on, she goes to the near edge of her cell and waits, even at a line's end. A sliding line finishes its change first. Switched off, she forgets any presses, and reads on from where her finger is.

@@ -1,6 +1,10 @@
 @import "stet/look";
 @palette { color: #f0b562; gray: cool }
 
+/* The look makes its controls taller on a touch screen. */
+:root { --button-height: 2rem; }
+@media (pointer: coarse) { :root { --button-height: 2.75rem; } }
+
 html, body { margin: 0; height: 100%; background: #04050e; }
 main { display: grid; grid-template: minmax(10rem, 1fr) auto / minmax(0, 1fr); height: 100dvh; background: #04050e; color: #b4b9d0; }
 b { font-weight: 500; color: #f5c783; }
@@ -10,7 +14,7 @@ b { font-weight: 500; color: #f5c783; }
 .scene { position: relative; container-type: size; display: grid; grid-template: minmax(0, 1fr) auto / minmax(0, 1fr); }
 .picture { position: relative; height: min(100cqh, max(100% / 0.93, (100% - 30.1cqw) / 0.65)); }
 canvas { position: absolute; inset: 0; width: 100%; height: 100%; cursor: pointer; touch-action: manipulation; }
-.no-gpu { position: absolute; inset: 3rem 1rem min(3rem, 20%); display: grid; align-content: safe center; overflow-y: auto; overflow-wrap: anywhere; text-align: center; }
+.no-gpu { position: absolute; inset: calc(1rem + var(--button-height)) 1rem min(3rem, 20%); display: grid; align-content: safe center; overflow-y: auto; overflow-wrap: anywhere; text-align: center; }
 #waiting { position: absolute; top: 1rem; left: 1.5rem; margin: 0; pointer-events: none; }
 
 .captions { position: relative; display: flex; flex-wrap: wrap; align-items: baseline; column-gap: 0.5rem; margin: 0 1.5rem 0.5rem; pointer-events: none; }
@@ -18,9 +22,11 @@ canvas { position: absolute; inset: 0; width: 100%; height: 100%; cursor: pointe
 .captions p { flex: 1 1 11.5em; margin: 0; text-align: end; }
 
 .controls { display: grid; grid-template-columns: repeat(3, minmax(0, 1fr)) auto minmax(0, 2.2fr); align-items: center; gap: 0.6rem 1.5rem; padding: 0.6rem 1.5rem; border-top: 1px solid #ffffff14; }
-.controls label { gap: 0; margin: 0; white-space: nowrap; font-weight: 400; }
+.controls label { gap: 0; margin: 0; font-weight: 400; }
+.controls label b, .guide label { white-space: nowrap; }
 .controls input:not([role=switch]) { width: 100%; min-width: 0; }
-.controls form { display: flex; flex-direction: row; gap: 0.5rem; margin: 0; max-width: none; }
+.controls form { display: flex; flex-flow: row wrap; gap: 0.5rem; margin: 0; max-width: none; }
+.controls form input { flex: 1 1 11.5em; } /* Ten wide letters, and its padding. */
 .controls button { flex: none; }
 .controls .alert { grid-column: 1 / -1; order: -1; justify-self: end; margin: 0; }
 
@@ -29,32 +35,57 @@ canvas { position: absolute; inset: 0; width: 100%; height: 100%; cursor: pointe
 .guide button { touch-action: manipulation; }
 #caption { margin: 0 0 0 1rem; font-size: 1rem; }
 
-@media (max-width: 760px) {
+/* Windows are measured in ems, so that larger text counts as a smaller window. */
+@media (max-width: 56em), (max-width: 63em) and (pointer: coarse) {
+  .controls { grid-template-columns: repeat(3, minmax(0, 1fr)) auto; }
+  .controls form { grid-column: 1 / -1; }
+}
+
+@media (max-width: 47.5em) {
   .captions { margin-inline: 0.75rem; font-size: 0.8rem; }
   .captions h1 { font-size: 0.95rem; }
   #waiting { left: 0.75rem; font-size: 0.8rem; }
   .controls { grid-template-columns: repeat(3, minmax(0, 1fr)); column-gap: 0.75rem; padding-inline: 0.75rem; }
   .controls label { font-size: 0.8rem; }
-  .controls form { grid-column: 1 / -1; }
   #pothole { position: absolute; top: 0.5rem; right: 0.75rem; font-size: 0.8rem; }
-  .guide { grid-template: 2rem minmax(1.4rem, auto) / 1fr auto auto; column-gap: 0.25rem; }
-  .guide label { justify-self: start; margin: 0; }
+  .guide { display: flex; flex-wrap: wrap; gap: 0.25rem; }
+  .guide label { margin: 0 auto 0 0; }
   .guide button { padding-inline: 0.5rem; font-size: 0.8rem; }
-  #caption { grid-column: 1 / -1; margin: 0; font-size: 0.9rem; }
+  #caption { width: 100%; min-height: 1.4rem; margin: 0; font-size: 0.9rem; }
+}
+
+@media (max-width: 22em) {
+  .controls label span { width: min-content; }
+  .controls form button { padding-inline: 0.5rem; font-size: 0.8rem; }
+}
+
+/* Narrower than any phone at the usual size of text. Nothing goes in the sky, and the page may scroll. */
+@media (width < 20em) {
+  main { grid-template-rows: minmax(14rem, 1fr) auto; }
+  .captions { margin-inline: 0.5rem; }
+  .controls { grid-template-columns: repeat(auto-fit, minmax(4.5rem, 1fr)); padding-inline: 0.5rem; }
+  .controls .alert { order: 0; }
+  .controls form { order: 1; }
+  #pothole { position: static; grid-column: 1 / -1; justify-self: start; }
+  .guide label { width: 100%; }
+  #caption { min-height: 2lh; }
 }
 
 /* In a narrow window the guide goes in the sky, if there's room for it above her or beside her. */
-@media (max-width: 760px) and (min-height: 560px), (max-width: 760px) and (min-aspect-ratio: 8 / 5) {
-  .guide { position: absolute; top: 0.5rem; left: 0.75rem; grid-template: 2rem 2rem auto / auto auto 1fr; pointer-events: none; }
+@media (20em <= width <= 47.5em) and (min-height: 35em), (32em <= width <= 47.5em) and (min-aspect-ratio: 8 / 5) {
+  .guide { position: absolute; top: 0.5rem; left: 0.75rem; display: grid; grid-template: 1.5rem auto auto / auto auto 1fr; pointer-events: none; }
   .guide label { grid-column: 1 / -1; }
   .guide label, .guide button { pointer-events: auto; }
   .guide button:disabled { visibility: hidden; }
-  .guide label, #caption b, #waiting:has(b) { border-radius: 0.25rem; background: #04050ecc; box-shadow: 0 0 0.25rem 0.25rem #04050ecc; }
-  #waiting { inset: 3.15rem 0.75rem auto auto; }
-  .no-gpu { top: 7rem; }
+  .guide label, #caption b, #waiting:has(b) { border-radius: 0.25rem; background: #04050ecc; box-shadow: 0 0 0.125rem 0.125rem #04050ecc; }
+  #caption { grid-column: 1 / -1; min-height: 0; margin-top: 0.25rem; line-height: 1.25; }
+  #waiting { inset: calc(0.75rem + var(--button-height)) 0.75rem auto auto; }
+  .no-gpu { top: calc(5.5rem + var(--button-height)); }
 }
 
-@media (max-width: 760px) and (min-aspect-ratio: 8 / 5) {
+/* Beside her, it needs a picture that's tall enough to keep it above her dots. */
+@media (32em <= width <= 47.5em) and (min-aspect-ratio: 8 / 5) {
+  main { grid-template-rows: minmax(calc(8.6rem + var(--button-height) * 1.4), 1fr) auto; }
   .guide { max-width: 40vw; }
-  .no-gpu { top: 5rem; left: 45vw; }
+  .no-gpu { top: calc(3rem + var(--button-height)); left: 45vw; }
 }
