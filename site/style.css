@@ -57,6 +57,7 @@ canvas { position: absolute; inset: 0; width: 100%; height: 100%; cursor: pointe
 @media (max-width: 22em) {
   .controls label span { width: min-content; }
   .controls form button { padding-inline: 0.5rem; font-size: 0.8rem; }
+  .guide button { padding-inline: 0.3rem; }
 }
 
 /* Narrower than any phone at the usual size of text. Nothing goes in the sky, and the page may scroll. */
@@ -73,7 +74,7 @@ canvas { position: absolute; inset: 0; width: 100%; height: 100%; cursor: pointe
 
 /* In a narrow window the guide goes in the sky, if there's room for it above her or beside her. */
 @media (20em <= width <= 47.5em) and (min-height: 35em), (32em <= width <= 47.5em) and (min-aspect-ratio: 8 / 5) {
-  .guide { position: absolute; top: 0.5rem; left: 0.75rem; display: grid; grid-template: 1.5rem auto auto / auto auto 1fr; pointer-events: none; }
+  .guide { position: absolute; top: 0.5rem; left: 0.75rem; max-width: calc(100% - 1.5rem); display: grid; grid-template: 1.5rem auto auto / auto auto 1fr; pointer-events: none; }
   .guide label { grid-column: 1 / -1; }
   .guide label, .guide button { pointer-events: auto; }
   .guide button:disabled { visibility: hidden; }
