@@ -14,6 +14,7 @@ It's written in Stet, and needs a browser that has WebGPU. Without that, or to a
     stet run      # serves it at http://127.0.0.1:8080
     stet prove
     stet test     # takes a few minutes, since it draws in software
+    stet test --scripts    # also measures the layout with large text, in test/layout.mjs
 
 ## Its rules
 
@@ -56,9 +57,10 @@ The ride moves in steps, sixty to a second. These rules are **proved** for every
 - **A letter is printed just when her finger first crosses its whole cell.** After a jolt she begins her cell again from its near edge. After a message she begins the story's first unread cell in the same way. She reads nothing while a line is sliding.
 - **No letter is skipped or doubled.** What's printed is always how the line begins, and in the end it's the whole line. The story's lines come in order, and it starts over only once she has read it all. After a message, the story's print is as she left it. No message is dropped or cut short, and she reads them in the order that they came.
 - **She finds her place.** Once a jolt is over, every step takes her finger back to her place, or at least a twentieth of a cell nearer, even while a line rests or slides.
-- **She gets on.** Unless a jolt has her hand off the page, she glides along her line, as far as she was asked to if she's guided. Unguided, she pauses between lines for at most two and a half seconds, not counting jolts, though a message that comes meanwhile may start that time again. How fast she glides is only tested, whether at her reading speed or hurrying to a touched cell.
-- **Guided, she crosses no cell that wasn't asked for.** Each cell uses up one press, and so does leaving a line, unless a message breaks off the story. A touch on an unread cell counts as a press for each unread one up to it. A jolt neither loses a press nor adds one. With none left, she's at the near edge of her cell or on her way there.
-- **One touch never both sends her to a cell and hits a pothole.** It hits one just when the switch is off or no cell was found under it. Otherwise she's sent to the cell that was found, unless the line is sliding or a message has broken off the story. No jolt changes which cell that is, and the touch never turns the line. Finding the cell is only tested.
+- **She gets on.** Unless a jolt has her hand off the page, she glides along her line, as far as a touched cell, or as she was asked to if she's guided. Unguided, she pauses between lines for at most two and a half seconds, not counting jolts, though a message that comes meanwhile may start that time again. How fast she glides is only tested, whether at her reading speed or hurrying to a touched cell.
+- **Guided, she crosses no cell that wasn't asked for.** Each cell uses up one press, and so does leaving a line, unless a message breaks off the story. On her way to a touched cell she uses none. A jolt neither loses a press nor adds one. With none left, she's at the near edge of her cell or on her way there.
+- **A touch isn't lost.** Once she's hurrying to a cell, no press, jolt or flip of the switch calls her away before she has crossed it. Only another touch does, or a message that breaks off the story. Presses that come meanwhile count from that cell.
+- **One touch never both sends her to a cell and hits a pothole.** It hits one just when the switch is off or no cell was found under it. Otherwise she's sent to the cell that was found, unless the line is sliding or a message has broken off the story. No jolt changes which cell that is, and the touch never turns the line. Finding the cell is only tested, and so is telling a tap from a pinch or a drag.
 - **The captioned cell is the one just behind her place,** which she has wholly crossed. The meaning that's worked out for a cell is the one that the proofreader gives it in that line: which character, which part of which indicator, or the first half of a mark. That the caption's words give that cell's dots and meaning is only tested.
 
 The proofs stop at the state of the ride. They don't cover the page or the picture, nor when a jolt throws her hand or how soon it's over. Nor do they show that each press, and each flip of the switch, reaches her exactly once. A few things are checked as it runs, and panic if they're wrong, such as that each line of the story has signs. A test reads them all.
@@ -68,10 +70,12 @@ The proofs stop at the state of the ride. They don't cover the page or the pictu
 - That the chart and the proofreader's rules are those of real braille. So are the choices that the proofreader leaves open: whether capitals are marked by the letter, the word or the passage, where a passage begins and ends, which way a quote faces where both could be read, and whether a single mark is a quote or an apostrophe. The examples, both good and bad, were written by hand, and no transcriber or other program has checked them.
 - That the dots, letters, faint positions and frame that are sent to the GPU are the line's, in their places, and that a letter pours only once. They're compared at every step of a ride that has jolts, two messages and a change of line, both guided and not.
 - That a touch finds the cell that's drawn under it. Every cell's corners are tried at every step of those rides, and real touches in three sizes of window. That she's there within a second is tested at her slowest, for each cell of a line of nine.
+- That a pinch or a drag changes nothing, with one finger or two in Chromium's stand-in for a touch screen. No pen has been tried.
+- That after presses during a hurry, she ends up just as if they had come once she was there.
 - That the picture shows the dots, the markings and the print, and the captioned letter, dimmed ridges, ripples, comets, bus, people and town. The tests read a sample of each from its pixels.
 - That she reads at the speed that's set, and goes back to it after hurrying.
 - That the page steps the ride, passes on the sliders, the switch, the presses, the touches and the message, shows the caption, and names the character that a message is refused for.
-- That the keyboard reaches every control, and that nothing is covered or off the screen, in seven sizes of window. The caption is marked as a status, but no real screen reader has been tried.
+- That the keyboard reaches every control, and that nothing is covered or off the screen, in seven sizes of window. The rules for large text and small windows are measured in about 500 mixes of font size and window, with a mouse and with a touch screen, while her line lies still. The caption is marked as a status, but no real screen reader has been tried.
 - That a hand that has been anchored for half a second is never thrown, that a loose one is back within two seconds of a pothole, and that she still gets on at her slowest on the worst road.
 
 The tests use a software GPU, so the frame rate on a real one hasn't been measured.
@@ -80,7 +84,7 @@ The picture takes two liberties. The steady glide of her reading is left out of 
 
 ## The code
 
-It's all in site/src.
+It's all in site/src, except for the layout's script in test/.
 
 | Part | Files |
 |-|-|
