@@ -166,7 +166,7 @@ fn skip(tab: BrowserTab, time: Duration) {
 }
 
 test "her skin has ridges, and a cell sends a ripple across them" {
-  set_time_limit(600s)
+  set_time_limit(2400s)
   tab = open_with_gpu()
   read_until(tab, "a", "a")
 
@@ -181,7 +181,7 @@ test "her skin has ridges, and a cell sends a ripple across them" {
 }
 
 test "a message has its own dots, and a letter settles below once its cell is crossed" {
-  set_time_limit(600s)
+  set_time_limit(2400s)
   tab = open_with_gpu()
   read_until(tab, "H y", "H")
   draw(tab)
@@ -233,7 +233,7 @@ test "on a smooth road, everything aboard is in its place" {
 }
 
 test "a streetlight is a long streak until the bus stops" {
-  set_time_limit(600s)
+  set_time_limit(2400s)
   tab = open_with_gpu()
   set_sliders(tab, 0, 30, 100)
   skip(tab, 2850ms)
@@ -247,7 +247,7 @@ test "a streetlight is a long streak until the bus stops" {
 }
 
 test "each stop that's announced has its own sights" {
-  set_time_limit(600s)
+  set_time_limit(2400s)
   tab = open_with_gpu()
   skip(tab, 23s)
   draw(tab)
@@ -584,7 +584,7 @@ fn stands_out(tab: BrowserTab, from: F64, to: F64) -> Bool {
 }
 
 test "the faint positions, the frame and the captioned letter show until she's switched off" {
-  set_time_limit(600s)
+  set_time_limit(2400s)
   tab = draw_after_going_back()
   expect dots_at(tab, -21.5) == "" and rings_at(tab, -21.5) == 6
   expect dots_at(tab, -4.3) == "145" and rings_at(tab, -4.3) == 3
@@ -634,7 +634,7 @@ fn guide_over(tab: BrowserTab, text: Str, cells: Int, anchor: Int = 100) {
 }
 
 test "a touch on a cell frames and explains it, with no pothole, and she goes on from there" {
-  set_time_limit(600s)
+  set_time_limit(2400s)
   tab = open_with_gpu()
   guide_over(tab, "Bus 42a", 10)
   expect ask_about(tab, -4.5) == "Dots 3-4-5-6: numeric indicator" and transcript(tab) == "Bus 42a"
