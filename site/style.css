@@ -21,12 +21,12 @@ canvas { position: absolute; inset: 0; width: 100%; height: 100%; cursor: pointe
 .captions h1 { margin: 0; font: italic 400 1.15rem Georgia, serif; letter-spacing: 0; color: #e9e2d6; }
 .captions p { flex: 1 1 11.5em; margin: 0; text-align: end; }
 
-.controls { display: grid; grid-template-columns: repeat(3, minmax(0, 1fr)) auto minmax(0, 2.2fr); align-items: center; gap: 0.6rem 1.5rem; padding: 0.6rem 1.5rem; border-top: 1px solid #ffffff14; }
+.controls { display: grid; grid-template-columns: repeat(3, minmax(0, 1fr)) auto minmax(min-content, 2.2fr); align-items: center; gap: 0.6rem 1.5rem; padding: 0.6rem 1.5rem; border-top: 1px solid #ffffff14; }
 .controls label { gap: 0; margin: 0; font-weight: 400; }
 .controls label b, .guide label { white-space: nowrap; }
-.controls input:not([role=switch]) { width: 100%; min-width: 0; }
-.controls form { display: flex; flex-flow: row wrap; gap: 0.5rem; margin: 0; max-width: none; }
-.controls form input { flex: 1 1 11.5em; } /* Ten wide letters, and its padding. */
+.controls input[type=range] { width: 100%; min-width: 0; }
+.controls form { display: flex; flex-direction: row; gap: 0.5rem; margin: 0; max-width: none; }
+.controls form input { flex: 1; width: 0; min-width: 11.5em; } /* Ten wide letters, and its padding. */
 .controls button { flex: none; }
 .controls .alert { grid-column: 1 / -1; order: -1; justify-self: end; margin: 0; }
 
@@ -38,7 +38,7 @@ canvas { position: absolute; inset: 0; width: 100%; height: 100%; cursor: pointe
 /* Windows are measured in ems, so that larger text counts as a smaller window. */
 @media (max-width: 56em), (max-width: 63em) and (pointer: coarse) {
   .controls { grid-template-columns: repeat(3, minmax(0, 1fr)) auto; }
-  .controls form { grid-column: 1 / -1; }
+  .controls form { grid-column: 1 / -1; flex-wrap: wrap; }
 }
 
 @media (max-width: 47.5em) {
