@@ -78,6 +78,36 @@ test "the sliders say where they're set, and set how fast she reads" {
   expect transcript(tab).trim() == "Once there"
 }
 
+test "the road and the hand change their names at the right settings" {
+  tab = open_tab("/")
+  for (road, name) in [
+    (0, "glass"), (1, "patched"), (34, "patched"), (35, "potholed"), (74, "potholed"),
+    (75, "dreadful"),
+  ] {
+    tab.type("Road roughness", "{road}")
+    expect tab.texts(css("label b"))[0] == name
+  }
+
+  for (anchor, name) in [
+    (24, "loose"), (25, "resting"), (64, "resting"), (65, "firm"), (94, "firm"), (95, "anchored"),
+  ] {
+    tab.type("Hand anchor", "{anchor}")
+    expect tab.texts(css("label b"))[2] == name
+  }
+}
+
+test "the ride waits while its tab is hidden" {
+  tab = open_tab("/")
+  set_sliders(tab, 0, 12, 100)
+  tab.hide()
+  wait(1m)
+  tab.show()
+  wait(100ms)
+  expect transcript(tab) == "O" and tab.texts(css("#stop")) == ["Next stop Harp Bridge"]
+  wait(5s)
+  expect transcript(tab) == "Once th"
+}
+
 test "she reads a message, and then goes back to her story" {
   tab = open_tab("/")
   set_sliders(tab, 0, 100, 100)
@@ -115,6 +145,21 @@ test "a message that can't be put into braille is refused, and kept for mending"
   expect tab.has_text(css(".alert"), "no sign for “€”") and tab.value("Your message") == "5 €"
   tab.type("Your message", "5 euros")
   expect tab.count(css(".alert")) == 0
+}
+
+test "each refusal gives its reason, and the field keeps what was typed" {
+  set_time_limit(600s)
+  tab = open_tab("/")
+  too_long = "a".repeat(201)
+  for (typed, reason) in [
+    ("", "Type something for her to read."),
+    ("   ", "Type something for her to read."),
+    ("{too_long}", "Keep it to 200 characters."),
+    ("{too_long}é", "This book has no sign for “é”. Try plain letters, digits and punctuation."),
+  ] {
+    hand_over(tab, typed)
+    expect tab.texts(css(".alert")) == [reason] and tab.value("Your message") == typed
+  }
 }
 
 test "a pothole holds up a loose hand, and not an anchored one" {
@@ -445,6 +490,47 @@ fn press_slowly(tab: BrowserTab, button: Str, times: Int = 1) -> Text {
   caption_of(tab)
 }
 
+test "a message that's sent by Enter is explained a cell at a time" {
+  tab = open_tab("/")
+  tab.set_frame_rate(4)
+  set_sliders(tab, 0, 30, 100)
+  tab.click("Guide her hand")
+  tab.type("Your message", "Hi 5")
+  tab.press_in("Your message", "enter")
+  expect tab.value("Your message") == ""
+  wait(2s)
+  for (caption, print) in [
+    ("Dot 6: capital indicator", ""),
+    ("Dots 1-2-5: capital H", "H"),
+    ("Dots 2-4: letter i", "Hi"),
+    ("No dots: space", "Hi"),
+    ("Dots 3-4-5-6: numeric indicator", "Hi"),
+    ("Dots 1-5: digit 5", "Hi 5"),
+  ] {
+    expect press_slowly(tab, "Next cell") == caption and transcript(tab).trim() == print
+  }
+}
+
+test "guided past the story's last line, she begins it again" {
+  set_time_limit(600s)
+  tab = open_tab("/")
+  tab.set_frame_rate(4)
+  set_sliders(tab, 0, 120, 100)
+  tab.click("Guide her hand")
+  for line in 0..12 {
+    if line > 0 { _ = press_slowly(tab, "Next cell") }
+
+    // No line has this many cells, and presses only add up as far as its end.
+    for _ in 0..65 { tab.press("right") }
+    wait(6s)
+  }
+
+  expect transcript(tab) == "The last thread was her own. The kettle was still warm."
+  expect press_slowly(tab, "Next cell") == "" and transcript(tab) == ""
+  expect press_slowly(tab, "Next cell", times: 2) == "Dots 1-3-5: capital O"
+  expect transcript(tab) == "O"
+}
+
 test "guided, she waits, explains each cell that she's asked for, and goes back over them" {
   tab = open_tab("/")
   tab.set_frame_rate(4)
@@ -728,6 +814,15 @@ test "the switch goes off at once just after a touch, and she still gets there" 
   expect not tab.is_checked("Guide her hand") and caption_of(tab) == ""
   wait(900ms)
   expect transcript(tab) == "abcdef"
+}
+
+test "a message that only queues doesn't call her away from a touched cell" {
+  set_time_limit(600s)
+  tab = hurrying_to_f()
+  hand_over(tab, "yo")
+  wait(3s)
+  expect caption_of(tab) == "Dots 1-2-4: letter f" and transcript(tab) == "abcdef"
+  expect tab.texts(css("#waiting")) == ["1 message waiting"]
 }
 
 // Only a pothole keeps a loose hand from crossing its next cell in under a second.

@@ -67,6 +67,14 @@ test "a passage doesn't run out of a quote or a bracket to end on an ordinary I 
   expect dots_of(`"GO HOME NOW," I said`) == "⠦⠠⠠⠠⠛⠕ ⠓⠕⠍⠑ ⠝⠕⠺⠂⠠⠄⠴ ⠠⠊ ⠎⠁⠊⠙"
   expect dots_of("(GO HOME) I said") == "⠐⠣⠠⠠⠛⠕ ⠠⠠⠓⠕⠍⠑⠐⠜ ⠠⠊ ⠎⠁⠊⠙"
   expect dots_of(`"GO HOME." A man sang`) == "⠦⠠⠠⠛⠕ ⠠⠠⠓⠕⠍⠑⠲⠴ ⠠⠁ ⠍⠁⠝ ⠎⠁⠝⠛"
+  expect dots_of("'GO HOME,' I said") == "⠠⠦⠠⠠⠛⠕ ⠠⠠⠓⠕⠍⠑⠂⠠⠴ ⠠⠊ ⠎⠁⠊⠙"
+  expect dots_of("(GO HOME NOW) I, too") == "⠐⠣⠠⠠⠠⠛⠕ ⠓⠕⠍⠑ ⠝⠕⠺⠠⠄⠐⠜ ⠠⠊⠂ ⠞⠕⠕"
+  expect dots_of(`"GO," I said, "GO ON HOME"`) == "⠦⠠⠠⠛⠕⠂⠴ ⠠⠊ ⠎⠁⠊⠙⠂ ⠦⠠⠠⠠⠛⠕ ⠕⠝ ⠓⠕⠍⠑⠠⠄⠴"
+}
+
+test "an I isn't lone if its word has another letter, and an apostrophe closes nothing" {
+  expect dots_of(`"GO HOME," I'M off`) == "⠦⠠⠠⠠⠛⠕ ⠓⠕⠍⠑⠂⠴ ⠊⠄⠍⠠⠄ ⠕⠋⠋"
+  expect dots_of("I AM GOIN' I said") == "⠠⠠⠠⠊ ⠁⠍ ⠛⠕⠊⠝⠄ ⠊⠠⠄ ⠎⠁⠊⠙"
 }
 
 test "an I is still in a passage if more capitals follow, or if no quote or bracket has closed" {
