@@ -89,7 +89,7 @@ It's all in site/src, except for the layout's script in test/.
 | Part | Files |
 |-|-|
 | The proved rules | signs, braille, proofreader, reader, message, caption, book |
-| The guess at which way a quote faces | quotes |
+| The guesses at which way a quote faces, and where a passage ends | quotes, passages |
 | The ride, which needs no GPU | **ride**, story, route, sway |
 | The exposure | **picture**, streaks, scenery, street |
 | The enlargement | line, markings, fingertip, letters, typeface |

@@ -1,4 +1,5 @@
 // Turns print into uncontracted Unified English Braille.
+import ./passages
 import ./proofreader
 import ./quotes { Nesting }
 import ./signs { Dots }
@@ -39,18 +40,15 @@ pub fn transcribe(text: [u8]) -> List<Cell>? {
 // How far the last capital indicator reaches.
 type Capitals = off | word | passage
 
-// A passage of capitals ends when only `after_passage` characters are left to write. `last` is
-// the last character that was written. `two_cell_quotes` are the innermost of `open_quotes`.
+// A passage of capitals ends when only `after_passage` characters are left to write.
+// `two_cell_quotes` are the innermost of the double quotes that are open.
 type Writer {
   cells: List<Cell> = [],
-  last: u8 = ' ',
+  nesting: Nesting = Nesting(),
   capitals: Capitals = :off,
   after_passage: Size = 0,
-  open_quotes: Size = 0,
   two_cell_quotes: Size = 0,
-  open_singles: Size = 0,
   is_in_number: Bool = false,
-  is_at_word_start: Bool = true,
 }
 
 // The proofreader has found no mistake so far, and will read the next cell as the writer expects.
@@ -67,14 +65,14 @@ spec fn Writer.is_understood_after(self, prefix: Char, next: u8?) -> Bool {
   proofreader.keeps(@promise(), next)
     and proofreader.context_after(@cells) == proofreader.Context {
       prefix,
-      last: @last,
+      last: @nesting.last,
       case,
       promise: @promise(),
-      open_quotes: @open_quotes,
+      open_quotes: @nesting.doubles,
       two_cell_quotes: @two_cell_quotes,
-      open_singles: @open_singles,
+      open_singles: @nesting.singles,
       is_in_number: @is_in_number,
-      is_at_word_start: @is_at_word_start,
+      is_at_word_start: @nesting.is_at_word_start,
     }
 }
 
@@ -83,13 +81,19 @@ spec fn Writer.promise(self) -> proofreader.Promise { proofreader.context_after(
 // Between two characters, a promise is only left open if it can be kept with no more indicators.
 spec fn Writer.is_ready_for(self, next: u8?) -> Bool {
   if not @is_understood(next) { return false }
-  if @is_at_word_start and (@is_in_number or quotes.is_in_word(@last)) { return false }
+  if @nesting.is_at_word_start and (@is_in_number or quotes.is_in_word(@nesting.last)) {
+    return false
+  }
+
   match @promise() {
     :nothing => true
-    :word_end => not @is_at_word_start
+    :word_end => not @nesting.is_at_word_start
     :capital => @capitals == :word and not @is_in_number
     :digit => @is_in_number
-    :no_digit => @last == '.' and @capitals != :word and not @is_in_number and not @is_at_word_start
+    :no_digit => @nesting.last == '.'
+      and @capitals != :word
+      and not @is_in_number
+      and not @nesting.is_at_word_start
     else => false
   }
 }
@@ -117,8 +121,7 @@ fn Writer.write(edit self, character: u8, rest: [u8]) {
     '0'..='9' => @write_in_number(character)
     '.' if @is_after_lead_in() and rest.first() is some('0'..='9') => @write_in_number(character)
     '.' | ',' if @is_in_number => @write_in_number(character)
-    '"' => @write_quote(rest)
-    '\'' => @write_single(rest)
+    '"' | '\'' => @write_quote(character, rest)
     else => @write_symbol(character, rest)
   }
 
@@ -127,7 +130,8 @@ fn Writer.write(edit self, character: u8, rest: [u8]) {
 
 // What has been written leads up to something, as "$" or "x=" does, and doesn't end anything.
 fn Writer.is_after_lead_in(self) -> Bool {
-  @is_at_word_start or @last is ',' | ';' | ':' | '+' | '=' | '*' | '@' | '&' | '$' | '/' | '#'
+  @nesting.is_at_word_start
+    or @nesting.last is ',' | ';' | ':' | '+' | '=' | '*' | '@' | '&' | '$' | '/' | '#'
 }
 
 fn Writer.write_small_letter(edit self, letter: u8) {
@@ -139,25 +143,27 @@ fn Writer.write_small_letter(edit self, letter: u8) {
   // Straight after a number, "a" to "j" would be read as more digits.
   if @is_in_number and letter <= 'j' { put(edit @cells, signs.grade_one) }
   put_root(edit @cells, letter)
-  (@last, @is_in_number, @is_at_word_start) = (letter, false, false)
+  @nesting.pass_over(letter)
+  @is_in_number = false
 }
 
 fn Writer.write_capital(edit self, letter: u8, rest: [u8]) {
   proved require @is_ready_for(letter) and @closes_within(rest) and letter is 'A'..='Z'
   claim @has_added(letter, old self, rest.first()) and @closes_within(rest)
 
-  if @capitals == :off { @begin_capitals(rest) }
+  if @capitals == :off { @begin_capitals(letter, rest) }
 
   // Inside a passage, there's no capital indicator to end a number.
   if @is_in_number and letter <= 'J' { put(edit @cells, signs.grade_one) }
   put_root(edit @cells, letter)
-  (@last, @is_in_number, @is_at_word_start) = (letter, false, false)
+  @nesting.pass_over(letter)
+  @is_in_number = false
 }
 
 // One indicator makes a capital of a letter, two of a word, and three of a passage.
-fn Writer.begin_capitals(edit self, rest: [u8]) {
-  proved require @is_ready_for('A') and @capitals == :off
-  claim @is_understood_after(signs.capital, 'A') and not @is_in_number and @closes_within(rest)
+fn Writer.begin_capitals(edit self, letter: u8, rest: [u8]) {
+  proved require @is_ready_for(letter) and letter is 'A'..='Z' and @capitals == :off
+  claim @is_understood_after(signs.capital, letter) and not @is_in_number and @closes_within(rest)
   claim match @capitals {
     :off => @promise() is :nothing | :no_digit
     :word => @promise() == :two_capitals and rest.first() is some('A'..='Z')
@@ -166,7 +172,9 @@ fn Writer.begin_capitals(edit self, rest: [u8]) {
 
   claim print_of(@cells) == print_of(old @cells)
 
-  if @last is not 'a'..='z' and @passage_length(rest) is some(length) {
+  var after_letter = copy @nesting
+  after_letter.pass_over(letter)
+  if @nesting.last is not 'a'..='z' and passages.length_in(rest, after_letter) is some(length) {
     (@capitals, @after_passage) = (:passage, rest.size - length)
   } else if rest.first() is some('A'..='Z') {
     @capitals = :word
@@ -203,83 +211,51 @@ fn Writer.write_in_number(edit self, character: u8) {
   if not @is_in_number { put(edit @cells, signs.numeric) }
   put_root(edit @cells, character)
   if @capitals == :word { @capitals = :off }
-  (@last, @is_in_number, @is_at_word_start) = (character, true, false)
+  @nesting.pass_over(character)
+  @is_in_number = true
 }
 
-fn Writer.write_quote(edit self, rest: [u8]) {
-  proved require @is_ready_for('"')
-  claim @has_added('"', old self, rest.first())
+fn Writer.write_quote(edit self, mark: u8, rest: [u8]) {
+  proved require @is_ready_for(mark) and mark is '"' | '\''
+  claim @has_added(mark, old self, rest.first())
 
-  if @nesting().opens_double(rest) {
+  role = @nesting.role_of(mark, rest)
+  if role is not some(:opening | :closing) { return @write_symbol(mark, rest) }
+  opens = role == :opening
+  if mark == '\'' {
+    put(edit @cells, signs.single_quote)
+  } else if @two_cell_quotes > 0 or (opens and not @nesting.is_at_word_start) {
     // Partway through a word, the one cell would be read as a question mark.
-    if not @is_at_word_start or @two_cell_quotes > 0 {
-      put(edit @cells, signs.double_quote)
-      @two_cell_quotes += 1
-    }
-
-    @open_quotes += 1
-    @finish_quote('"', opens: true)
-  } else if @open_quotes > 0 {
-    if @two_cell_quotes > 0 {
-      put(edit @cells, signs.double_quote)
-      @two_cell_quotes -= 1
-    }
-
-    @open_quotes -= 1
-    @finish_quote('"', opens: false)
-  } else {
-    @write_symbol('"', rest)
-  }
-}
-
-fn Writer.nesting(self) -> Nesting {
-  Nesting {
-    last: @last,
-    is_at_word_start: @is_at_word_start,
-    doubles: @open_quotes,
-    singles: @open_singles,
-  }
-}
-
-fn Writer.write_single(edit self, rest: [u8]) {
-  proved require @is_ready_for('\'')
-  claim @has_added('\'', old self, rest.first())
-
-  role = @nesting().role_of_single(rest)
-  match role {
-    :opening => @open_singles += 1
-    :closing => @open_singles -= 1
-    :apostrophe => return @write_symbol('\'', rest)
+    put(edit @cells, signs.double_quote)
+    @two_cell_quotes += if opens { 1 } else { -1 }
   }
 
-  put(edit @cells, signs.single_quote)
-  @finish_quote('\'', opens: role == :opening)
-}
-
-fn Writer.finish_quote(edit self, mark: u8, opens: Bool) {
   put(edit @cells, if opens { '⠦' } else { '⠴' }, print: mark)
   if @capitals == :word { @capitals = :off }
-  (@last, @is_in_number, @is_at_word_start) = (mark, false, opens)
+  @nesting.pass_over(mark, role: role)
+  @is_in_number = false
 }
 
 fn Writer.write_symbol(edit self, symbol: u8, rest: [u8]) {
   proved require @is_ready_for(symbol) and has_sign(symbol)
   proved require symbol is not 'a'..='z' | 'A'..='Z' | '0'..='9'
   proved require not (@is_in_number and symbol is '.' | ',')
-  proved require symbol != '"' or not (@open_quotes > 0 or @is_at_word_start)
+  proved require symbol != '"' or not (@nesting.doubles > 0 or @nesting.is_at_word_start)
   proved require not (symbol == '.' and @is_after_lead_in() and rest.first() is some('0'..='9'))
   claim @has_added(symbol, old self, rest.first())
 
   // At the start of a word, a bare question mark would be read as an opening quote.
-  if symbol == '?' and @is_at_word_start { put(edit @cells, signs.grade_one) }
+  if symbol == '?' and @nesting.is_at_word_start { put(edit @cells, signs.grade_one) }
   if signs.prefix_of(symbol) is some(prefix) { put(edit @cells, prefix) }
   put_root(edit @cells, symbol)
   if @capitals == :word { @capitals = :off }
-  (@last, @is_in_number) = (symbol, false)
-  if symbol != '\'' { @is_at_word_start = symbol is ' ' | '-' | '(' }
+  @nesting.pass_over(symbol)
+  @is_in_number = false
 }
 
 fn put_root(edit cells: List<Cell>, character: u8) {
+  proved require has_sign(character)
+
   root = signs.root_of(character) else panic("transcribe only writes characters that have signs")
   put(edit cells, root, print: character)
 }
@@ -289,64 +265,4 @@ fn put(edit cells: List<Cell>, dots: Dots, print: u8? = none) {
     == proofreader.context_after(old cells).after(Cell { dots, print })
 
   cells.push(Cell { dots, print })
-}
-
-// A passage is three or more words in capitals. Given the text after a word's first capital, this
-// returns how much of it belongs to the passage, if one starts there.
-fn Writer.passage_length(self, rest: [u8]) -> Size? {
-  claim if result is some(size) {
-    size == rest.size or rest.get(size) is some(' ' | ')' | '"' | '\'')
-  }
-
-  var words = 0, words_within = 0, length = 0, start = 0
-  for word in rest.split(' ') {
-    invariant _rest.remaining() == if start > rest.size { [] } else { rest[start..].parts(' ') }
-
-    if word.any(letter => letter is 'a'..='z') { break }
-    if start == 0 or word.any(letter => letter is 'A'..='Z') {
-      words += 1
-      if not @is_stray(word, rest, start) { (words_within, length) = (words, start + word.size) }
-    }
-
-    start += word.size + 1
-  }
-
-  if words_within < 3 { return none }
-  find_outer_closing(rest[..length], is_in_single: @open_singles > 0) else length
-}
-
-// A lone I or A after a closing quote or bracket is likely an ordinary one, as in `"GO," I said`,
-// so it's never a passage's last word. `word` begins at `start` in `rest`.
-fn Writer.is_stray(self, word: [u8], rest: [u8], start: Size) -> Bool {
-  proved require start <= rest.size
-
-  is_lone = word.first() is some('I' | 'A') and word.count(quotes.is_in_word) == 1
-  if not is_lone or start < 2 { return false }
-  after_capital = Nesting { ..@nesting(), last: 'A', is_at_word_start: false }
-  rest[start - 2] == ')' or after_capital.closes_at(rest, start - 2)
-}
-
-// A quote or a bracket that opened before a passage closes after it. This finds the first such mark
-// that comes after all of the capitals.
-fn find_outer_closing(passage: [u8], is_in_single: Bool) -> Size? {
-  claim if result is some(at) { passage.get(at) is some(')' | '"' | '\'') }
-
-  var brackets = 0, doubles = 0, singles = 0, found: Size? = none
-  for at, mark in passage {
-    role = quotes.likely_role(mark, passage[..at].last() else 'A', passage[at + 1..])
-    match (mark, role) {
-      ('A'..='Z', _) => found = none
-      ('(', _) => brackets += 1
-      (')', _) if brackets > 0 => brackets -= 1
-      ('"', :opening) => doubles += 1
-      ('"', _) if doubles > 0 => doubles -= 1
-      ('\'', :opening) => singles += 1
-      ('\'', :closing) if singles > 0 => singles -= 1
-      ('\'', :closing) if is_in_single and found is none => found = at
-      (')' | '"', _) if found is none => found = at
-      else => {}
-    }
-  }
-
-  found
 }

@@ -62,6 +62,11 @@ test "a passage ends inside the marks that opened before it, and outside those t
   expect dots_of(`"A" B "C"`) == "⠦⠠⠠⠠⠁⠴ ⠃ ⠦⠉⠴⠠⠄"
 }
 
+test "a passage also ends before a double mark or a bracket that nothing opened" {
+  expect dots_of(`GO ON IN"`) == "⠠⠠⠠⠛⠕ ⠕⠝ ⠊⠝⠠⠄⠠⠶"
+  expect dots_of("GO ON IN)") == "⠠⠠⠠⠛⠕ ⠕⠝ ⠊⠝⠠⠄⠐⠜"
+}
+
 test "a passage doesn't run out of a quote or a bracket to end on an ordinary I or A" {
   expect dots_of(`"GO HOME," I said`) == "⠦⠠⠠⠛⠕ ⠠⠠⠓⠕⠍⠑⠂⠴ ⠠⠊ ⠎⠁⠊⠙"
   expect dots_of(`"GO HOME NOW," I said`) == "⠦⠠⠠⠠⠛⠕ ⠓⠕⠍⠑ ⠝⠕⠺⠂⠠⠄⠴ ⠠⠊ ⠎⠁⠊⠙"

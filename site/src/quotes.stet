@@ -10,11 +10,50 @@ const elided: List<Text> = [
   "twas", "ve",
 ]
 
-// A place in a text, with how many double and single quotes are open there.
-pub data Nesting { last: u8, is_at_word_start: Bool, doubles: Int, singles: Int }
+// A place in a text, with how many double and single quotes are open there. Only `pass_over` moves
+// it on, both for the writer and for whatever looks ahead of it.
+pub type Nesting {
+  pub readonly last: u8 = ' ',
+  pub readonly is_at_word_start: Bool = true,
+  pub readonly doubles: Size = 0,
+  pub readonly singles: Size = 0,
+}
+
+// The start of a text.
+pub fn Nesting.new() -> Nesting { Nesting {} }
+
+// Goes on by one character. A mark that opens or closes a quote has to be given its `role`.
+pub fn Nesting.pass_over(edit self, character: u8, role: Role? = none) {
+  proved require role != :closing or (if character == '"' { @doubles } else { @singles }) > 0
+  proved require role != :opening or max(@doubles, @singles) < Size.largest()
+
+  match role {
+    some(:opening) => {
+      if character == '"' { @doubles += 1 } else { @singles += 1 }
+      @is_at_word_start = true
+    }
+    some(:closing) => {
+      if character == '"' { @doubles -= 1 } else { @singles -= 1 }
+      @is_at_word_start = false
+    }
+    else => if character != '\'' { @is_at_word_start = character is ' ' | '-' | '(' }
+  }
+
+  @last = character
+}
+
+// Returns none for a double mark that faces neither way, as in 5", and for any other character.
+pub fn Nesting.role_of(self, character: u8, rest: [u8]) -> Role? {
+  match character {
+    '\'' => @role_of_single(rest)
+    '"' if @opens_double(rest) => :opening
+    '"' if @doubles > 0 => :closing
+    else => none
+  }
+}
 
 // Partway through a word, a mark only opens a quote if there's one to spare for closing it.
-pub fn Nesting.opens_double(self, rest: [u8]) -> Bool {
+fn Nesting.opens_double(self, rest: [u8]) -> Bool {
   seems_to = likely_role('"', @last, rest) == :opening
   if @is_at_word_start { return @doubles == 0 or seems_to }
   seems_to and spare_closings('"', rest) > @doubles
@@ -22,7 +61,7 @@ pub fn Nesting.opens_double(self, rest: [u8]) -> Bool {
 
 // Single marks are quotes only if they pair up in just one way. In any doubt they're apostrophes,
 // whose sign also serves for a single quote that has no direction.
-pub fn Nesting.role_of_single(self, rest: [u8]) -> Role {
+fn Nesting.role_of_single(self, rest: [u8]) -> Role {
   match likely_role('\'', @last, rest) {
     :opening if spare_closings('\'', rest) - 1 == @singles => :opening
     :closing if @singles > 0 => :closing
@@ -30,39 +69,23 @@ pub fn Nesting.role_of_single(self, rest: [u8]) -> Role {
   }
 }
 
+// No more quotes are open than a text can have characters, so looking ahead can't overflow.
+pub spec fn Nesting.has_room(self) -> Bool { max(@doubles, @singles) <= Size.max_items() }
+
 // Whether `rest[at]` will close a quote. It might instead be an apostrophe or stand for inches, as
 // the marks on the way to it decide.
 pub fn Nesting.closes_at(self, rest: [u8], at: Size) -> Bool {
-  proved require at < rest.size and Size.of(@doubles) is not none and Size.of(@singles) is not none
+  proved require at < rest.size and @has_room()
 
   if rest[at] is not '"' | '\'' { return false }
   var ahead = copy self
   for k in 0..at {
-    invariant 0 <= ahead.doubles <= @doubles + k and 0 <= ahead.singles <= @singles + k
+    invariant ahead.doubles <= @doubles + k and ahead.singles <= @singles + k
 
-    _ = ahead.pass_over(rest[k], rest[k + 1..])
+    ahead.pass_over(rest[k], role: ahead.role_of(rest[k], rest[k + 1..]))
   }
 
-  ahead.pass_over(rest[at], rest[at + 1..]) == :closing
-}
-
-// Goes on by one character, as braille.stet does in writing it. Returns which way a quote faces.
-fn Nesting.pass_over(edit self, character: u8, rest: [u8]) -> Role? {
-  role: Role? = match character {
-    '\'' => @role_of_single(rest)
-    '"' if @opens_double(rest) => :opening
-    '"' if @doubles > 0 => :closing
-    else => none
-  }
-
-  change = if role == :opening { 1 } else if role == :closing { -1 } else { 0 }
-  if character == '"' { @doubles += change } else { @singles += change }
-  if role != :apostrophe {
-    @is_at_word_start = role == :opening or character is ' ' | '-' | '('
-  }
-
-  @last = character
-  role
+  ahead.role_of(rest[at], rest[at + 1..]) == :closing
 }
 
 // What the mark would be taken for, by someone who looked only at its neighbors.
