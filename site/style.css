@@ -17,9 +17,9 @@ canvas { position: absolute; inset: 0; width: 100%; height: 100%; cursor: pointe
 .no-gpu { position: absolute; inset: calc(1rem + var(--button-height)) 1rem min(3rem, 20%); display: grid; align-content: safe center; overflow-y: auto; overflow-wrap: anywhere; text-align: center; }
 #waiting { position: absolute; top: 1rem; left: 1.5rem; margin: 0; pointer-events: none; }
 
-.captions { position: relative; display: flex; flex-wrap: wrap; align-items: baseline; column-gap: 0.5rem; margin: 0 1.5rem 0.5rem; pointer-events: none; }
-.captions h1 { margin: 0; font: italic 400 1.15rem Georgia, serif; letter-spacing: 0; color: #e9e2d6; }
-.captions p { flex: 1 1 11.5em; margin: 0; text-align: end; }
+.title-row { position: relative; display: flex; flex-wrap: wrap; align-items: baseline; column-gap: 0.5rem; margin: 0 1.5rem 0.5rem; pointer-events: none; }
+.title-row h1 { margin: 0; font: italic 400 1.15rem Georgia, serif; letter-spacing: 0; color: #e9e2d6; }
+.title-row p { flex: 1 1 11.5em; margin: 0; text-align: end; }
 
 .controls { display: grid; grid-template-columns: repeat(3, minmax(0, 1fr)) auto minmax(min-content, 2.2fr); align-items: center; gap: 0.6rem 1.5rem; padding: 0.6rem 1.5rem; border-top: 1px solid #ffffff14; }
 .controls label { gap: 0; margin: 0; font-weight: 400; }
@@ -42,8 +42,8 @@ canvas { position: absolute; inset: 0; width: 100%; height: 100%; cursor: pointe
 }
 
 @media (max-width: 47.5em) {
-  .captions { margin-inline: 0.75rem; font-size: 0.8rem; }
-  .captions h1 { font-size: 0.95rem; }
+  .title-row { margin-inline: 0.75rem; font-size: 0.8rem; }
+  .title-row h1 { font-size: 0.95rem; }
   #waiting { left: 0.75rem; font-size: 0.8rem; }
   .controls { grid-template-columns: repeat(3, minmax(0, 1fr)); column-gap: 0.75rem; padding-inline: 0.75rem; }
   .controls label { font-size: 0.8rem; }
@@ -63,7 +63,7 @@ canvas { position: absolute; inset: 0; width: 100%; height: 100%; cursor: pointe
 /* Narrower than any phone at the usual size of text. Nothing goes in the sky, and the page may scroll. */
 @media (width < 20em) {
   main { grid-template-rows: minmax(14rem, 1fr) auto; }
-  .captions { margin-inline: 0.5rem; }
+  .title-row { margin-inline: 0.5rem; }
   .controls { grid-template-columns: repeat(auto-fit, minmax(4.5rem, 1fr)); padding-inline: 0.5rem; }
   .controls .alert { order: 0; }
   .controls form { order: 1; }

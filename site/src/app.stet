@@ -92,9 +92,9 @@ fn touch_picture(event: PointerEvent) {
   // Without a GPU, there's no cell to see, and so none to touch.
   cell = if @has_gpu == true { markings.cell_at(@journey, place) } else { none }
   if is_finger(event) {
-    @landing = Landing { cell, line: @journey.line }
+    @landing = Landing { cell, line: @journey.lines_turned }
   } else {
-    @journey.point_at(cell)
+    @journey.touch(cell)
   }
 }
 
@@ -108,8 +108,8 @@ fn press_finger(event: PointerEvent) {
 fn lift_finger(event: PointerEvent) {
   is_tap = @pointers.lift(event)
   Landing { cell, line } = @landing.take() else return
-  has_slid_away = @is_guided and cell is not none and line != @journey.line
-  if is_tap and not has_slid_away { @journey.point_at(cell) }
+  has_slid_away = @is_guided and cell is not none and line != @journey.lines_turned
+  if is_tap and not has_slid_away { @journey.touch(cell) }
 }
 
 fn cancel_finger(event: PointerEvent) {
@@ -148,7 +148,7 @@ view Page() {
           <b>{@waiting.with_noun("message", "messages")}</b> " waiting"
         }
       </p>
-      <div class="captions">
+      <div class="title-row">
         <h1>"The Still Point Aboard"</h1>
         <p id="stop">
           if @progress.is_waiting { "Now at " } else { "Next stop " }

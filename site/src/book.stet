@@ -48,14 +48,14 @@ pub type Book {
   claim @hurried > 0 or @backs == 0
   // She waits at the near edge of her cell, or is on her way there.
   claim if @awaits_press() and @stage is not :leaving(_) {
-    @reader().is_lost or @reader().finger == @reader().place()
+    @reader().is_seeking or @reader().finger == @reader().place()
   }
   // Nothing that's done to the book skips or doubles a letter.
   claim every pub method { @follows(old self) }
   // Nor does it lose a letter that someone has written to her.
   claim every pub method { @keeps_messages(old self) }
   // Nor a touch, unless it's another touch.
-  claim every pub method except [go_to] { @keeps_touch(old self) }
+  claim every pub method except [touch] { @keeps_touch(old self) }
 
 pub fn Book.new() -> Book {
   claim result.story_read() == "" and not result.is_on_message() and result.waiting.is_empty()
@@ -143,7 +143,7 @@ pub fn Book.go_back(edit self) {
 
 // Sends her to the far edge of a cell. She lifts her finger over those that she has read, but has
 // to feel any others, or their letters would be skipped.
-pub fn Book.go_to(edit self, index: Size) {
+pub fn Book.touch(edit self, index: Size) {
   require index < @reader().cells.size
   claim if old @takes_presses() { @bound_for() == index } else { self == old self }
   claim if old @takes_presses() {
@@ -173,7 +173,7 @@ pub fn Book.hand_over(edit self, take message: Message) {
 }
 
 pub fn Book.skid(edit self, distance: i32) {
-  claim @reader().is_lost and @crossed_since(old self) is none and @pause() == old @pause()
+  claim @reader().is_seeking and @crossed_since(old self) is none and @pause() == old @pause()
   claim @obeys(old self) and @reader().current == old @reader().current
 
   if edit @in_message is some(message) { message.skid(distance) } else { @in_story.skid(distance) }
@@ -188,7 +188,7 @@ pub fn Book.step(edit self, pace: Pace) -> Cell? {
   claim (result is not none)
     == (old @pause() == 0
       and not (old @awaits_press())
-      and not was.is_lost
+      and not was.is_seeking
       and was.finger + pace >= (was.current + 1) * cell_width)
 
   claim @gets_on_from(old self, pace)
@@ -199,12 +199,14 @@ pub fn Book.step(edit self, pace: Pace) -> Cell? {
 
   // Whichever line she turns to, she'll feel its first unread cell from the near edge.
   claim if @has_turned(old self) { @reader().current == @reader().crossed }
-  claim if @has_turned(old self) { @reader().is_lost or @reader().finger == @reader().place() }
+  claim if @has_turned(old self) {
+    @reader().is_seeking or @reader().finger == @reader().place()
+  }
 
   if @is_reading() { return @move_finger(pace) }
 
   // There's nothing to read just now, but after a jolt she still goes back to her place.
-  if @reader().is_lost { _ = @move_finger(pace) }
+  if @reader().is_seeking { _ = @move_finger(pace) }
   match @stage {
     :arriving(steps) => @stage = if steps < slide_steps { :arriving(steps + 1) } else { :reading }
     :reading | :resting(_) if @is_interrupted() or @asked > 0 => {
@@ -242,10 +244,10 @@ fn Book.is_interrupted(self) -> Bool { not @is_on_message() and not @waiting.is_
 
 // She stops right at the far edge of a touched cell, and of the last that was asked for.
 fn Book.move_finger(edit self, pace: Pace) -> Cell? {
-  proved require @is_reading() or @reader().is_lost
+  proved require @is_reading() or @reader().is_seeking
 
   (landing, cells_to_go) = (@landing(), if @hurried > 0 { @hurried } else { @asked })
-  stride = if cells_to_go == 1 and not @reader().is_lost {
+  stride = if cells_to_go == 1 and not @reader().is_seeking {
     min(pace, @reader().place() + cell_width - @reader().finger)
   } else {
     pace
@@ -298,14 +300,14 @@ spec fn Book.is_due_after(self, before: Book) -> Bool {
       or (before.story_read() == whole_story() and @story_read() == ""))
 }
 
-// She's never held up: a pause runs out, a lost finger comes back, and otherwise she glides on,
-// as far as a cell that was touched, or as she has been asked to if she's guided.
+// She's never held up: a pause runs out, a finger that's off the page comes back, and otherwise she
+// glides on, as far as a cell that was touched, or as she has been asked to if she's guided.
 pub spec fn Book.gets_on_from(self, before: Book, pace: Int) -> Bool {
   (was, now) = (before.reader(), @reader())
   if before.pause() > 0 and @pause() != before.pause() - 1 { return false }
   if @has_turned(before) { return true }
   place = was.current * cell_width
-  if not was.is_lost {
+  if not was.is_seeking {
     if before.pause() > 0 { return now.finger == was.finger }
     if before.hurried > 0 {
       return now.finger == min(was.finger + pace, place + before.hurried * cell_width)
@@ -315,7 +317,7 @@ pub spec fn Book.gets_on_from(self, before: Book, pace: Int) -> Bool {
     return now.finger == min(was.finger + pace, place + before.asked * cell_width)
   }
 
-  if now.is_lost {
+  if now.is_seeking {
     (now.finger - place).abs() <= (was.finger - place).abs() - 50
   } else {
     now.finger == place

@@ -82,7 +82,7 @@ test "at each of those stages, she's back at her place within 15 steps of a jolt
     book.skid(distance)
     was_on_message = book.is_on_message()
     for _ in 0..15 { _ = book.step(130) }
-    if book.is_on_message() == was_on_message { expect not book.reader().is_lost }
+    if book.is_on_message() == was_on_message { expect not book.reader().is_seeking }
   }
 }
 
@@ -135,7 +135,7 @@ test "presses and touches do nothing while a line slides, and there's no caption
   _ = book.step(130)
   for _ in 0..62 {
     book.go_back()
-    book.go_to(0)
+    book.touch(0)
     book.ask_next()
     expect book.caption() == "" and book.step(130) is none
   }
@@ -176,7 +176,7 @@ test "a touch on the last cell never turns the line, and drops a press that woul
   var book = guided_to("ab")
   for presses in [each(0, 5), 0, 1] {
     ask(edit book, presses)
-    for _ in 0..2 { book.go_to(1) }
+    for _ in 0..2 { book.touch(1) }
     _ = settle(edit book)
     expect book.reader().printed == "ab" and book.caption() == "Dots 1-2: letter b"
   }
@@ -186,9 +186,9 @@ test "sent to an unread cell, she lifts over those that she has read, and feels 
   var book = guided_to("abcdef")
   ask(edit book, 3)
   _ = settle(edit book)
-  book.go_to(0)
+  book.touch(0)
   expect settle(edit book) == "" and book.caption() == "Dot 1: letter a"
-  book.go_to(4)
+  book.touch(4)
   expect book.reader().printed == "abc"
   expect settle(edit book) == "de" and book.caption() == "Dots 1-5: letter e"
 }
@@ -197,7 +197,7 @@ test "a touch on the unread cell that she's crossing doesn't make her begin it a
   var book = guided_to("abc")
   ask(edit book, 3)
   _ = book.step(400)
-  book.go_to(0)
+  book.touch(0)
   _ = book.step(400)
   expect book.reader().finger == 800 and settle(edit book) == "a"
 }
@@ -205,10 +205,10 @@ test "a touch on the unread cell that she's crossing doesn't make her begin it a
 test "a message that breaks off the story overrides a touch, before it or after it" {
   var book = Book()
   book.set_guided(true)
-  if each(false, true) { book.go_to(3) }
+  if each(false, true) { book.touch(3) }
   if each(false, true) { book.go_back() }
   book.hand_over(message("hi"))
-  book.go_to(4)
+  book.touch(4)
   expect settle(edit book) == "" and book.is_on_message() and not book.is_hurried()
 }
 
@@ -228,7 +228,7 @@ test "whatever is pressed while she hurries, she goes on as if it came just afte
 ) {
   index = each(0, 2, 3)
   var hasty = guided_to("abcd")
-  hasty.go_to(index)
+  hasty.touch(index)
   var patient = copy hasty
   while patient.reader().crossed <= index { _ = patient.step(130) }
   for (control, waits) in presses {
@@ -308,7 +308,7 @@ test "whatever is done at once, she comes to rest where the ticket's rules put h
       }
       :touch(number) => {
         index = number % model.line().cells.size
-        book.go_to(index)
+        book.touch(index)
         (model.at, model.touched, model.presses) = (index + 1, index + 1, 0)
       }
       :jolt(distance) => book.skid(distance)

@@ -5,7 +5,7 @@ import math { tau }
 import shading { Vec2, cos, direction, exp, mix, noise, random, rgb, smoothstep, vec2 }
 import ./letters { Overhang }
 import ./line
-import ./ride { Ride, touch_seconds }
+import ./ride { Ride, crossing_seconds }
 import ./streaks { Spark, View }
 
 const grain_count = 16_000
@@ -66,7 +66,10 @@ fn ridge_phase(at: Vec2) -> F32 {
 }
 
 fn ripples_of(ride: Ride) -> List<Ripple> {
-  ride.touches.map(touch => Ripple { dots: line.just_crossed(touch.dots), age: touch.age })
+  ride.crossings.map(crossing => Ripple {
+    dots: line.just_crossed(crossing.dots),
+    age: crossing.age,
+  })
 }
 
 // It swells only once it has left the cell, where it might be taken for another dot.
@@ -74,7 +77,7 @@ fn Ripple.height_at(self, at: Vec2) -> F32 {
   var distance: F32 = shown_length * 2
   for dot in @dots { distance = min(distance, (at - dot).length()) }
   ahead = distance - 1 - @age * ripple_speed
-  exp(-ahead * ahead * 0.9) * smoothstep(0, 0.3, @age) * smoothstep(touch_seconds, 0.3, @age)
+  exp(-ahead * ahead * 0.9) * smoothstep(0, 0.3, @age) * smoothstep(crossing_seconds, 0.3, @age)
 }
 
 fn pressed(

@@ -5,7 +5,7 @@ import math { pi }
 import shading { Rgb, Vec2, mix, rgb, saturate, sin, smoothstep, vec2 }
 import ./colors
 import ./line
-import ./ride { Ride, touch_seconds }
+import ./ride { Ride, crossing_seconds }
 import ./signs
 import ./streaks { Age, Spark, View, chance }
 import ./sway { step_seconds }
@@ -28,13 +28,13 @@ data Letter { character: u8, at: Vec2, sources: [Vec2; 6], age: F32, light: Rgb,
 
 // Lays out the letters of the cells that she has crossed, newest first, until they reach `left`.
 fn set_in_type(ride: Ride, metrics: [Metrics], left: F32) -> List<Letter> {
-  (reader, pouring) = (ride.book.reader(), ride.touches.filter(touch => touch.pours))
+  (reader, pouring) = (ride.book.reader(), ride.crossings.filter(crossing => crossing.pours))
   usual_light = if ride.book.is_guided { settled_light * 0.4 } else { settled_light }
   var letters = List<Letter>()
   var x = end_of_print(ride, metrics, left) - ride.book.slide().powi(2) * 8
   for newness, cell in reader.cells[..reader.crossed].reversed() {
     character = cell.print else continue
-    age = pouring.get(newness)?.age else touch_seconds
+    age = pouring.get(newness)?.age else crossing_seconds
     width = metrics[character].width * em
     at = vec2(x - width, line_end.y)
     if at.x < left { break }

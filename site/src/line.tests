@@ -74,13 +74,13 @@ test "at every step, a slip moves the dots as one page, and without one they sta
 
 test "a ripple or a letter starts from the dots of the cell that she has just crossed" {
   at_every_step(ride => {
-    touch = ride.touches.first() else return
-    if touch.age > 0.02 { return }
+    crossing = ride.crossings.first() else return
+    if crossing.age > 0.02 { return }
     reader = ride.book.reader()
     overshoot = vec2(F32(reader.finger % 1000) / 1000 * 8.6, 0)
     felt =
       raised_dots(ride).filter(dot => dot.cell == reader.current - 1).map(dot => dot.at + overshoot)
-    sources = just_crossed(touch.dots)
+    sources = just_crossed(crossing.dots)
     expect felt.all(dot => sources.any(source => is_near(source, dot)))
     expect felt.is_empty() or sources.all(source => felt.any(dot => is_near(source, dot)))
   })

@@ -15,8 +15,8 @@ const slowest_return = 50
 pub type Pace = Int where 1 <= it <= cell_width
 
 // `crossed` counts the cells that she has read. `current` is the cell that she's on, which is the
-// first unread one unless she has gone back. She's lost from when her finger leaves the page until
-// it's at that cell's near edge.
+// first unread one unless she has gone back. She's seeking from when her finger leaves the page,
+// whether it's jolted off or she lifts it, until it's at that cell's near edge.
 pub type Reader {
   pub readonly text: List<u8>,
   pub readonly cells: List<Cell>,
@@ -24,15 +24,15 @@ pub type Reader {
   pub readonly current: Size = 0,
   pub readonly crossed: Size = 0,
   pub readonly printed: List<u8> = [],
-  pub readonly is_lost: Bool = false,
+  pub readonly is_seeking: Bool = false,
 }
   // The dots always match the text.
   claim print_of(@cells) == @text and proofreader.approves(@cells)
   // The print is that of the cells that she has crossed, each once and in order.
   claim @crossed <= @cells.size and @printed == print_of(@cells[..@crossed])
-  // She has crossed every cell that's behind hers, and unless she's lost, her finger is on it.
+  // She has crossed every cell that's behind hers, and unless she's seeking, her finger is on it.
   claim @current <= @crossed
-  claim @is_lost or 0 <= @finger - @current * cell_width < cell_width
+  claim @is_seeking or 0 <= @finger - @current * cell_width < cell_width
   claim -farthest_skid <= @finger <= @crossed * cell_width + farthest_skid
   // The line never changes under her finger.
   claim every method { @text == old @text and @cells == old @cells }
@@ -41,7 +41,7 @@ pub type Reader {
 pub fn Reader.of(text: [u8]) -> Reader? {
   claim (result is not none) == text.all(braille.has_sign)
   claim if result is some(reader) {
-    reader.text == text and reader.finger == 0 and reader.crossed == 0 and not reader.is_lost
+    reader.text == text and reader.finger == 0 and reader.crossed == 0 and not reader.is_seeking
   }
 
   Reader { text, cells: try braille.transcribe(text) }
@@ -57,48 +57,48 @@ pub fn Reader.is_at_end(self) -> Bool { @current == @cells.size }
 
 // A jolt knocks her off the line. Whatever her finger skids over doesn't count as read.
 pub fn Reader.skid(edit self, distance: i32) {
-  claim @is_lost and @stray() <= max(old @stray(), farthest_skid)
+  claim @is_seeking and @stray() <= max(old @stray(), farthest_skid)
   claim @current == old @current and @crossed == old @crossed and @printed == old @printed
 
   // On her way over several cells, she may be farther off than a jolt could throw her.
   (least, most) = (min(@finger, @place() - farthest_skid), max(@finger, @place() + farthest_skid))
   @finger = (@finger + distance).clamp(least, most)
-  @is_lost = true
+  @is_seeking = true
 }
 
 // She lifts her finger toward the cell before hers, or the line's start if there's none.
 pub fn Reader.go_back(edit self) {
-  claim @current == max(old @current - 1, 0) and (@is_lost or @finger == @place())
+  claim @current == max(old @current - 1, 0) and (@is_seeking or @finger == @place())
   claim @finger == old @finger and @crossed == old @crossed and @printed == old @printed
 
-  (@current, @is_lost) = (max(@current - 1, 0), true)
+  (@current, @is_seeking) = (max(@current - 1, 0), true)
 }
 
 // She lifts her finger toward the near edge of a cell, but never over one that she hasn't read.
 pub fn Reader.lift_to(edit self, index: Size) {
   proved require index <= @crossed
-  claim self == Reader { ..old self, current: index, is_lost: true }
+  claim self == Reader { ..old self, current: index, is_seeking: true }
 
-  (@current, @is_lost) = (index, true)
+  (@current, @is_seeking) = (index, true)
 }
 
 // When she returns to this line, she'll begin its first unread cell from the near edge.
 pub fn Reader.set_aside(edit self) {
-  claim @is_lost and @current == @crossed
+  claim @is_seeking and @current == @crossed
   claim @crossed == old @crossed and @printed == old @printed
 
   if @current < @crossed { (@current, @finger) = (@crossed, @crossed * cell_width) }
-  @is_lost = true
+  @is_seeking = true
 }
 
 // Moves her finger on, or back toward her place. Returns the cell that she has just crossed, if
 // any.
 pub fn Reader.step(edit self, pace: Pace) -> Cell? {
-  spec is_reading = not (old @is_lost) and not (old @is_at_end())
+  spec is_reading = not (old @is_seeking) and not (old @is_at_end())
   spec reaches_end = old @finger + pace >= (old @current + 1) * cell_width
 
   // A cell is read only as her finger glides past its far edge.
-  claim if is_reading { @finger == old @finger + pace and not @is_lost }
+  claim if is_reading { @finger == old @finger + pace and not @is_seeking }
   claim if is_reading and reaches_end {
     @current == old @current + 1 and result == @cells[old @current]
   } else {
@@ -109,10 +109,10 @@ pub fn Reader.step(edit self, pace: Pace) -> Cell? {
   claim @crossed == max(old @crossed, @current)
 
   // After a jolt she starts again from the cell's near edge, so she always feels the whole of it.
-  claim if old @is_lost { @is_lost == (@finger != @current * cell_width) }
-  claim if @is_lost { @stray() <= old @stray() - slowest_return }
+  claim if old @is_seeking { @is_seeking == (@finger != @current * cell_width) }
+  claim if @is_seeking { @stray() <= old @stray() - slowest_return }
 
-  if @is_lost {
+  if @is_seeking {
     @seek_place()
     return none
   }
@@ -133,7 +133,7 @@ pub fn Reader.step(edit self, pace: Pace) -> Cell? {
 fn Reader.seek_place(edit self) {
   stride = @stray() / 6 + slowest_return
   finger = @finger + (@place() - @finger).clamp(-stride, stride)
-  (@finger, @is_lost) = (finger, finger != @place())
+  (@finger, @is_seeking) = (finger, finger != @place())
 }
 
 // How far her finger is from her place.

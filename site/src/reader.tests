@@ -25,7 +25,7 @@ test "after a jolt either way, she's back within 40 steps and feels the whole ce
   read_for(edit reader, 29, 100)
   reader.skid(each(-9000, -1500, 0, 1500, 9000))
   var steps = 0
-  while reader.is_lost {
+  while reader.is_seeking {
     expect reader.step(100) is none
     steps += 1
   }
@@ -38,7 +38,7 @@ test "after a jolt either way, she's back within 40 steps and feels the whole ce
 }
 
 fn find_place(edit reader: Reader) {
-  while reader.is_lost { expect reader.step(100) is none }
+  while reader.is_seeking { expect reader.step(100) is none }
 }
 
 test "she goes back to the cell before hers, and crosses it again without printing it" {

@@ -11,8 +11,8 @@ import ./sway { Pose, Sway, step_seconds }
 // The picture is a long exposure of this many steps.
 pub const exposure_steps = 48
 
-// A touch is remembered until its ripple has faded and its letter has settled.
-pub const touch_seconds = 1.5
+// A crossing is remembered until its ripple has faded and its letter has settled.
+pub const crossing_seconds = 1.5
 
 // A jolt that moves the book more than this many centimeters under her hand takes her off the line.
 const most_slip = 4.0
@@ -37,7 +37,7 @@ pub data Settings { roughness: Percent = 55, speed: WordsPerMinute = 30, anchor:
 
 // A cell that she crossed `age` seconds ago. It `pours` if it's on the line that she has now, and
 // she hadn't crossed it before.
-pub data Touch { dots: u32, pours: Bool, age: F32 = 0 }
+pub data Crossing { dots: u32, pours: Bool, age: F32 = 0 }
 
 // Where everything was at one step. `clock` is in seconds, and `along_leg` goes from 0.0 to 1.0
 // between stops. Since then the bus has gone `legs_since` along its route, and the line has gone
@@ -54,16 +54,15 @@ pub data Instant {
   cells_since: F32 = 0,
 }
 
-// `touches` and `exposure` both have the newest first. `cells_back` eases toward how many cells she
-// is behind the first unread one, for the print to follow. `line` counts the lines that she has
-// turned to.
+// `crossings` and `exposure` both have the newest first. `cells_back` eases toward how many cells
+// she is behind the first unread one, for the print to follow.
 pub type Ride {
   pub readonly book: Book,
   pub readonly seconds: F64,
-  pub readonly touches: List<Touch> = [],
+  pub readonly crossings: List<Crossing> = [],
   pub readonly exposure: List<Instant> = [],
   pub readonly cells_back: F32 = 0,
-  pub readonly line: Int = 0,
+  pub readonly lines_turned: Int = 0,
   sway: Sway,
   roughness: F32 = 0,
   looseness: F32 = 0,
@@ -72,10 +71,10 @@ pub type Ride {
 }
   // Whatever the road and the controls do, no letter is skipped, doubled or lost.
   claim every method { @book.follows(old @book) and @book.keeps_messages(old @book) }
-  // While she's guided, she only goes where the switch, the two buttons and the pointer send her.
-  claim every pub method except [set_guided, ask_next, go_back, point_at] { @book.obeys(old @book) }
+  // While she's guided, she only goes where the switch, the two buttons and a touch send her.
+  claim every pub method except [set_guided, ask_next, go_back, touch] { @book.obeys(old @book) }
   // No jolt, press or flip of the switch calls her away from a cell that was touched.
-  claim every pub method except [point_at] { @book.keeps_touch(old @book) }
+  claim every pub method except [touch] { @book.keeps_touch(old @book) }
 
 // The ride is already under way, so that the first picture has a whole exposure.
 pub fn Ride.new(settings: Settings) -> Ride {
@@ -104,7 +103,7 @@ pub fn Ride.ask_next(edit self) { @book.ask_next() }
 pub fn Ride.go_back(edit self) { @book.go_back() }
 
 // A visitor touches the picture, on the cell that has this index, or on none.
-pub fn Ride.point_at(edit self, cell: Size?) {
+pub fn Ride.touch(edit self, cell: Size?) {
   // One touch never both sends her to a cell and hits a pothole.
   claim @book == old @book or (@potholes == old @potholes and identical(@sway, old @sway))
   claim @potholes == old @potholes + (if cell is none or not (old @book).is_guided { 1 } else { 0 })
@@ -114,7 +113,7 @@ pub fn Ride.point_at(edit self, cell: Size?) {
     @book == old @book
   }
 
-  if @book.is_guided and cell is some(index) { @book.go_to(index) } else { @hit_pothole(1) }
+  if @book.is_guided and cell is some(index) { @book.touch(index) } else { @hit_pothole(1) }
 }
 
 pub fn Ride.hit_pothole(edit self, depth: F32) {
@@ -124,11 +123,11 @@ pub fn Ride.hit_pothole(edit self, depth: F32) {
 }
 
 pub fn Ride.step(edit self, settings: Settings) {
-  // Each cell that she crosses leaves a touch with its own dots, and nothing else leaves one.
+  // Each cell that she crosses is remembered with its own dots, and nothing else is.
   claim if @book.crossed_since(old @book) is some(cell) {
-    @touches.first()?.dots == signs.bits(cell.dots) and @touches.size <= old @touches.size + 1
+    @crossings.first()?.dots == signs.bits(cell.dots) and @crossings.size <= old @crossings.size + 1
   } else {
-    @touches.size <= old @touches.size
+    @crossings.size <= old @crossings.size
   }
 
   // Only a jolt that has her hand off the page holds her up.
@@ -177,40 +176,40 @@ fn Ride.is_thrown(self) -> Bool { @sway.upset() * @looseness > most_slip }
 fn Ride.move_finger(edit self, pace: Pace) -> F32 {
   claim if @book.crossed_since(old @book) is some(cell) {
     is_first_time = @book.reader().crossed > old @book.reader().crossed
-    @touches.first() == Touch { dots: signs.bits(cell.dots), pours: is_first_time }
-      and @touches.size == old @touches.size + 1
+    @crossings.first() == Crossing { dots: signs.bits(cell.dots), pours: is_first_time }
+      and @crossings.size == old @crossings.size + 1
   } else {
-    @touches.size == old @touches.size
+    @crossings.size == old @crossings.size
   }
 
   (before, slide) = (@under_finger(), @book.slide())
-  is_gliding = not @is_thrown() and not @book.reader().is_lost and slide == 0
+  is_gliding = not @is_thrown() and not @book.reader().is_seeking and slide == 0
   is_unread = @book.reader().current == @book.reader().crossed
   if @is_thrown() {
     slipped = (@exposure.first()?.slip.x else 0) - @sway.slip(@looseness).x
     @book.skid(i32((slipped * skid_per_centimeter).to_int_clamped(-cell_width, cell_width)))
   } else if @book.step(pace) is some(cell) {
-    @touches.insert(0, Touch { dots: signs.bits(cell.dots), pours: is_unread })
+    @crossings.insert(0, Crossing { dots: signs.bits(cell.dots), pours: is_unread })
   }
 
   @cells_back = mix(@cells_back, F32(@book.reader().crossed - @book.reader().current), 0.2)
   is_new_line = @book.slide() > slide
   if is_new_line {
-    (@cells_back, @line) = (0, @line + 1)
-    for edit touch in @touches { touch.pours = false }
+    (@cells_back, @lines_turned) = (0, @lines_turned + 1)
+    for edit crossing in @crossings { crossing.pours = false }
   }
 
   if is_gliding or is_new_line { 0 } else { @under_finger() - before }
 }
 
 fn Ride.expose(edit self, legs: F32, cells: F32) {
-  claim @touches.size <= old @touches.size and @book == old @book
-  claim if (old @touches).first() is some(newest) and newest.age == 0 {
-    @touches.first()?.dots == newest.dots
+  claim @crossings.size <= old @crossings.size and @book == old @book
+  claim if (old @crossings).first() is some(newest) and newest.age == 0 {
+    @crossings.first()?.dots == newest.dots
   }
 
-  for edit touch in @touches { touch.age += step_seconds }
-  @touches.retain(touch => touch.age < touch_seconds)
+  for edit crossing in @crossings { crossing.age += step_seconds }
+  @crossings.retain(crossing => crossing.age < crossing_seconds)
   for edit instant in @exposure {
     instant.legs_since += legs
     instant.cells_since += cells

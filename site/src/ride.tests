@@ -19,7 +19,7 @@ test "an anchored hand keeps the line still on the worst road, while the bus sto
   var ride = Ride(settings), widest_sway: F32 = 0
   for _ in 0..900 {
     ride.step(settings)
-    expect not ride.book.reader().is_lost
+    expect not ride.book.reader().is_seeking
     expect ride.exposure.all(instant => instant.slip == Pose {} and instant.cells_since == 0)
     widest_sway = max(widest_sway, ride.exposure[0].lap.y)
   }
@@ -35,7 +35,7 @@ test "half a second after a loose hand is anchored, no run of potholes throws it
   for step in 0..200 {
     if step % gap == 0 { ride.hit_pothole(1) }
     ride.step(anchored)
-    expect not ride.book.reader().is_lost
+    expect not ride.book.reader().is_seeking
   }
 }
 
@@ -45,11 +45,11 @@ test "a pothole throws a loose hand, which reads nothing until it's back, within
   crossed = ride.book.reader().crossed
   ride.hit_pothole(1)
   run_for(edit ride, 10, settings)
-  expect ride.book.reader().is_lost
+  expect ride.book.reader().is_seeking
   expect ride.exposure[0].slip.y > 10 and ride.exposure[10].cells_since.abs() > 0.5
 
   var steps = 10
-  while ride.book.reader().is_lost {
+  while ride.book.reader().is_seeking {
     ride.step(settings)
     steps += 1
   }
@@ -64,9 +64,9 @@ test "a loose hand is back within two seconds even if the pothole comes between 
   run_for(edit ride, each(0..24) * 10, settings)
   ride.hit_pothole(1)
   run_for(edit ride, 10, settings)
-  expect ride.book.reader().is_lost
+  expect ride.book.reader().is_seeking
   var steps = 10
-  while ride.book.reader().is_lost {
+  while ride.book.reader().is_seeking {
     ride.step(settings)
     steps += 1
   }
@@ -94,8 +94,8 @@ test "however the sliders move, she feels each cell once and in order" (
   ride.hand_over(Reader.of("Abba") else panic("letters have signs"))
   while not (ride.book.is_on_message() and ride.book.reader().is_finished()) {
     ride.step(if felt.size % 2 == 0 { first } else { second })
-    if ride.touches.first() is some(touch) and touch.age < 0.02 {
-      felt.push(touch.dots)
+    if ride.crossings.first() is some(crossing) and crossing.age < 0.02 {
+      felt.push(crossing.dots)
       if felt.size == 3 { ride.hit_pothole(1) }
     }
   }
@@ -108,7 +108,7 @@ fn ripples_while_settling(edit ride: Ride, settings: Settings) -> List<u32> {
   var felt = List<u32>()
   for _ in 0..600 {
     ride.step(settings)
-    if ride.touches.first() is some(touch) and touch.age < 0.02 { felt.push(touch.dots) }
+    if ride.crossings.first() is some(crossing) and crossing.age < 0.02 { felt.push(crossing.dots) }
   }
 
   felt
@@ -170,17 +170,17 @@ test "she's at any cell that's touched within a second, and only unread ones rip
   run_for(edit start, 30, slow_and_steady)
   for index in 0..9 {
     var ride = copy start
-    ride.point_at(index)
+    ride.touch(index)
     run_for(edit ride, 59, slow_and_steady)
     expect ride.book.reader().finger == (index + 1) * 1000 and ride.book.captioned() == index
     expect ride.book.reader().printed == text[..max(read, index + 1)]
-    expect ride.touches.size == max(index + 1 - read, 0) and ride.potholes == 0
+    expect ride.crossings.size == max(index + 1 - read, 0) and ride.potholes == 0
   }
 }
 
 test "after hurrying to a cell, she takes the next at her reading speed" {
   var ride = guided_over("abcdef", 0, slow_and_steady)
-  ride.point_at(2)
+  ride.touch(2)
   ride.ask_next()
   while ride.book.captioned() != 2 { ride.step(slow_and_steady) }
   run_for(edit ride, 25, slow_and_steady)
@@ -190,7 +190,7 @@ test "after hurrying to a cell, she takes the next at her reading speed" {
 // She has read the a, and is a tenth of a second into hurrying to the f.
 fn hurrying_to_f() -> Ride {
   var ride = guided_over("abcdefgh", 1, slow_and_steady)
-  ride.point_at(5)
+  ride.touch(5)
   run_for(edit ride, 6, slow_and_steady)
   ride
 }
@@ -228,23 +228,23 @@ test "another touch takes over at once, and drops the presses that were waiting"
   ride.ask_next()
   (index, caption, printed) =
     each((0, "Dot 1: letter a", "ab"), (3, "Dots 1-4-5: letter d", "abcd"))
-  ride.point_at(index)
+  ride.touch(index)
   run_for(edit ride, 300, slow_and_steady)
   expect ride.book.caption() == caption and ride.book.reader().printed == printed
 }
 
 test "a touch drops her presses, and switched off she reads on from its cell" {
   var ride = guided_over("abcdef", 6, slow_and_steady)
-  ride.point_at(1)
+  ride.touch(1)
   expect ripples_while_settling(edit ride, slow_and_steady) == []
   for _ in 0..4 { ride.ask_next() }
-  ride.point_at(2)
+  ride.touch(2)
   expect ripples_while_settling(edit ride, slow_and_steady) == []
   expect ride.book.caption() == "Dots 1-4: letter c"
   ride.set_guided(false)
   for dots in [25, 17, 11] {
     run_for(edit ride, 50, slow_and_steady)
-    expect ride.touches[0].dots == dots and ride.book.reader().printed == "abcdef"
+    expect ride.crossings[0].dots == dots and ride.book.reader().printed == "abcdef"
   }
 }
 
@@ -254,27 +254,27 @@ test "whenever a pothole comes, she ends up at the cell that was touched" {
   (index, caption, unread) = each((1, "Dots 1-2: letter b", 0), (7, "Dots 1-2-5: letter h", 2))
   pothole_step = each(0, 20, 23, 26, 40)
   for step in 0..=40 {
-    if step == 20 { ride.point_at(index) }
+    if step == 20 { ride.touch(index) }
     if step == pothole_step { ride.hit_pothole(1) }
     ride.step(settings)
   }
 
-  so_far = ride.touches.size
+  so_far = ride.crossings.size
   expect so_far + ripples_while_settling(edit ride, settings).size == unread
   expect ride.book.caption() == caption and ride.book.reader().finger == (index + 1) * 1000
 }
 
 test "a touch hits a pothole unless it's on a cell while she's guided, even one that's sliding" {
   var ride = guided_over("hi", 2, slow_and_steady)
-  ride.point_at(none)
+  ride.touch(none)
   expect ripples_while_settling(edit ride, slow_and_steady) == []
   expect ride.potholes == 1 and ride.book.caption() == "Dots 2-4: letter i"
   ride.ask_next()
   run_for(edit ride, 10, slow_and_steady)
-  ride.point_at(0)
+  ride.touch(0)
   expect ripples_while_settling(edit ride, slow_and_steady) == []
   expect ride.potholes == 1 and not ride.book.is_on_message()
   ride.set_guided(false)
-  ride.point_at(0)
+  ride.touch(0)
   expect ride.potholes == 2
 }
