@@ -68,8 +68,11 @@ fn open_story_at(line: Int) -> Reader {
   Reader.of(story.lines[line]) else panic("the story only has characters that have signs")
 }
 
-pub fn Book.reader(self) -> read Reader {
-  if @in_message is some(message) { message } else { @in_story }
+pub fn Book.reader(self) -> read Reader { @open_reader() }
+
+// The message's Reader if she's on one, and otherwise the story's. Only the Book may change it.
+fn Book.open_reader(self) -> edit Reader {
+  if edit @in_message is some(message) { message } else { @in_story }
 }
 
 pub fn Book.is_on_message(self) -> Bool { @in_message is not none }
@@ -102,9 +105,9 @@ pub fn Book.set_guided(edit self, is_on: Bool) {
   claim @reader().current == old @reader().current and @landing() == old @landing()
   claim if not is_on or old @is_hurried() { @reader() == old @reader() }
 
-  // A hurry ends at a cell's edge anyway.
+  // She goes back to her cell's near edge to wait. A hurry ends at a cell's edge anyway.
   if is_on and not @is_hurried() {
-    @skid(0)
+    @open_reader().lift_to(@reader().current)
     if @stage is :resting(_) { @stage = :reading }
   }
 
@@ -129,13 +132,15 @@ pub fn Book.go_back(edit self) {
     self == old self
   }
 
+  // The press itself prints nothing, and doesn't make the line jump.
+  claim @reader().printed == old @reader().printed and @reader().crossed == old @reader().crossed
+  claim @reader().finger == old @reader().finger
+
   if not @takes_presses() { return }
   if @is_hurried() {
     if @landing() > 0 { @backs += 1 }
-  } else if edit @in_message is some(message) {
-    message.go_back()
   } else {
-    @in_story.go_back()
+    @open_reader().lift_to(max(@landing() - 1, 0))
   }
 
   @asked = 0
@@ -158,8 +163,7 @@ pub fn Book.touch(edit self, index: Size) {
   unread = index + 1 - start
   is_on_her_way = unread > 0 and @reader().current == start
   (@hurried, @backs, @asked) = (unread, 0, 0)
-  if is_on_her_way { return }
-  if edit @in_message is some(message) { message.lift_to(start) } else { @in_story.lift_to(start) }
+  if not is_on_her_way { @open_reader().lift_to(start) }
 }
 
 // She has unread cells to cross on her way to one that was touched.
@@ -176,7 +180,7 @@ pub fn Book.skid(edit self, distance: i32) {
   claim @reader().is_seeking and @crossed_since(old self) is none and @pause() == old @pause()
   claim @obeys(old self) and @reader().current == old @reader().current
 
-  if edit @in_message is some(message) { message.skid(distance) } else { @in_story.skid(distance) }
+  @open_reader().skid(distance)
 }
 
 // Returns the cell that she has just crossed, if any.
@@ -253,11 +257,10 @@ fn Book.move_finger(edit self, pace: Pace) -> Cell? {
     pace
   }
 
-  edit reader = if edit @in_message is some(message) { message } else { @in_story }
-  cell = try reader.step(stride)
+  cell = try @open_reader().step(stride)
   if @hurried > 0 { @hurried -= 1 } else if @is_guided { @asked -= 1 }
   if @hurried == 0 and @backs > 0 {
-    reader.lift_to(landing)
+    @open_reader().lift_to(landing)
     @backs = 0
   }
 

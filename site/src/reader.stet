@@ -66,14 +66,6 @@ pub fn Reader.skid(edit self, distance: i32) {
   @is_seeking = true
 }
 
-// She lifts her finger toward the cell before hers, or the line's start if there's none.
-pub fn Reader.go_back(edit self) {
-  claim @current == max(old @current - 1, 0) and (@is_seeking or @finger == @place())
-  claim @finger == old @finger and @crossed == old @crossed and @printed == old @printed
-
-  (@current, @is_seeking) = (max(@current - 1, 0), true)
-}
-
 // She lifts her finger toward the near edge of a cell, but never over one that she hasn't read.
 pub fn Reader.lift_to(edit self, index: Size) {
   proved require index <= @crossed

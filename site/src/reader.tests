@@ -41,10 +41,12 @@ fn find_place(edit reader: Reader) {
   while reader.is_seeking { expect reader.step(100) is none }
 }
 
+fn go_back(edit reader: Reader) { reader.lift_to(max(reader.current - 1, 0)) }
+
 test "she goes back to the cell before hers, and crosses it again without printing it" {
   var reader = reader_of("abcd")
   read_for(edit reader, each(20, 25), 100)
-  reader.go_back()
+  go_back(edit reader)
   if each(false, true) { reader.skid(1500) }
   find_place(edit reader)
   expect reader.finger == 1000 and reader.printed == "ab"
@@ -55,7 +57,7 @@ test "she goes back to the cell before hers, and crosses it again without printi
 test "going back stops at the line's start, and her finger doesn't jump on the way" {
   var reader = reader_of("abcdef")
   read_for(edit reader, 6, 1000)
-  for _ in 0..20 { reader.go_back() }
+  for _ in 0..20 { go_back(edit reader) }
   reader.skid(-100)
   expect reader.finger == 5900
   find_place(edit reader)
@@ -78,7 +80,7 @@ test "she lifts her finger on over cells that she has read, and it doesn't jump 
 test "a line that was set aside goes on from its first unread cell" {
   var reader = reader_of("abcdef")
   read_for(edit reader, 45, 100)
-  for _ in 0..each(0, 1, 4) { reader.go_back() }
+  for _ in 0..each(0, 1, 4) { go_back(edit reader) }
   find_place(edit reader)
   reader.set_aside()
   find_place(edit reader)
@@ -94,7 +96,7 @@ test "whatever the road does, she ends up with the whole text" (events: List<Eve
     match event {
       :glide(pace) => read_for(edit reader, 8, pace)
       :jolt(distance) => reader.skid(distance)
-      :back => reader.go_back()
+      :back => go_back(edit reader)
       :lift(index) => reader.lift_to(index % (reader.crossed + 1))
     }
 
