@@ -15,10 +15,18 @@ const rest_steps = 80
 // Each stage counts the steps that it has lasted.
 type Stage = arriving(Int) | reading | resting(Int) | leaving(Int)
 
+// What a visitor has asked of her, and she has yet to carry out. It comes in this order: she
+// hurries over `hurried` unread cells to one that was touched, goes back by `backs` cells, and then
+// answers `nexts` presses of Next cell.
+data Requests { hurried: Size = 0, backs: Size = 0, nexts: Size = 0 }
+
+// How many cells she's to cross before she next stops.
+fn Requests.cells_to_go(self) -> Size {
+  if @hurried > 0 { @hurried } else { @nexts }
+}
+
 // The story keeps its own Reader while she reads a message, so she doesn't lose her place in it.
-// `waiting` has the messages that she has yet to turn to, oldest first. What she has yet to carry
-// out comes in this order: she hurries over `hurried` unread cells to one that was touched, goes
-// back by `backs` cells, and then answers `asked` presses of Next cell.
+// `waiting` has the messages that she has yet to turn to, oldest first.
 pub type Book {
   story_line: Int = 0,
   in_story: Reader,
@@ -26,9 +34,7 @@ pub type Book {
   pub readonly waiting: List<Message> = [],
   stage: Stage = :reading,
   pub readonly is_guided: Bool = false,
-  hurried: Size = 0,
-  backs: Size = 0,
-  asked: Size = 0,
+  requests: Requests = Requests {},
 }
   claim 0 <= @story_line < story.lines.size and @in_story.text == story.lines[@story_line]
   // A line is only put away once she has finished it, unless it's the story's and a message waits.
@@ -39,13 +45,14 @@ pub type Book {
     :leaving(steps) => 0 <= steps <= slide_steps and (@reader().is_finished() or @is_interrupted())
   }
   // Presses add up only to the line's end. There, a single one turns the line.
-  claim @asked <= max(@cells_ahead(), 1) and (@asked == 0 or (@is_guided and @stage == :reading))
+  claim @requests.nexts <= max(@cells_ahead(), 1)
+    and (@requests.nexts == 0 or (@is_guided and @stage == :reading))
   // She hurries only over unread cells of this line, and only then does going back have to wait.
-  claim if @hurried > 0 {
+  claim if @requests.hurried > 0 {
     @stage == :reading and @reader().current == @reader().crossed
   }
-  claim @backs <= @reader().current + @hurried <= @reader().cells.size
-  claim @hurried > 0 or @backs == 0
+  claim @requests.backs <= @reader().current + @requests.hurried <= @reader().cells.size
+  claim @requests.hurried > 0 or @requests.backs == 0
   // She waits at the near edge of her cell, or is on her way there.
   claim if @awaits_press() and @stage is not :leaving(_) {
     @reader().is_seeking or @reader().finger == @reader().place()
@@ -101,7 +108,7 @@ pub fn Book.caption(self) -> Text {
 }
 
 pub fn Book.set_guided(edit self, is_on: Bool) {
-  claim @is_guided == is_on and @asked == 0 and @slide() == old @slide()
+  claim @is_guided == is_on and @requests.nexts == 0 and @slide() == old @slide()
   claim @reader().current == old @reader().current and @landing() == old @landing()
   claim if not is_on or old @is_hurried() { @reader() == old @reader() }
 
@@ -111,23 +118,26 @@ pub fn Book.set_guided(edit self, is_on: Bool) {
     if @stage is :resting(_) { @stage = :reading }
   }
 
-  (@is_guided, @asked) = (is_on, 0)
+  @is_guided = is_on
+  @requests.nexts = 0
 }
 
 pub fn Book.ask_next(edit self) {
-  claim self == Book { ..old self, asked: @asked }
-  claim if @takes_presses() and (old @asked < @cells_ahead() or old @asked == 0) {
-    @asked == old @asked + 1
+  claim self == Book { ..old self, requests: Requests { ..old @requests, nexts: @requests.nexts } }
+  claim if @takes_presses() and (old @requests.nexts < @cells_ahead() or old @requests.nexts == 0) {
+    @requests.nexts == old @requests.nexts + 1
   } else {
-    @asked == old @asked
+    @requests.nexts == old @requests.nexts
   }
 
-  if @takes_presses() { @asked = min(@asked + 1, max(@cells_ahead(), 1)) }
+  if @takes_presses() {
+    @requests.nexts = min(@requests.nexts + 1, max(@cells_ahead(), 1))
+  }
 }
 
 pub fn Book.go_back(edit self) {
   claim if old @takes_presses() {
-    @asked == 0 and @landing() == max(old @landing() - 1, 0)
+    @requests.nexts == 0 and @landing() == max(old @landing() - 1, 0)
   } else {
     self == old self
   }
@@ -138,12 +148,12 @@ pub fn Book.go_back(edit self) {
 
   if not @takes_presses() { return }
   if @is_hurried() {
-    if @landing() > 0 { @backs += 1 }
+    if @landing() > 0 { @requests.backs += 1 }
   } else {
     @open_reader().lift_to(max(@landing() - 1, 0))
   }
 
-  @asked = 0
+  @requests.nexts = 0
 }
 
 // Sends her to the far edge of a cell. She lifts her finger over those that she has read, but has
@@ -152,7 +162,7 @@ pub fn Book.touch(edit self, index: Size) {
   require index < @reader().cells.size
   claim if old @takes_presses() { @bound_for() == index } else { self == old self }
   claim if old @takes_presses() {
-    @asked == 0 and @backs == 0 and @hurried == max(index + 1 - @reader().crossed, 0)
+    @requests == Requests { hurried: max(index + 1 - @reader().crossed, 0) }
   }
 
   // The touch itself prints nothing, and doesn't make the line jump.
@@ -162,12 +172,12 @@ pub fn Book.touch(edit self, index: Size) {
   start = min(index + 1, @reader().crossed)
   unread = index + 1 - start
   is_on_her_way = unread > 0 and @reader().current == start
-  (@hurried, @backs, @asked) = (unread, 0, 0)
+  @requests = Requests { hurried: unread }
   if not is_on_her_way { @open_reader().lift_to(start) }
 }
 
 // She has unread cells to cross on her way to one that was touched.
-pub fn Book.is_hurried(self) -> Bool { @hurried > 0 }
+pub fn Book.is_hurried(self) -> Bool { @requests.hurried > 0 }
 
 // She breaks off the story for a message, but finishes any earlier ones first.
 pub fn Book.hand_over(edit self, take message: Message) {
@@ -213,8 +223,9 @@ pub fn Book.step(edit self, pace: Pace) -> Cell? {
   if @reader().is_seeking { _ = @move_finger(pace) }
   match @stage {
     :arriving(steps) => @stage = if steps < slide_steps { :arriving(steps + 1) } else { :reading }
-    :reading | :resting(_) if @is_interrupted() or @asked > 0 => {
-      (@stage, @hurried, @backs, @asked) = (:leaving(0), 0, 0, 0)
+    :reading | :resting(_) if @is_interrupted() or @requests.nexts > 0 => {
+      @stage = :leaving(0)
+      @requests = Requests {}
     }
     :reading => if not @is_guided { @stage = :resting(0) }
     :resting(steps) => @stage = if steps < rest_steps { :resting(steps + 1) } else { :leaving(0) }
@@ -237,10 +248,10 @@ pub fn Book.takes_presses(self) -> Bool {
   @is_guided and @stage == :reading and not @is_interrupted()
 }
 
-fn Book.awaits_press(self) -> Bool { @is_guided and @asked == 0 and @hurried == 0 }
+fn Book.awaits_press(self) -> Bool { @is_guided and @requests.cells_to_go() == 0 }
 
 // The cell that she'll be on once any hurry is over. Presses count from there.
-fn Book.landing(self) -> Int { @reader().current + @hurried - @backs }
+fn Book.landing(self) -> Int { @reader().current + @requests.hurried - @requests.backs }
 
 fn Book.cells_ahead(self) -> Int { @reader().cells.size - @landing() }
 
@@ -250,18 +261,21 @@ fn Book.is_interrupted(self) -> Bool { not @is_on_message() and not @waiting.is_
 fn Book.move_finger(edit self, pace: Pace) -> Cell? {
   proved require @is_reading() or @reader().is_seeking
 
-  (landing, cells_to_go) = (@landing(), if @hurried > 0 { @hurried } else { @asked })
-  stride = if cells_to_go == 1 and not @reader().is_seeking {
+  landing = @landing()
+  stride = if @requests.cells_to_go() == 1 and not @reader().is_seeking {
     min(pace, @reader().place() + cell_width - @reader().finger)
   } else {
     pace
   }
 
-  cell = try @open_reader().step(stride)
-  if @hurried > 0 { @hurried -= 1 } else if @is_guided { @asked -= 1 }
-  if @hurried == 0 and @backs > 0 {
-    @open_reader().lift_to(landing)
-    @backs = 0
+  edit reader = @open_reader()
+  cell = try reader.step(stride)
+  if @requests.hurried > 0 { @requests.hurried -= 1 } else if @is_guided { @requests.nexts -= 1 }
+
+  // Once she has reached the touched cell, any presses of Back a cell take effect.
+  if @requests.hurried == 0 and @requests.backs > 0 {
+    reader.lift_to(landing)
+    @requests.backs = 0
   }
 
   cell
@@ -312,12 +326,12 @@ pub spec fn Book.gets_on_from(self, before: Book, pace: Int) -> Bool {
   place = was.current * cell_width
   if not was.is_seeking {
     if before.pause() > 0 { return now.finger == was.finger }
-    if before.hurried > 0 {
-      return now.finger == min(was.finger + pace, place + before.hurried * cell_width)
+    if before.requests.hurried > 0 {
+      return now.finger == min(was.finger + pace, place + before.requests.hurried * cell_width)
     }
 
     if not before.is_guided { return now.finger == was.finger + pace }
-    return now.finger == min(was.finger + pace, place + before.asked * cell_width)
+    return now.finger == min(was.finger + pace, place + before.requests.nexts * cell_width)
   }
 
   if now.is_seeking {
@@ -332,32 +346,32 @@ pub spec fn Book.gets_on_from(self, before: Book, pace: Int) -> Bool {
 // a touched cell, the presses wait.
 pub spec fn Book.obeys(self, before: Book) -> Bool {
   if @is_guided != before.is_guided { return false }
-  if before.hurried > 0 and not before.is_interrupted() {
-    return @landing() == before.landing() and @asked == before.asked
+  if before.requests.hurried > 0 and not before.is_interrupted() {
+    return @landing() == before.landing() and @requests.nexts == before.requests.nexts
   }
 
-  if not @is_guided or @has_turned(before) { return @asked == before.asked }
+  if not @is_guided or @has_turned(before) { return @requests.nexts == before.requests.nexts }
   moved = @reader().current - before.reader().current
   if @stage is :leaving(_) and before.stage is not :leaving(_) {
-    was_asked_to = before.reader().is_at_end() and before.asked == 1
-    return moved == 0 and @asked == 0 and (was_asked_to or before.is_interrupted())
+    was_asked_to = before.reader().is_at_end() and before.requests.nexts == 1
+    return moved == 0 and @requests.nexts == 0 and (was_asked_to or before.is_interrupted())
   }
 
-  0 <= moved <= 1 and @asked == before.asked - moved
+  0 <= moved <= 1 and @requests.nexts == before.requests.nexts - moved
 }
 
 // The cell at whose far edge she'll come to rest, if she's guided and isn't leaving this line.
 pub spec fn Book.bound_for(self) -> Int? {
-  index = @landing() + @asked - 1
+  index = @landing() + @requests.nexts - 1
   if @takes_presses() and 0 <= index < @reader().cells.size { index } else { none }
 }
 
 // If she was hurrying to a cell, she has just got there or is still hurrying to that same one. Only
 // a message that breaks off the story calls her away. If she wasn't hurrying, she still isn't.
 pub spec fn Book.keeps_touch(self, before: Book) -> Bool {
-  if before.hurried == 0 { return @hurried == 0 }
-  if before.is_interrupted() and @hurried == 0 { return true }
-  @reader().crossed + @hurried == before.reader().crossed + before.hurried
+  if before.requests.hurried == 0 { return @requests.hurried == 0 }
+  if before.is_interrupted() and @requests.hurried == 0 { return true }
+  @reader().crossed + @requests.hurried == before.reader().crossed + before.requests.hurried
 }
 
 // Each letter that was unread is still there, in its order, unless she has just read it.
