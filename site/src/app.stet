@@ -92,7 +92,7 @@ fn touch_picture(event: PointerEvent) {
   // Without a GPU, there's no cell to see, and so none to touch.
   cell = if @has_gpu == true { markings.cell_at(@journey, place) } else { none }
   if is_finger(event) {
-    @landing = Landing { cell, line: @journey.lines_turned }
+    @landing = Landing { cell, line: @journey.book.lines_turned }
   } else {
     @journey.touch(cell)
   }
@@ -108,7 +108,7 @@ fn press_finger(event: PointerEvent) {
 fn lift_finger(event: PointerEvent) {
   is_tap = @pointers.lift(event)
   Landing { cell, line } = @landing.take() else return
-  has_slid_away = @is_guided and cell is not none and line != @journey.lines_turned
+  has_slid_away = @is_guided and cell is not none and line != @journey.book.lines_turned
   if is_tap and not has_slid_away { @journey.touch(cell) }
 }
 

@@ -33,6 +33,7 @@ pub type Book {
   in_message: Reader? = none,
   pub readonly waiting: List<Message> = [],
   stage: Stage = :reading,
+  pub readonly lines_turned: Int = 0,
   pub readonly is_guided: Bool = false,
   requests: Requests = Requests {},
 }
@@ -56,6 +57,10 @@ pub type Book {
   // She waits at the near edge of her cell, or is on her way there.
   claim if @awaits_press() and @stage is not :leaving(_) {
     @reader().is_seeking or @reader().finger == @reader().place()
+  }
+  // Each line that she turns to is counted once.
+  claim every pub method {
+    @lines_turned == old @lines_turned + (if @has_turned(old self) { 1 } else { 0 })
   }
   // Nothing that's done to the book skips or doubles a letter.
   claim every pub method { @follows(old self) }
@@ -287,6 +292,7 @@ fn Book.change_line(edit self) {
 
   @in_message = if @waiting.is_empty() { none } else { @waiting.remove(0) }
   @stage = :arriving(0)
+  @lines_turned += 1
   if @in_story.is_finished() {
     @story_line = (@story_line + 1) % story.lines.size
     @in_story = open_story_at(@story_line)

@@ -62,7 +62,6 @@ pub type Ride {
   pub readonly crossings: List<Crossing> = [],
   pub readonly exposure: List<Instant> = [],
   pub readonly cells_back: F32 = 0,
-  pub readonly lines_turned: Int = 0,
   sway: Sway,
   roughness: F32 = 0,
   looseness: F32 = 0,
@@ -123,9 +122,13 @@ pub fn Ride.hit_pothole(edit self, depth: F32) {
 }
 
 pub fn Ride.step(edit self, settings: Settings) {
-  // Each cell that she crosses is remembered with its own dots, and nothing else is.
+  // Each cell that she crosses is remembered with its own dots, and nothing else is. Its letter
+  // only pours the first time.
   claim if @book.crossed_since(old @book) is some(cell) {
-    @crossings.first()?.dots == signs.bits(cell.dots) and @crossings.size <= old @crossings.size + 1
+    is_first_time = @book.reader().crossed > old @book.reader().crossed
+    @crossings.first()?.dots == signs.bits(cell.dots)
+      and @crossings.first()?.pours == is_first_time
+      and @crossings.size <= old @crossings.size + 1
   } else {
     @crossings.size <= old @crossings.size
   }
@@ -141,8 +144,13 @@ pub fn Ride.step(edit self, settings: Settings) {
   @looseness = mix(@looseness, F32(100 - settings.anchor) / 100 * 0.75, 0.15)
 
   legs = @drive()
-  cells = @move_finger(pace_of(@book, settings.speed))
-  @expose(legs, cells)
+  (place, was_gliding, lines_turned) = (@under_finger(), @is_gliding(), @book.lines_turned)
+  if @is_thrown() { @skid() } else { @move_finger(pace_of(@book, settings.speed)) }
+  is_new_line = @book.lines_turned > lines_turned
+  if is_new_line { @reset_print() } else { @ease_print() }
+
+  // Her steady glide leaves no streak, and nor does the change from one line to the next.
+  @expose(legs, if was_gliding or is_new_line { 0 } else { @under_finger() - place })
 }
 
 // A word is taken to be six cells, and there are 3,600 steps in a minute.
@@ -172,8 +180,18 @@ fn Ride.drive(edit self) -> F32 {
 
 fn Ride.is_thrown(self) -> Bool { @sway.upset() * @looseness > most_slip }
 
-// Returns how many cells went past her finger other than by reading.
-fn Ride.move_finger(edit self, pace: Pace) -> F32 {
+// Her finger is on a line that lies still, so only her reading moves it.
+fn Ride.is_gliding(self) -> Bool {
+  not @is_thrown() and not @book.reader().is_seeking and @book.slide() == 0
+}
+
+// Her finger goes as far along the line as the book has just slipped under it.
+fn Ride.skid(edit self) {
+  slipped = (@exposure.first()?.slip.x else 0) - @sway.slip(@looseness).x
+  @book.skid(i32((slipped * skid_per_centimeter).to_int_clamped(-cell_width, cell_width)))
+}
+
+fn Ride.move_finger(edit self, pace: Pace) {
   claim if @book.crossed_since(old @book) is some(cell) {
     is_first_time = @book.reader().crossed > old @book.reader().crossed
     @crossings.first() == Crossing { dots: signs.bits(cell.dots), pours: is_first_time }
@@ -182,30 +200,28 @@ fn Ride.move_finger(edit self, pace: Pace) -> F32 {
     @crossings.size == old @crossings.size
   }
 
-  (before, slide) = (@under_finger(), @book.slide())
-  is_gliding = not @is_thrown() and not @book.reader().is_seeking and slide == 0
   is_unread = @book.reader().current == @book.reader().crossed
-  if @is_thrown() {
-    slipped = (@exposure.first()?.slip.x else 0) - @sway.slip(@looseness).x
-    @book.skid(i32((slipped * skid_per_centimeter).to_int_clamped(-cell_width, cell_width)))
-  } else if @book.step(pace) is some(cell) {
+  if @book.step(pace) is some(cell) {
     @crossings.insert(0, Crossing { dots: signs.bits(cell.dots), pours: is_unread })
   }
-
-  @cells_back = mix(@cells_back, F32(@book.reader().crossed - @book.reader().current), 0.2)
-  is_new_line = @book.slide() > slide
-  if is_new_line {
-    (@cells_back, @lines_turned) = (0, @lines_turned + 1)
-    for edit crossing in @crossings { crossing.pours = false }
-  }
-
-  if is_gliding or is_new_line { 0 } else { @under_finger() - before }
 }
 
+fn Ride.ease_print(edit self) {
+  @cells_back = mix(@cells_back, F32(@book.reader().crossed - @book.reader().current), 0.2)
+}
+
+// A new line's print begins in its usual place, and none of the last line's letters pour into it.
+fn Ride.reset_print(edit self) {
+  @cells_back = 0
+  for edit crossing in @crossings { crossing.pours = false }
+}
+
+// Since the last step, the bus has gone this many `legs`, and this many `cells` have gone past her
+// finger other than by reading.
 fn Ride.expose(edit self, legs: F32, cells: F32) {
   claim @crossings.size <= old @crossings.size and @book == old @book
   claim if (old @crossings).first() is some(newest) and newest.age == 0 {
-    @crossings.first()?.dots == newest.dots
+    @crossings.first()?.dots == newest.dots and @crossings.first()?.pours == newest.pours
   }
 
   for edit crossing in @crossings { crossing.age += step_seconds }
