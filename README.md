@@ -94,6 +94,6 @@ It's all in site/src, except for the layout's script in test/.
 | The exposure | **picture**, streaks, scenery, street |
 | The enlargement | line, markings, fingertip, letters, typeface |
 | The drawings | outlines, sketch, colors, bus, passengers, woman, buildings, town |
-| The page | app, controls |
+| The page | app, controls, taps |
 
 The controls are the browser's own, with Stet's look, and the arrow keys go through Stet's shortcuts. Stet's toasts aren't used for a refused message, since the reason should stay by the field until the message is mended. Stet's gestures tell a tap from a pinch or a drag. Its zoomable isn't used, since zooming is left to the browser.

@@ -3,27 +3,23 @@ import browser
 import gpu
 import graphics
 import shading { vec2 }
-import extra/gestures
 import widgets/shortcuts
 import ./controls { Guide, MessageForm, Press, Sliders }
 import ./markings
 import ./picture { Picture }
-import ./ride { Ride, Settings }
+import ./ride { Ride, Settings, Touch }
 import ./sway { step_seconds }
+import ./taps { Taps }
 
 // A hidden tab gets no frames, so no more than this many seconds are made up at once.
 const longest_gap = 0.26
-
-// Where a finger came down in the picture: on this cell of the ride's `line`, or on none.
-data Landing { cell: Size?, line: Int }
 
 var screen: HTMLCanvasElement? = none
 var has_gpu: Bool? = none
 var settings = first_settings()
 var journey = Ride(first_settings())
 var keys = shortcuts.Listener()
-var pointers = gestures.Pointers()
-var landing: Landing? = none
+var tapping = Taps()
 live progress = @journey.progress()
 live printed = @journey.book.reader().printed.utf8_lossy()
 live waiting = if @journey.book.is_on_message() { @journey.book.waiting.size } else { 0 }
@@ -74,64 +70,38 @@ task show {
   }
 }
 
-fn pass_on(press: Press) {
+fn pass_on_press(press: Press) {
   match press {
     :back => @journey.go_back()
     :next => @journey.ask_next()
   }
 }
 
-// A pen pans the page as a finger does.
-fn is_finger(event: PointerEvent) -> Bool { event.touch or event.pen }
-
-// A mouse acts at once. A finger may be starting a pinch or a drag, so it waits until it lifts.
-fn touch_picture(event: PointerEvent) {
+fn touch_at(event: PointerEvent) -> Touch {
   place =
     picture.place_at(vec2(F32(event.x), F32(event.y)), vec2(F32(event.width), F32(event.height)))
 
   // Without a GPU, there's no cell to see, and so none to touch.
   cell = if @has_gpu == true { markings.cell_at(@journey, place) } else { none }
-  if is_finger(event) {
-    @landing = Landing { cell, line: @journey.book.lines_turned }
-  } else {
-    @journey.touch(cell)
-  }
+  Touch { cell, lines_turned: @journey.book.lines_turned }
 }
 
-fn press_finger(event: PointerEvent) {
-  // A first finger starts the count afresh, in case the last one's lifting was never reported.
-  is_first = browser.event_of(event.handle)?.as<browser.PointerEvent>()?.is_primary == true
-  if is_first { @pointers = gestures.Pointers() }
-  @pointers.press(event)
-}
-
-fn lift_finger(event: PointerEvent) {
-  is_tap = @pointers.lift(event)
-  Landing { cell, line } = @landing.take() else return
-  has_slid_away = @is_guided and cell is not none and line != @journey.book.lines_turned
-  if is_tap and not has_slid_away { @journey.touch(cell) }
-}
-
-fn cancel_finger(event: PointerEvent) {
-  @pointers.cancel(event)
-  @landing = none
-}
+fn pass_on_touch(touch: Touch?) { @journey.touch(touch else return) }
 
 view Page() {
   <main
     class="dark"
     on.keydown={
-      if @is_guided and @keys.press(event, controls.presses) is some(press) { pass_on(press) }
+      if @is_guided and @keys.press(event, controls.presses) is some(press) { pass_on_press(press) }
     }
-    // Fingers are counted all over the page, since a pinch may have only one in the picture.
-    on.pointerdown={if is_finger(event) { press_finger(event) }}
-    on.pointerup={if is_finger(event) { lift_finger(event) }}
-    on.pointercancel={if is_finger(event) { cancel_finger(event) }}
+    on.pointerdown={@tapping.pointer_down(event)}
+    on.pointerup={pass_on_touch(@tapping.pointer_up(event))}
+    on.pointercancel={@tapping.pointer_cancel(event)}
   >
     // An element that heard both presses and moves would capture the mouse.
-    <div class="scene" on.pointermove={_ = @pointers.move(event)}>
+    <div class="scene" on.pointermove={@tapping.pointer_move(event)}>
       // The canvas fills this. Without WebGPU, the text lies over it and would take its touches.
-      <div class="picture" on.pointerdown={touch_picture(event)}>
+      <div class="picture" on.pointerdown={pass_on_touch(@tapping.begin(event, touch_at(event)))}>
         <canvas
           role="img"
           aria-label="A night bus made of glowing grains arches over the fingertip of a woman who is reading braille. What moves with her finger is sharp, and the rest streaks."
@@ -162,7 +132,7 @@ view Page() {
         cell={@captioned}
         caption={@caption}
         on.switch={@journey.set_guided(value)}
-        on.press={pass_on(value)}
+        on.press={pass_on_press(value)}
       />
       <Sliders settings={edit @settings}/>
       <button id="pothole" on.click={@journey.hit_pothole(1)}>"Hit a pothole"</button>

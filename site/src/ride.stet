@@ -39,6 +39,10 @@ pub data Settings { roughness: Percent = 55, speed: WordsPerMinute = 30, anchor:
 // she hadn't crossed it before.
 pub data Crossing { dots: u32, pours: Bool, age: F32 = 0 }
 
+// A visitor's touch of the picture, on the cell that has this index, or on none. A tap only takes
+// effect as it ends, so `lines_turned` is what the Book's count was as it began.
+pub data Touch { cell: Size?, lines_turned: Int }
+
 // Where everything was at one step. `clock` is in seconds, and `along_leg` goes from 0.0 to 1.0
 // between stops. Since then the bus has gone `legs_since` along its route, and the line has gone
 // `cells_since` past her finger, not counting the steady glide of her reading.
@@ -101,18 +105,25 @@ pub fn Ride.ask_next(edit self) { @book.ask_next() }
 
 pub fn Ride.go_back(edit self) { @book.go_back() }
 
-// A visitor touches the picture, on the cell that has this index, or on none.
-pub fn Ride.touch(edit self, cell: Size?) {
+pub fn Ride.touch(edit self, touch: Touch) {
+  spec is_on_this_line = touch.lines_turned == old @book.lines_turned
+
   // One touch never both sends her to a cell and hits a pothole.
   claim @book == old @book or (@potholes == old @potholes and identical(@sway, old @sway))
-  claim @potholes == old @potholes + (if cell is none or not (old @book).is_guided { 1 } else { 0 })
-  claim if cell is some(index) and (old @book).takes_presses() {
+  claim @potholes
+    == old @potholes + (if touch.cell is none or not (old @book).is_guided { 1 } else { 0 })
+  claim if touch.cell is some(index) and is_on_this_line and (old @book).takes_presses() {
     @book.bound_for() == index
   } else {
     @book == old @book
   }
 
-  if @book.is_guided and cell is some(index) { @book.touch(index) } else { @hit_pothole(1) }
+  if @book.is_guided and touch.cell is some(index) {
+    // The cell's line may have slid away since the touch began.
+    if touch.lines_turned == @book.lines_turned { @book.touch(index) }
+  } else {
+    @hit_pothole(1)
+  }
 }
 
 pub fn Ride.hit_pothole(edit self, depth: F32) {

@@ -4,6 +4,11 @@ fn run_for(edit ride: Ride, steps: Int, settings: Settings) {
   for _ in 0..steps { ride.step(settings) }
 }
 
+// A touch that takes effect as it begins, as a click does.
+pub fn touch_now(edit ride: Ride, cell: Size?) {
+  ride.touch(Touch { cell, lines_turned: ride.book.lines_turned })
+}
+
 test "on a smooth road, she reads at the speed that's set" {
   settings = Settings { roughness: 0, speed: each(12, 60, 120) }
   var ride = Ride(settings)
@@ -170,7 +175,7 @@ test "she's at any cell that's touched within a second, and only unread ones rip
   run_for(edit start, 30, slow_and_steady)
   for index in 0..9 {
     var ride = copy start
-    ride.touch(index)
+    touch_now(edit ride, index)
     run_for(edit ride, 59, slow_and_steady)
     expect ride.book.reader().finger == (index + 1) * 1000 and ride.book.captioned() == index
     expect ride.book.reader().printed == text[..max(read, index + 1)]
@@ -180,7 +185,7 @@ test "she's at any cell that's touched within a second, and only unread ones rip
 
 test "after hurrying to a cell, she takes the next at her reading speed" {
   var ride = guided_over("abcdef", 0, slow_and_steady)
-  ride.touch(2)
+  touch_now(edit ride, 2)
   ride.ask_next()
   while ride.book.captioned() != 2 { ride.step(slow_and_steady) }
   run_for(edit ride, 25, slow_and_steady)
@@ -190,7 +195,7 @@ test "after hurrying to a cell, she takes the next at her reading speed" {
 // She has read the a, and is a tenth of a second into hurrying to the f.
 fn hurrying_to_f() -> Ride {
   var ride = guided_over("abcdefgh", 1, slow_and_steady)
-  ride.touch(5)
+  touch_now(edit ride, 5)
   run_for(edit ride, 6, slow_and_steady)
   ride
 }
@@ -228,17 +233,17 @@ test "another touch takes over at once, and drops the presses that were waiting"
   ride.ask_next()
   (index, caption, printed) =
     each((0, "Dot 1: letter a", "ab"), (3, "Dots 1-4-5: letter d", "abcd"))
-  ride.touch(index)
+  touch_now(edit ride, index)
   run_for(edit ride, 300, slow_and_steady)
   expect ride.book.caption() == caption and ride.book.reader().printed == printed
 }
 
 test "a touch drops her presses, and switched off she reads on from its cell" {
   var ride = guided_over("abcdef", 6, slow_and_steady)
-  ride.touch(1)
+  touch_now(edit ride, 1)
   expect ripples_while_settling(edit ride, slow_and_steady) == []
   for _ in 0..4 { ride.ask_next() }
-  ride.touch(2)
+  touch_now(edit ride, 2)
   expect ripples_while_settling(edit ride, slow_and_steady) == []
   expect ride.book.caption() == "Dots 1-4: letter c"
   ride.set_guided(false)
@@ -254,7 +259,7 @@ test "whenever a pothole comes, she ends up at the cell that was touched" {
   (index, caption, unread) = each((1, "Dots 1-2: letter b", 0), (7, "Dots 1-2-5: letter h", 2))
   pothole_step = each(0, 20, 23, 26, 40)
   for step in 0..=40 {
-    if step == 20 { ride.touch(index) }
+    if step == 20 { touch_now(edit ride, index) }
     if step == pothole_step { ride.hit_pothole(1) }
     ride.step(settings)
   }
@@ -266,15 +271,30 @@ test "whenever a pothole comes, she ends up at the cell that was touched" {
 
 test "a touch hits a pothole unless it's on a cell while she's guided, even one that's sliding" {
   var ride = guided_over("hi", 2, slow_and_steady)
-  ride.touch(none)
+  touch_now(edit ride, none)
   expect ripples_while_settling(edit ride, slow_and_steady) == []
   expect ride.potholes == 1 and ride.book.caption() == "Dots 2-4: letter i"
   ride.ask_next()
   run_for(edit ride, 10, slow_and_steady)
-  ride.touch(0)
+  touch_now(edit ride, 0)
   expect ripples_while_settling(edit ride, slow_and_steady) == []
   expect ride.potholes == 1 and not ride.book.is_on_message()
   ride.set_guided(false)
-  ride.touch(0)
+  touch_now(edit ride, 0)
+  expect ride.potholes == 2
+}
+
+test "a touch on a cell whose line has slid away does nothing, unless she's switched off by then" {
+  var ride = guided_over("hi", 2, slow_and_steady)
+  late = Touch { cell: 0, lines_turned: ride.book.lines_turned }
+  ride.ask_next()
+  run_for(edit ride, 100, slow_and_steady)
+  ride.touch(late)
+  run_for(edit ride, 100, slow_and_steady)
+  expect ride.potholes == 0 and not ride.book.is_on_message() and ride.book.reader().crossed == 0
+  ride.touch(Touch { ..late, cell: none })
+  expect ride.potholes == 1
+  ride.set_guided(false)
+  ride.touch(late)
   expect ride.potholes == 2
 }

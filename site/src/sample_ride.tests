@@ -1,6 +1,6 @@
 // A ride with all that can happen to a line, for tests of what's drawn.
 import ./message { emboss }
-import ./ride { Ride, Settings }
+import ./ride { Ride, Settings, touch_now }
 
 // On the worst road, a message interrupts the first line, and another waits for that. She then
 // reads on, well into the second line. On some of the rides, a restless visitor guides her at
@@ -34,5 +34,5 @@ fn guide(edit ride: Ride, step: Int) {
 fn touch(edit ride: Ride, step: Int) {
   if step % 20 != 0 { return }
   index = ride.book.reader().finger / 1000 + (if step % 40 == 0 { -3 } else { 5 })
-  if 0 <= index < ride.book.reader().cells.size { ride.touch(index) }
+  if 0 <= index < ride.book.reader().cells.size { touch_now(edit ride, index) }
 }
