@@ -10,9 +10,17 @@ main { display: grid; grid-template: minmax(10rem, 1fr) auto / minmax(0, 1fr); h
 b { font-weight: 500; color: #f5c783; }
 
 /* The title has a row of its own, and the picture reaches behind that only as far as keeps her print
-   above it. Below the print is 7% of the picture's height, or 35% less 30.1% of its width if that's more. */
+   above it. The print ends --wide-share of the way down the picture, or --tall-share of the way plus
+   --tall-extra if that's less. All three follow from numbers in src/picture.stet and src/letters.stet,
+   and src/picture.tests fails if they no longer do. */
 .scene { position: relative; container-type: size; display: grid; grid-template: minmax(0, 1fr) auto / minmax(0, 1fr); }
-.picture { position: relative; height: min(100cqh, max(100% / 0.93, (100% - 30.1cqw) / 0.65)); }
+.picture {
+  --wide-share: 0.93;
+  --tall-share: 0.65;
+  --tall-extra: 30.1cqw;
+  position: relative;
+  height: min(100cqh, max(100% / var(--wide-share), (100% - var(--tall-extra)) / var(--tall-share)));
+}
 canvas { position: absolute; inset: 0; width: 100%; height: 100%; cursor: pointer; touch-action: manipulation; }
 .no-gpu { position: absolute; inset: calc(1rem + var(--button-height)) 1rem min(3rem, 20%); display: grid; align-content: safe center; overflow-y: auto; overflow-wrap: anywhere; text-align: center; }
 #waiting { position: absolute; top: 1rem; left: 1.5rem; margin: 0; pointer-events: none; }

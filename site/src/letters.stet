@@ -16,6 +16,10 @@ const em = 6.4
 // The newest letter ends here, and pushes the others to the left.
 const line_end = vec2(-11, 16.5)
 
+// The letters' tails reach down to here, and style.css keeps the title below them. If you change
+// `em` or `line_end`, work out the three variables of `.picture` there again.
+pub const print_bottom = line_end.y + em * 0.25
+
 // The print fades out over this distance at each side.
 const fade_width = 16
 
@@ -81,7 +85,7 @@ pub fn overhang_of(ride: Ride, metrics: [Metrics], view: View) -> Overhang {
 
 // This is 1.0 behind the letters, from their tops to their tails, and falls to 0.0 around them.
 pub fn Overhang.cover_at(self, at: Vec2) -> F32 {
-  (top, bottom) = (line_end.y - em * 0.75, line_end.y + em * 0.25)
+  (top, bottom) = (line_end.y - em * 0.75, print_bottom)
   outside = max(at.x - @end, max(top - at.y, at.y - bottom))
   smoothstep(2, 0, outside) * @strength
 }

@@ -17,11 +17,17 @@ import ./street { Street }
 import ./typeface { Typeface }
 import ./woman
 
+// The next three numbers decide where her print shows, and style.css keeps the title below that.
+// If you change one, work out the three variables of `.picture` there again.
+
 // At least this much shows, whatever the window's shape.
 const least_size = vec2(104, 112)
 
-// Her fingertip is this far across that, and this far down. A tall window mostly adds sky.
+// Her fingertip is this far across that, and this far down.
 const still_point = vec2(0.5, 0.76)
+
+// This much of any room to spare goes to the left and above, so a tall window mostly adds sky.
+const spare_share = vec2(0.5, 0.65)
 
 // The glow is blurred across and then down, from samples that are this far apart.
 const glow_step = 0.6
@@ -29,7 +35,7 @@ const glow_step = 0.6
 fn view_of(width: F32, height: F32) -> View {
   pixel = max(least_size.x / width, least_size.y / height)
   size = vec2(width, height) * pixel
-  top_left = -least_size * still_point - (size - least_size) * vec2(0.5, 0.65)
+  top_left = -least_size * still_point - (size - least_size) * spare_share
   View { camera: Camera2d { top_left, size }, pixel }
 }
 

@@ -30,3 +30,20 @@ test "in any window, a touch is on the place that's drawn under it" {
     expect (place_at(offset, size) - place).length() < view.pixel / 100
   }
 }
+
+const style_sheet: [u8] = embed "../style.css"
+
+// The number that style.css gives this variable, without its unit.
+fn number_in_style(name: Str, unit: Str = "") -> F32 {
+  rest = style_sheet.cut_bytes("{name}: ").1 else panic("style.css sets {name}")
+  F32(rest.cut_bytes("{unit};").0.utf8_lossy().to_float() else panic("{name} is a number"))
+}
+
+test "in any window, style.css has the print ending just below the letters' tails" {
+  size = vec2(each(320, 390, 3440), each(200, 700, 1300))
+  if_wide = size.y * number_in_style("--wide-share")
+  if_tall = size.y * number_in_style("--tall-share")
+    + size.x * number_in_style("--tall-extra", unit: "cqw") / 100
+  end = place_at(vec2(0, min(if_wide, if_tall)), size).y
+  expect letters.print_bottom < end < letters.print_bottom + 1
+}
