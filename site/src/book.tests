@@ -1,4 +1,4 @@
-fn message(text: Str) -> Message { Reader.of(text) else panic("the test's text has signs") }
+import ./reader { reader_of }
 
 // Steps until she has read this many characters, and returns them.
 fn read_out(edit book: Book, count: Int) -> Text {
@@ -19,7 +19,7 @@ test "she reads the whole story in order, and then begins it again" {
 test "after a message, she goes on from where she was in the story" {
   var book = Book()
   expect read_out(edit book, 7) == "Once th"
-  book.hand_over(message("Hi!"))
+  book.hand_over(reader_of("Hi!"))
   expect read_out(edit book, 3) == "Hi!" and book.is_on_message()
   expect read_out(edit book, 7) == "ere was" and not book.is_on_message()
 }
@@ -28,27 +28,27 @@ test "a message that comes between two lines costs her neither of them" {
   var book = Book()
   _ = read_out(edit book, story.lines[0].size)
   for _ in 0..each(0, 50, 100, 112, 113, 114, 130) { _ = book.step(130) }
-  book.hand_over(message("Hi!"))
+  book.hand_over(reader_of("Hi!"))
   expect read_out(edit book, 14) == "Hi!Its streets"
 }
 
 test "messages are read whole, in the order that they came" {
   var book = Book()
-  book.hand_over(message("first"))
+  book.hand_over(reader_of("first"))
   expect read_out(edit book, 2) == "fi"
-  book.hand_over(message("second"))
-  book.hand_over(message("third"))
+  book.hand_over(reader_of("second"))
+  book.hand_over(reader_of("third"))
   expect read_out(edit book, 18) == "rstsecondthirdOnce"
 }
 
 test "a line that's sliding in doesn't jump when a message comes" {
   var book = Book()
   (is_story, expected) = each((false, "firstsecondOnce"), (true, "secondOnce"))
-  book.hand_over(message("first"))
+  book.hand_over(reader_of("first"))
   if is_story { _ = read_out(edit book, 5) }
   while not (0 < book.slide() < 0.5) { _ = book.step(130) }
   before = book.slide()
-  book.hand_over(message("second"))
+  book.hand_over(reader_of("second"))
   _ = book.step(130)
   expect 0 < before - book.slide() < 0.04
   expect read_out(edit book, expected.size) == expected
@@ -58,7 +58,7 @@ test "a line that's sliding in doesn't jump when a message comes" {
 fn partway_through_message(steps: Int) -> (Book, List<u8>) {
   var book = Book(), heard = List<u8>()
   _ = read_out(edit book, 2)
-  book.hand_over(message("Hi"))
+  book.hand_over(reader_of("Hi"))
   for _ in 0..steps {
     if book.step(130)?.print is some(character) { heard.push(character) }
   }
@@ -99,7 +99,7 @@ fn settle(edit book: Book) -> Text {
 fn guided_to(text: Str) -> Book {
   var book = Book()
   book.set_guided(true)
-  book.hand_over(message(text))
+  book.hand_over(reader_of(text))
   expect settle(edit book) == "" and book.is_on_message()
   book
 }
@@ -128,7 +128,7 @@ test "switched on as she rests she stays on that line, but one that's sliding fi
 test "presses and touches do nothing while a line slides, and there's no caption" {
   var book = Book()
   _ = read_out(edit book, 2)
-  book.hand_over(message("a"))
+  book.hand_over(reader_of("a"))
   _ = read_out(edit book, 1)
   book.set_guided(true)
   book.ask_next()
@@ -147,10 +147,10 @@ test "breaking off the story drops her presses, but a message that only queues d
   var book = Book()
   book.set_guided(true)
   ask(edit book, 5)
-  book.hand_over(message("hi"))
+  book.hand_over(reader_of("hi"))
   expect settle(edit book) == ""
   ask(edit book, 5)
-  book.hand_over(message("yo"))
+  book.hand_over(reader_of("yo"))
   expect settle(edit book) == "hi" and book.reader().text == "hi"
 }
 
@@ -207,7 +207,7 @@ test "a message that breaks off the story overrides a touch, before it or after 
   book.set_guided(true)
   if each(false, true) { book.touch(3) }
   if each(false, true) { book.go_back() }
-  book.hand_over(message("hi"))
+  book.hand_over(reader_of("hi"))
   book.touch(4)
   expect settle(edit book) == "" and book.is_on_message() and not book.is_hurried()
 }
@@ -246,8 +246,9 @@ test "whatever is pressed while she hurries, she goes on as if it came just afte
   expect hasty.reader().printed == patient.reader().printed and hasty.caption() == patient.caption()
 }
 
-// The ticket's rules, with no time in them. A message is known by its size, and `read` and
-// `story_read` count cells. She'll have read at least `touched` once she has finished hurrying.
+// The rules for guiding her hand, as README.md gives them, with no time in them. A message is known
+// by its size, and `read` and `story_read` count cells. She'll have read at least `touched` once
+// she has finished hurrying.
 data Model {
   at: Int = 0,
   read: Int = 0,
@@ -260,7 +261,11 @@ data Model {
 }
 
 fn Model.line(self) -> Reader {
-  if @message is some(size) { message("a".repeat(size)) } else { message(story.lines[@story_line]) }
+  if @message is some(size) {
+    reader_of("a".repeat(size))
+  } else {
+    reader_of(story.lines[@story_line])
+  }
 }
 
 fn Model.settle(edit self) {
@@ -287,7 +292,7 @@ fn Model.settle(edit self) {
 type Few = Int where 1 <= it <= 4
 type Move = next(Few) | many | back | touch(u8) | jolt(i32) | write(Few) | off_and_on | wait
 
-test "whatever is done at once, she comes to rest where the ticket's rules put her" (
+test "whatever is done at once, she comes to rest where the rules for guiding put her" (
   moves: List<Move>,
 ) {
   var book = Book(), model = Model {}
@@ -313,7 +318,7 @@ test "whatever is done at once, she comes to rest where the ticket's rules put h
       }
       :jolt(distance) => book.skid(distance)
       :write(size) => {
-        book.hand_over(message("a".repeat(size)))
+        book.hand_over(reader_of("a".repeat(size)))
         model.queue.push(size)
       }
       :off_and_on => {

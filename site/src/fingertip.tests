@@ -1,13 +1,9 @@
 import shading { Camera2d }
 import ./message { emboss }
-import ./ride { Settings }
-import ./typeface { Metrics }
+import ./ride { Settings, run_for }
+import ./typeface { even_metrics }
 
 const settings = Settings { roughness: 0, speed: 120, anchor: 100 }
-
-fn run_for(edit ride: Ride, steps: Int) {
-  for _ in 0..steps { ride.step(settings) }
-}
 
 // She has read the story's first line, and then been guided back by this many cells.
 fn gone_back(cells: Int) -> Ride {
@@ -15,14 +11,14 @@ fn gone_back(cells: Int) -> Ride {
   while not ride.book.reader().is_finished() { ride.step(settings) }
   ride.set_guided(true)
   for _ in 0..cells { ride.go_back() }
-  run_for(edit ride, 100)
+  run_for(edit ride, 100, settings)
   ride
 }
 
 // The percentage of its light that a ridge keeps there, in a wide window, with letters 3.2 wide.
 fn light_at(ride: Ride, x: F32, y: F32) -> F32 {
   view = View { camera: Camera2d { top_left: vec2(-100, -85), size: vec2(200, 112) }, pixel: 0.2 }
-  print = letters.overhang_of(ride, List.filled(128, Metrics { width: 0.5, ink: 0.1 }), view)
+  print = letters.overhang_of(ride, even_metrics(), view)
   grain = Spark { at: vec2(x, y), light: rgb(100, 100, 100), radius: 0.17 }
   pressed(grain, [], [], ride.book.is_guided, print).light.r.round()
 }
@@ -38,9 +34,9 @@ test "the ridges behind the print are as dim as those behind the dots, and only 
 test "switched off, they stay dim behind the print until it's back in its place" {
   var ride = gone_back(40)
   ride.set_guided(false)
-  run_for(edit ride, 10)
+  run_for(edit ride, 10, settings)
   expect light_at(ride, 0, 0) == 100 and light_at(ride, 20, 15) == 15
-  run_for(edit ride, 150)
+  run_for(edit ride, 150, settings)
   expect light_at(ride, each(-11, 0, 20), 15) == 100
 }
 

@@ -1,30 +1,33 @@
 import ./message { emboss }
-import ./ride { Settings }
+import ./ride { Settings, run_for }
 import ./sample_ride { at_every_step }
+import ./typeface { even_metrics }
 
-test "at every step, the letters that are drawn are those that she has read, from left to right" {
-  settings = Settings { roughness: 100, speed: 120, anchor: 0 }
-  metrics = List.filled(128, Metrics { width: 0.5, ink: 0.1 })
+// The letters that are drawn, from left to right, which have to be just those that she has read.
+fn checked_letters(ride: Ride, metrics: [Metrics]) -> List<Letter> {
+  drawn = set_in_type(ride, metrics, -1000).sorted_by(letter => letter.at.x)
+  expect drawn.map(letter => letter.character) == ride.book.reader().printed
+  drawn
+}
+
+test "the letters keep up, and in order, at her fastest with a loose hand on the worst road" {
+  (settings, metrics) = (Settings { roughness: 100, speed: 120, anchor: 0 }, even_metrics())
   var ride = Ride(settings)
   for _ in 0..900 {
     ride.step(settings)
-    drawn = set_in_type(ride, metrics, -1000).sorted_by(letter => letter.at.x)
-    expect drawn.map(letter => letter.character) == ride.book.reader().printed
+    _ = checked_letters(ride, metrics)
   }
 }
 
 test "across messages and lines, each letter is drawn once it's read, and falls only then" {
-  metrics = List.filled(128, Metrics { width: 0.5, ink: 0.1 })
+  metrics = even_metrics()
 
   // For each line's text, the step at which each of its letters was first seen.
   var first_seen = Map<List<u8>, List<Int>>(), step = 0
   at_every_step(ride => {
     step += 1
-    reader = ride.book.reader()
-    drawn = set_in_type(ride, metrics, -1000).sorted_by(letter => letter.at.x)
-    expect drawn.map(letter => letter.character) == reader.printed
-
-    edit steps = first_seen.get_or_insert(reader.text, [])
+    drawn = checked_letters(ride, metrics)
+    edit steps = first_seen.get_or_insert(ride.book.reader().text, [])
     while steps.size < drawn.size { steps.push(step) }
     for k, letter in drawn {
       // She's a letter or more into the story when a ride begins.
@@ -36,7 +39,7 @@ test "across messages and lines, each letter is drawn once it's read, and falls 
 }
 
 test "at every step, the captioned cell's letter stands out if it has one, and no other does" {
-  metrics = List.filled(128, Metrics { width: 0.5, ink: 0.1 })
+  metrics = even_metrics()
   at_every_step(ride => {
     reader = ride.book.reader()
     behind = reader.cells[..reader.current]
@@ -50,14 +53,14 @@ test "at every step, the captioned cell's letter stands out if it has one, and n
 
 test "however far she goes back on the longest line, the captioned letter is in full view" {
   settings = Settings { roughness: 0, speed: 120 }
-  metrics = List.filled(128, Metrics { width: 1, ink: 0.1 })
+  metrics = even_metrics(width: 1)
   left: F32 = each(-52, -82)
   var ride = Ride(settings)
   ride.hand_over(emboss("@W".repeat(100)))
   while ride.book.reader().printed.size < 200 { ride.step(settings) }
   ride.set_guided(true)
   for back in 0..200 {
-    for _ in 0..40 { ride.step(settings) }
+    run_for(edit ride, 40, settings)
     drawn = set_in_type(ride, metrics, left)
     letter = drawn.first_where(one => one.light.g > 2) else panic("no letter stands out")
     expect letter.character == "W@"[back % 2] and letter.shine > 0.79

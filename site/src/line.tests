@@ -1,4 +1,4 @@
-import ./ride { Settings }
+import ./ride { Settings, run_for }
 import ./sample_ride { at_every_step }
 import ./sway { Pose }
 
@@ -90,7 +90,7 @@ test "under an anchored hand, every grain stays on its own dot for the whole exp
   settings = Settings { roughness: 100, anchor: 100 }
   var ride = Ride(settings)
   ride.hit_pothole(1)
-  for _ in 0..20 { ride.step(settings) }
+  run_for(edit ride, 20, settings)
   (dots, instant) = (visible_dots(ride), ride.exposure[each(0, 12, 47)])
   for k, raised in raised_dots(ride) {
     var sum = Vec2.zero()

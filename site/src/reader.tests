@@ -1,4 +1,4 @@
-fn reader_of(text: Str) -> Reader { Reader.of(text) else panic("the test's text has signs") }
+pub fn reader_of(text: Str) -> Reader { Reader.of(text) else panic("the test's text has signs") }
 
 fn read_for(edit reader: Reader, steps: Int, pace: Pace) {
   for _ in 0..steps { _ = reader.step(pace) }

@@ -1,6 +1,6 @@
-import ./reader { Reader }
+import ./reader { reader_of }
 
-fn run_for(edit ride: Ride, steps: Int, settings: Settings) {
+pub fn run_for(edit ride: Ride, steps: Int, settings: Settings) {
   for _ in 0..steps { ride.step(settings) }
 }
 
@@ -44,6 +44,17 @@ test "half a second after a loose hand is anchored, no run of potholes throws it
   }
 }
 
+// Returns how many steps it takes her to find her place.
+fn steps_until_back(edit ride: Ride, settings: Settings) -> Int {
+  var steps = 0
+  while ride.book.reader().is_seeking {
+    ride.step(settings)
+    steps += 1
+  }
+
+  steps
+}
+
 test "a pothole throws a loose hand, which reads nothing until it's back, within two seconds" {
   settings = Settings { roughness: 0, speed: 120, anchor: 0 }
   var ride = Ride(settings)
@@ -52,37 +63,25 @@ test "a pothole throws a loose hand, which reads nothing until it's back, within
   run_for(edit ride, 10, settings)
   expect ride.book.reader().is_seeking
   expect ride.exposure[0].slip.y > 10 and ride.exposure[10].cells_since.abs() > 0.5
-
-  var steps = 10
-  while ride.book.reader().is_seeking {
-    ride.step(settings)
-    steps += 1
-  }
-
-  expect steps < 120 and ride.under_finger() == F32(crossed)
+  expect 10 + steps_until_back(edit ride, settings) < 120
+  expect ride.under_finger() == F32(crossed)
 }
 
 test "a loose hand is back within two seconds even if the pothole comes between lines" {
   settings = Settings { roughness: 0, speed: 120, anchor: 0 }
   var ride = Ride(settings)
-  ride.hand_over(Reader.of("Hi") else panic("letters have signs"))
+  ride.hand_over(reader_of("Hi"))
   run_for(edit ride, each(0..24) * 10, settings)
   ride.hit_pothole(1)
   run_for(edit ride, 10, settings)
   expect ride.book.reader().is_seeking
-  var steps = 10
-  while ride.book.reader().is_seeking {
-    ride.step(settings)
-    steps += 1
-  }
-
-  expect steps < 120
+  expect 10 + steps_until_back(edit ride, settings) < 120
 }
 
 test "the slowest, loosest hand on the worst road still reads a cell between any two potholes" {
   settings = Settings { roughness: 100, speed: 12, anchor: 0 }
   var ride = Ride(settings)
-  ride.hand_over(Reader.of("a".repeat(400)) else panic("a has a sign"))
+  ride.hand_over(reader_of("a".repeat(400)))
   while ride.potholes < 2 { ride.step(settings) }
   for pothole in 2..60 {
     crossed = ride.book.reader().crossed
@@ -96,7 +95,7 @@ test "however the sliders move, she feels each cell once and in order" (
   second: Settings,
 ) {
   var ride = Ride(first), felt = List<u32>()
-  ride.hand_over(Reader.of("Abba") else panic("letters have signs"))
+  ride.hand_over(reader_of("Abba"))
   while not (ride.book.is_on_message() and ride.book.reader().is_finished()) {
     ride.step(if felt.size % 2 == 0 { first } else { second })
     if ride.crossings.first() is some(crossing) and crossing.age < 0.02 {
@@ -123,7 +122,7 @@ test "each press gives one ripple, whenever a pothole comes, and going back give
   settings = Settings { speed: 12, anchor: 0 }
   var ride = Ride(settings)
   ride.set_guided(true)
-  ride.hand_over(Reader.of("abcdef") else panic("letters have signs"))
+  ride.hand_over(reader_of("abcdef"))
   expect ripples_while_settling(edit ride, settings) == []
 
   delay = each(0, 5, 45)
@@ -144,7 +143,7 @@ test "each press gives one ripple, whenever a pothole comes, and going back give
 test "a press at a line's end turns it, even if a jolt has her hand off the page" {
   settings = Settings { roughness: 0, anchor: 0 }
   var ride = Ride(settings)
-  ride.hand_over(Reader.of("a") else panic("a has a sign"))
+  ride.hand_over(reader_of("a"))
   while ride.book.reader().printed != "a" { ride.step(settings) }
   ride.set_guided(true)
   ride.hit_pothole(1)
@@ -160,7 +159,7 @@ const slow_and_steady = Settings { roughness: 0, speed: 12, anchor: 100 }
 fn guided_over(text: Str, cells: Int, settings: Settings) -> Ride {
   var ride = Ride(settings)
   ride.set_guided(true)
-  ride.hand_over(Reader.of(text) else panic("the test's text has signs"))
+  ride.hand_over(reader_of(text))
   run_for(edit ride, 100, settings)
   for _ in 0..cells { ride.ask_next() }
   expect ripples_while_settling(edit ride, settings).size == cells
