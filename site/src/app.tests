@@ -1,49 +1,20 @@
-import test_tabs {
-  BoundingBox, BrowserTab, TestColor, becomes_true, css, open_blank_tab, open_tab, wait,
+import test_tabs { BrowserTab, TestColor, becomes_true, css, open_blank_tab, open_tab, wait }
+import ./page_tests/pixels {
+  box_around_line, box_around_woman, brightest, brightness, cell_pitch, color, colors_along,
+  dots_at, is_ceiling_light_sharp, is_framed, is_mint, on_arc, pixel_of, stands_out,
+}
+import ./page_tests/visitor {
+  caption_of, draw, guide_quickly_over, guide_to, hand_over, open_phone, open_window, open_with_gpu,
+  press_slowly, set_sliders, skip, transcript,
 }
 
 with test_tabs
-
-// Drawing in software is slow, so it's off until a test calls `draw`.
-fn open_with_gpu() -> BrowserTab {
-  tab = open_blank_tab()
-  tab.add_gpu()
-  tab.resize(900, 602)
-  tab.set_gpu_drawing(false)
-  tab.visit("/")
-  tab
-}
-
-fn draw(tab: BrowserTab) {
-  tab.set_gpu_drawing(true)
-  wait(34ms)
-}
-
-// The color at a place in the picture, which is 112 high and has her fingertip at (0, 0).
-fn color(tab: BrowserTab, x: F64, y: F64) -> TestColor {
-  box = tab.bounding_box(css("canvas"))
-  scale = box.height / 112.0
-  tab.color_at(css("canvas"), box.width / 2.0 + x * scale, box.height * 0.76 + y * scale)
-}
-
-fn brightness(seen: TestColor) -> Int { (seen.r + seen.g + seen.b) / 3 }
-
-// The numbers of the dots that shine in the cell whose middle is at x.
-fn dots_at(tab: BrowserTab, x: F64) -> Text {
-  [1, 2, 3, 4, 5, 6]
-    .filter(dot => {
-      brightness(color(tab, if dot <= 3 { x - 1.7 } else { x + 1.7 }, F64((dot - 1) % 3 - 1) * 3.4))
-        > 190
-    })
-    .map(dot => "{dot}")
-    .join("")
-}
 
 test "the first picture has the story's first word in braille" {
   set_time_limit(600s)
   tab = open_with_gpu()
   draw(tab)
-  expect [-2.0, -1.0, 0.0, 1.0, 2.0, 3.0].map(cell => dots_at(tab, cell * 8.6))
+  expect [-2.0, -1.0, 0.0, 1.0, 2.0, 3.0].map(cell => dots_at(tab, cell * cell_pitch))
     == ["6", "135", "1345", "14", "15", ""]
 
   // The cell that she has crossed is gold, and the one that she's on is still blue.
@@ -53,19 +24,6 @@ test "the first picture has the story's first word in braille" {
 
 test "a browser without WebGPU is told so" {
   expect open_tab("/").is_visible("The picture needs a browser that has WebGPU.")
-}
-
-fn transcript(tab: BrowserTab) -> Text { tab.texts(css("#printed")).join("") }
-
-fn set_sliders(tab: BrowserTab, road: Int, speed: Int, anchor: Int) {
-  tab.type("Road roughness", "{road}")
-  tab.type("Reading speed", "{speed}")
-  tab.type("Hand anchor", "{anchor}")
-}
-
-fn hand_over(tab: BrowserTab, text: Str) {
-  tab.type("Your message", text)
-  tab.click("Hand it to her")
 }
 
 test "the sliders say where they're set, and set how fast she reads" {
@@ -183,16 +141,6 @@ test "the stops are announced" {
   expect tab.texts(css("#stop")) == ["Next stop The Fairground"]
 }
 
-// The colors at even steps along a stretch of the picture.
-fn colors_along(tab: BrowserTab, from: (F64, F64), to: (F64, F64)) -> List<TestColor> {
-  List.filled_by(25, k => {
-    part = F64(k) / 24.0
-    color(tab, from.0 + (to.0 - from.0) * part, from.1 + (to.1 - from.1) * part)
-  })
-}
-
-fn brightest(colors: [TestColor]) -> TestColor { colors.max_by(brightness) else TestColor {} }
-
 // Has her read a message slowly on a smooth road, and stops just as `until` has been printed.
 fn read_until(tab: BrowserTab, text: Str, until: Str) {
   set_sliders(tab, 0, 12, 100)
@@ -203,11 +151,6 @@ fn read_until(tab: BrowserTab, text: Str, until: Str) {
   }
 
   panic("she never got there")
-}
-
-fn skip(tab: BrowserTab, time: Duration) {
-  tab.set_gpu_drawing(false)
-  wait(time)
 }
 
 test "her skin has ridges, and a cell sends a ripple across them" {
@@ -230,7 +173,7 @@ test "a message has its own dots, and a letter settles below once its cell is cr
   tab = open_with_gpu()
   read_until(tab, "H y", "H")
   draw(tab)
-  expect [-1.5, -0.5, 0.5, 1.5].map(cell => dots_at(tab, cell * 8.6 - 0.4))
+  expect [-1.5, -0.5, 0.5, 1.5].map(cell => dots_at(tab, cell * cell_pitch - 0.4))
     == ["6", "125", "", "13456"]
   expect brightness(brightest(colors_along(tab, (-19.0, 15.5), (-12.0, 15.5)))) < 60
   skip(tab, 750ms)
@@ -240,13 +183,6 @@ test "a message has its own dots, and a letter settles below once its cell is cr
   inked = colors_along(tab, (-16.5, 15.3), (-10.5, 15.3)).map(seen => brightness(seen) > 150)
   expect List.filled_by(inked.size - 1, k => not inked[k] and inked[k + 1]).count(starts => starts)
     == 2
-}
-
-// Where a place in the bus or the street shows, given in centimeters ahead of her and above the
-// road.
-fn on_arc(ahead: F64, above: F64) -> (F64, F64) {
-  (angle, radius) = (ahead / 1120.0, 135.0 * (above / 1120.0).exp())
-  (angle.sin() * radius, 116.0 - angle.cos() * radius)
 }
 
 // Names the most vivid color near that place, by its channels from the strongest to the weakest, so
@@ -330,12 +266,6 @@ fn is_lit_above_line(tab: BrowserTab) -> Bool {
   colors_along(tab, (16.0, -6.0), (28.0, -6.0)).count(seen => seen.g > 110) > 12
 }
 
-// A ceiling light burns white when it's sharp and in its place.
-fn is_ceiling_light_sharp(tab: BrowserTab) -> Bool {
-  (x, y) = on_arc(408.0, 288.0)
-  brightness(color(tab, x, y)) > 220
-}
-
 test "a pothole scatters the dots under a loose hand into comets" {
   set_time_limit(600s)
   tab = draw_after_pothole(0)
@@ -379,7 +309,8 @@ test "the keyboard can hit a pothole in a narrow window" {
   expect transcript(tab) == "Onc"
 }
 
-// From a small phone to a desktop, and on both sides of the width at which the layout changes.
+// From a small phone to a desktop. 760 and 761 are on each side of style.css's 47.5em, where the
+// narrow layout begins. test/layout.mjs tries many more sizes, around its other changes too.
 fn open_at_each_size() -> BrowserTab {
   (width, height) =
     each((320, 480), (320, 568), (390, 800), (740, 340), (760, 500), (761, 500), (1280, 720))
@@ -441,7 +372,7 @@ test "in any window, with the page at its fullest, nothing is covered or off the
   }
 
   for box in tab.bounding_boxes(css(".guide > *")) {
-    expect parts_to_keep_clear(tab).filter(part => part.overlaps(box)) == []
+    expect [box_around_woman(tab), box_around_line(tab)].filter(part => part.overlaps(box)) == []
   }
 
   // From the longest caption to one of the shortest, and then to none, the buttons don't move.
@@ -454,40 +385,6 @@ test "in any window, with the page at its fullest, nothing is covered or off the
   }
 
   expect caption_of(tab) == "" and tab.bounding_boxes(css(".guide button")) == buttons
-}
-
-// Where the picture has the woman, and the band that has the dots and the print.
-fn parts_to_keep_clear(tab: BrowserTab) -> List<BoundingBox> {
-  box = tab.bounding_box(css("canvas"))
-  scale = min(box.width / 104.0, box.height / 112.0)
-  (x, y) = (box.width / 2.0, box.height * 0.65 + 112.0 * scale * 0.11)
-  [
-    BoundingBox {
-      x: x - 18.0 * scale,
-      y: y - 55.0 * scale,
-      width: 26.0 * scale,
-      height: 55.0 * scale,
-    },
-    BoundingBox { x: 0.0, y: y - 7.0 * scale, width: box.width, height: 26.0 * scale },
-  ]
-}
-
-fn caption_of(tab: BrowserTab) -> Text { tab.texts(css("#caption[role=status]")).join("") }
-
-fn guide_to(tab: BrowserTab, text: Str) {
-  tab.click("Guide her hand")
-  hand_over(tab, text)
-  wait(4s)
-}
-
-// Lets her come to rest after each press, even if a pothole holds her up. Returns the last caption.
-fn press_slowly(tab: BrowserTab, button: Str, times: Int = 1) -> Text {
-  for _ in 0..times {
-    tab.click(button)
-    wait(4s)
-  }
-
-  caption_of(tab)
 }
 
 test "a message that's sent by Enter is explained a cell at a time" {
@@ -648,13 +545,6 @@ fn draw_after_going_back() -> BrowserTab {
   tab
 }
 
-fn is_mint(seen: TestColor) -> Bool { seen.g > 120 and seen.g > seen.r + 30 }
-
-// Looks for the frame's lower side, under the cell whose middle is at x.
-fn is_framed(tab: BrowserTab, x: F64) -> Bool {
-  [5.6, 5.8, 6.0].any(y => is_mint(color(tab, x, y)))
-}
-
 // Counts the dim, hollow rings in the cell whose middle is at x.
 fn rings_at(tab: BrowserTab, x: F64) -> Int {
   [0, 1, 2, 3, 4, 5].count(dot => {
@@ -664,17 +554,14 @@ fn rings_at(tab: BrowserTab, x: F64) -> Int {
   })
 }
 
-// Whether a letter stands out in this stretch of the print.
-fn stands_out(tab: BrowserTab, from: F64, to: F64) -> Bool {
-  colors_along(tab, (from, 15.3), (to, 15.3)).any(is_mint)
-}
-
 test "the faint positions, the frame and the captioned letter show until she's switched off" {
   set_time_limit(2400s)
   tab = draw_after_going_back()
-  expect dots_at(tab, -21.5) == "" and rings_at(tab, -21.5) == 6
-  expect dots_at(tab, -4.3) == "145" and rings_at(tab, -4.3) == 3
-  expect [-12.9, -4.3, 4.3].map(x => is_framed(tab, x)) == [false, true, false]
+  (space, four) = (-2.5 * cell_pitch, -0.5 * cell_pitch)
+  expect dots_at(tab, space) == "" and rings_at(tab, space) == 6
+  expect dots_at(tab, four) == "145" and rings_at(tab, four) == 3
+  expect [four - cell_pitch, four, four + cell_pitch].map(x => is_framed(tab, x))
+    == [false, true, false]
 
   // Of "Bus 42a", it's the 4.
   expect stands_out(tab, -21.0, -18.0)
@@ -683,15 +570,12 @@ test "the faint positions, the frame and the captioned letter show until she's s
   tab.type("Reading speed", "12")
   tab.click("Guide her hand")
   draw(tab)
-  expect dots_at(tab, -4.6) == "145" and rings_at(tab, -21.8) == 0 and not is_framed(tab, -4.6)
-  expect not stands_out(tab, -21.0, -18.0)
-}
 
-// Where a place in the picture is on the canvas, in a window of any shape.
-fn pixel_of(tab: BrowserTab, x: F64, y: F64) -> (F64, F64) {
-  box = tab.bounding_box(css("canvas"))
-  scale = min(box.width / 104.0, box.height / 112.0)
-  (box.width / 2.0 + x * scale, box.height * 0.65 + (112.0 * 0.11 + y) * scale)
+  // She has read on a little while that was drawn.
+  moved = -0.3
+  expect dots_at(tab, four + moved) == "145" and not is_framed(tab, four + moved)
+  expect rings_at(tab, space + moved) == 0
+  expect not stands_out(tab, -21.0, -18.0)
 }
 
 fn click_at(tab: BrowserTab, x: F64, y: F64) {
@@ -703,29 +587,20 @@ fn click_at(tab: BrowserTab, x: F64, y: F64) {
 
 // Clicks on the line, this many cells ahead of her finger, and returns the caption a second later.
 fn ask_about(tab: BrowserTab, cells: F64) -> Text {
-  click_at(tab, cells * 8.6, 0.0)
+  click_at(tab, cells * cell_pitch, 0.0)
   wait(1s)
   caption_of(tab)
-}
-
-fn guide_over(tab: BrowserTab, text: Str, cells: Int, anchor: Int = 100) {
-  tab.set_frame_rate(4)
-  set_sliders(tab, 0, 120, anchor)
-  guide_to(tab, text)
-  for _ in 0..cells { tab.press("right") }
-  wait(3s)
-  tab.type("Reading speed", "12")
-  tab.set_frame_rate(60)
-  wait(250ms)
 }
 
 test "a touch on a cell frames and explains it, with no pothole, and she goes on from there" {
   set_time_limit(2400s)
   tab = open_with_gpu()
-  guide_over(tab, "Bus 42a", 10)
+  set_sliders(tab, 0, 12, 100)
+  guide_quickly_over(tab, "Bus 42a", 10)
   expect ask_about(tab, -4.5) == "Dots 3-4-5-6: numeric indicator" and transcript(tab) == "Bus 42a"
   draw(tab)
-  expect dots_at(tab, -4.3) == "3456" and is_framed(tab, -4.3) and is_ceiling_light_sharp(tab)
+  expect dots_at(tab, -0.5 * cell_pitch) == "3456" and is_framed(tab, -0.5 * cell_pitch)
+  expect is_ceiling_light_sharp(tab)
   tab.set_gpu_drawing(false)
   expect press_slowly(tab, "Next cell") == "Dots 1-4-5: digit 4"
 
@@ -741,22 +616,12 @@ test "a touch on a cell frames and explains it, with no pothole, and she goes on
   expect transcript(tab) == "Bus 42a" and caption_of(tab) == "Dot 1: letter a"
 }
 
-fn open_touch_screen(width: Int, height: Int, pixel_ratio: F64 = 1.0) -> BrowserTab {
-  tab = open_blank_tab()
-  tab.add_gpu()
-  tab.add_touch_screen()
-  tab.resize(width, height, pixel_ratio: pixel_ratio)
-  tab.set_gpu_drawing(false)
-  tab.visit("/")
-  tab
-}
-
-fn finger_down_at(tab: BrowserTab, x: F64, y: F64, finger: Int = 1) {
+fn touch_down_at(tab: BrowserTab, x: F64, y: F64, finger: Int = 1) {
   (across, down) = pixel_of(tab, x, y)
   tab.finger_down(css("canvas"), across, down, finger: finger)
 }
 
-fn finger_move_to(tab: BrowserTab, x: F64, y: F64, finger: Int = 1) {
+fn touch_move_to(tab: BrowserTab, x: F64, y: F64, finger: Int = 1) {
   (across, down) = pixel_of(tab, x, y)
   tab.finger_move(css("canvas"), across, down, finger: finger)
 }
@@ -764,8 +629,9 @@ fn finger_move_to(tab: BrowserTab, x: F64, y: F64, finger: Int = 1) {
 test "a finger just inside a cell's edge is on that cell, in any window, with or without a refusal" {
   set_time_limit(600s)
   (width, height, pixel_ratio) = each((1280, 760, 1.0), (390, 800, 3.0))
-  tab = open_touch_screen(width, height, pixel_ratio: pixel_ratio)
-  guide_over(tab, "OKs $5", 12)
+  tab = open_window(width, height, has_touch_screen: true, pixel_ratio: pixel_ratio)
+  set_sliders(tab, 0, 12, 100)
+  guide_quickly_over(tab, "OKs $5", 12)
   if each(false, true) {
     hand_over(tab, "€")
     expect tab.is_visible(css(".alert"))
@@ -776,7 +642,7 @@ test "a finger just inside a cell's edge is on that cell, in any window, with or
     (-3.05, "Dot 4: first half of a sign"),
     (-3.95, "Dot 3: capital terminator, 2 of 2"),
   ] {
-    finger_down_at(tab, cells * 8.6, 5.3)
+    touch_down_at(tab, cells * cell_pitch, 5.3)
     tab.finger_up()
     wait(1s)
     expect caption_of(tab) == expected
@@ -786,15 +652,17 @@ test "a finger just inside a cell's edge is on that cell, in any window, with or
 test "a touch on a cell that she hasn't read takes her there too, and no letter is skipped" {
   set_time_limit(600s)
   tab = open_with_gpu()
-  guide_over(tab, "Bus 42a", 0)
+  set_sliders(tab, 0, 12, 100)
+  guide_quickly_over(tab, "Bus 42a", 0)
   expect ask_about(tab, 6.5) == "Dots 1-4-5: digit 4" and transcript(tab) == "Bus 4"
 }
 
 // She has read the a, and is a tenth of a second into hurrying to the f.
 fn hurrying_to_f() -> BrowserTab {
   tab = open_with_gpu()
-  guide_over(tab, "abcdefgh", 1)
-  click_at(tab, 4.5 * 8.6, 0.0)
+  set_sliders(tab, 0, 12, 100)
+  guide_quickly_over(tab, "abcdefgh", 1)
+  click_at(tab, 4.5 * cell_pitch, 0.0)
   wait(100ms)
   tab
 }
@@ -836,7 +704,8 @@ fn is_held_up(tab: BrowserTab) -> Bool {
 test "a touch on the bus, on the print or just past the line hits a pothole, and keeps the caption" {
   set_time_limit(600s)
   tab = open_with_gpu()
-  guide_over(tab, "hi", 2)
+  set_sliders(tab, 0, 12, 100)
+  guide_quickly_over(tab, "hi", 2)
   (x, y) = each((0.0, -40.0), (-14.5, 15.0), (0.5, 0.0))
   click_at(tab, x, y)
   wait(1s)
@@ -847,10 +716,11 @@ test "a touch on the bus, on the print or just past the line hits a pothole, and
 test "a touch on a cell that's sliding away does nothing" {
   set_time_limit(600s)
   tab = open_with_gpu()
-  guide_over(tab, "hi", 2, anchor: 0)
+  set_sliders(tab, 0, 12, 0)
+  guide_quickly_over(tab, "hi", 2)
   tab.click("Next cell")
   wait(100ms)
-  click_at(tab, -12.9, 0.0)
+  click_at(tab, -1.5 * cell_pitch, 0.0)
 
   // A pothole would have held up the slide.
   wait(1100ms)
@@ -863,64 +733,68 @@ test "a touch on a cell hits a pothole only if the switch is off or there's no G
   set_time_limit(600s)
   lack: Lack = each(:nothing, :switch, :web_gpu, :lost_gpu)
   tab = if lack == :web_gpu { open_tab("/") } else { open_with_gpu() }
-  guide_over(tab, "abcdef", 2, anchor: 0)
+  set_sliders(tab, 0, 12, 0)
+  guide_quickly_over(tab, "abcdef", 2)
   if lack == :switch { tab.click("Guide her hand") }
   if lack == :lost_gpu { tab.lose_gpu() }
   wait(50ms)
-  click_at(tab, -4.3, 0.0)
+  click_at(tab, -0.5 * cell_pitch, 0.0)
   expect is_held_up(tab) == (lack != :nothing)
 }
 
 // Puts one finger at `left` and then another at `right`, spreads them, and lifts them.
 fn pinch(tab: BrowserTab, left: F64, right: F64, y: F64) {
-  finger_down_at(tab, left, y)
+  touch_down_at(tab, left, y)
   wait(100ms)
-  finger_down_at(tab, right, y, finger: 2)
-  finger_move_to(tab, left - 15.0, y)
-  finger_move_to(tab, right + 15.0, y, finger: 2)
+  touch_down_at(tab, right, y, finger: 2)
+  touch_move_to(tab, left - 15.0, y)
+  touch_move_to(tab, right + 15.0, y, finger: 2)
   for finger in [1, 2] { tab.finger_up(finger: finger) }
 }
 
 test "a pinch or a drag from the b to the f leaves her at the c, and a tap takes her to the b" {
   set_time_limit(600s)
-  tab = open_touch_screen(390, 800)
-  guide_over(tab, "abcdefgh", 3)
-  (b, f) = (-1.5 * 8.6, 2.5 * 8.6)
+  tab = open_phone()
+  set_sliders(tab, 0, 12, 100)
+  guide_quickly_over(tab, "abcdefgh", 3)
+  (b, f) = (-1.5 * cell_pitch, 2.5 * cell_pitch)
   pinch(tab, b, f, 0.0)
   wait(1s)
   expect caption_of(tab) == "Dots 1-4: letter c" and transcript(tab) == "abc"
 
-  finger_down_at(tab, b, 0.0)
-  finger_move_to(tab, f, 0.0)
+  touch_down_at(tab, b, 0.0)
+  touch_move_to(tab, f, 0.0)
   tab.finger_up()
   wait(1s)
   expect caption_of(tab) == "Dots 1-4: letter c" and transcript(tab) == "abc"
 
-  finger_down_at(tab, b, 0.0)
+  touch_down_at(tab, b, 0.0)
   tab.finger_up()
   expect caption_of(tab) == "Dots 1-2: letter b"
 }
 
 test "a pinch on the bus hits no pothole, and a tap does" {
   set_time_limit(600s)
-  tab = open_touch_screen(390, 800)
-  guide_over(tab, "abcdefgh", 1, anchor: 0)
+  tab = open_phone()
+  set_sliders(tab, 0, 12, 0)
+  guide_quickly_over(tab, "abcdefgh", 1)
   tab.click("Guide her hand")
   pinch(tab, -15.0, 15.0, -40.0)
   expect not is_held_up(tab)
-  finger_down_at(tab, 0.0, -40.0)
+  touch_down_at(tab, 0.0, -40.0)
   tab.finger_up()
   expect is_held_up(tab)
 }
 
 test "a slow tap asks about the cell that it landed on, unless that line has gone" {
   set_time_limit(600s)
-  tab = open_touch_screen(390, 800)
-  guide_over(tab, "abc", 1)
+  tab = open_phone()
+  set_sliders(tab, 0, 12, 100)
+  guide_quickly_over(tab, "abc", 1)
   tab.set_frame_rate(4)
 
   // She glides on, and takes the a out from under the finger.
-  finger_down_at(tab, -4.3, 0.0)
+  touch_down_at(tab, -0.5 * cell_pitch, 0.0)
   for _ in 0..2 { tab.press_in("Next cell", "right") }
   wait(2s)
   expect caption_of(tab) == "Dots 1-4: letter c"
@@ -931,7 +805,7 @@ test "a slow tap asks about the cell that it landed on, unless that line has gon
   hand_over(tab, "x")
   for _ in 0..2 { tab.press_in("Next cell", "right") }
   wait(3s)
-  finger_down_at(tab, -4.3, 0.0)
+  touch_down_at(tab, -0.5 * cell_pitch, 0.0)
   tab.press_in("Next cell", "right")
   wait(2s)
   tab.finger_up()
@@ -945,11 +819,9 @@ type Release = in_order | in_reverse | cut_off
 // Without WebGPU every touch that counts hits a pothole, so that's the one thing to look for.
 test "only one finger that lifts where it landed changes the ride, wherever a second one lands" {
   set_time_limit(600s)
-  tab = open_blank_tab()
-  tab.add_touch_screen()
-  tab.resize(390, 800)
-  tab.visit("/")
-  guide_over(tab, "a".repeat(40), 1, anchor: 0)
+  tab = open_phone(has_gpu: false)
+  set_sliders(tab, 0, 12, 0)
+  guide_quickly_over(tab, "a".repeat(40), 1)
   tab.set_frame_rate(20)
   second: Text? = each(none, ".scene", ".controls")
   fingers: List<Int> = if second is none { [1] } else { [1, 2] }
@@ -995,7 +867,7 @@ test "when she's far back in a long line, no bright ridge runs through the print
 }
 
 fn expect_print_clear(tab: BrowserTab) {
-  band = parts_to_keep_clear(tab)[1]
+  band = box_around_line(tab)
   boxes = tab.bounding_boxes(css("#caption, h1, #stop, label, button, form input, .alert"))
   expect boxes.filter(box => box.overlaps(band)) == []
 }
@@ -1037,8 +909,9 @@ test "on a narrow phone, the speed stops short of the next label" {
 
 test "on a touch screen, the caption and its backing are clear of both buttons" {
   set_time_limit(600s)
-  tab = open_touch_screen(390, 800)
-  guide_over(tab, "abc", 1)
+  tab = open_phone()
+  set_sliders(tab, 0, 12, 100)
+  guide_quickly_over(tab, "abc", 1)
 
   // Its dark backing spreads beyond its box.
   top = tab.bounding_box(css("#caption b")).y - 8.0
