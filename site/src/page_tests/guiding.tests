@@ -15,7 +15,7 @@ test "the switch is off at first, and then neither the buttons nor the arrows do
   expect transcript(tab).trim() == "Once there" and caption_of(tab) == ""
 }
 
-test "a message that's sent by Enter is explained a cell at a time" {
+test "the example in README.md runs as it's shown" {
   tab = open_tab("/")
   tab.set_frame_rate(4)
   set_sliders(tab, 0, 30, 100)
@@ -34,6 +34,9 @@ test "a message that's sent by Enter is explained a cell at a time" {
   ] {
     expect press_slowly(tab, "Next cell") == caption and transcript(tab).trim() == print
   }
+
+  _ = press_slowly(tab, "Next cell")
+  expect transcript(tab) == "O"
 }
 
 test "guided, she waits, explains each cell that she's asked for, and goes back over them" {
