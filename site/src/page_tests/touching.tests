@@ -8,9 +8,11 @@ import ./visitor {
 
 with test_tabs
 
+// What the page may be without when a cell is touched.
 type Lack = nothing | switch | web_gpu | lost_gpu
 
-type Slide = still | away | away_and_back
+// How the first finger moves while it's down, and how the gesture then ends.
+type Travel = still | away | away_and_back
 type Release = in_order | in_reverse | cut_off
 
 fn click_at(tab: BrowserTab, x: F64, y: F64) {
@@ -255,19 +257,19 @@ test "only one finger that lifts where it landed changes the ride, wherever a se
   tab.set_frame_rate(20)
   second: Text? = each(none, ".scene", ".controls")
   fingers: List<Int> = if second is none { [1] } else { [1, 2] }
-  for slide in Slide.all {
+  for travel in Travel.all {
     for release in Release.all {
       tab.finger_down(css(".scene"), 150.0, 400.0)
       if second is some(target) { tab.finger_down(css(target), 200.0, 3.0, finger: 2) }
-      if slide != :still { tab.finger_move(css(".scene"), 100.0, 450.0) }
-      if slide == :away_and_back { tab.finger_move(css(".scene"), 150.0, 400.0) }
+      if travel != :still { tab.finger_move(css(".scene"), 100.0, 450.0) }
+      if travel == :away_and_back { tab.finger_move(css(".scene"), 150.0, 400.0) }
       match release {
         :in_order => for finger in fingers { tab.finger_up(finger: finger) }
         :in_reverse => for finger in reverse fingers { tab.finger_up(finger: finger) }
         :cut_off => tab.cancel_touch()
       }
 
-      is_tap = second is none and slide == :still and release != :cut_off
+      is_tap = second is none and travel == :still and release != :cut_off
       expect is_held_up(tab) == is_tap
       if is_tap { wait(4s) }
     }
