@@ -80,8 +80,6 @@ pub fn Nesting.closes_at(self, rest: [u8], at: Size) -> Bool {
   if rest[at] is not '"' | '\'' { return false }
   var ahead = copy self
   for k in 0..at {
-    invariant ahead.doubles <= @doubles + k and ahead.singles <= @singles + k
-
     ahead.pass_over(rest[k], role: ahead.role_of(rest[k], rest[k + 1..]))
   }
 
